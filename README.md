@@ -1,0 +1,3 @@
+# Republic of the Rowboat
+
+A lawmaking game for five castaways, played over TCP with a plain line-by-line client.

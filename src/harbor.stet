@@ -1,0 +1,92 @@
+// The state that all connections share: each boat's room, and each connection's outbox. A change
+// runs on a draft, so if it's refused or panics, the state stays as it was.
+import shared_state { SharedState, Table, Tx, Visitor }
+import tasks
+import ./command { Name }
+import ./refusal { Refusal }
+import ./room { Room, SessionId }
+
+const max_rooms = 2000
+const max_outbox_size = 256 << 10  // A client that falls further behind than this is disconnected.
+const output_added = tasks.Notify.new()
+
+// What a client has yet to be sent. If `is_last` is set, its connection ends after that.
+pub data Outbox { text: Text = "", is_last: Bool = false }
+
+data Session { boat: Name? = none, outbox: Outbox = Outbox {} }
+
+pub shared port Shared = SharedState<Harbor>
+
+pub type Harbor {
+  rooms: Table<Text, Room> = Table(),
+  sessions: Table<SessionId, Session> = Table(),
+  next_session: SessionId = 0,
+}
+
+fn Harbor.visit_tables(edit self, edit visitor: Visitor) {
+  @rooms.visit(edit visitor)
+  @sessions.visit(edit visitor)
+}
+
+pub fn new() -> SharedState<Harbor> { shared_state.new(Harbor {}, Harbor.visit_tables) }
+
+// Is woken when something is added to this session's outbox.
+pub fn output_signal(session: SessionId) -> tasks.Notify { output_added.derive(session) }
+
+pub fn Harbor.connect(edit self) -> SessionId {
+  session = @next_session
+  @next_session += 1
+  @sessions.put(session, Session {})
+  session
+}
+
+pub fn Harbor.disconnect(edit self, edit tx: Tx, session: SessionId) {
+  boat = @sessions.at(session).boat
+  @sessions.remove(session)
+  name = boat else return
+  @rooms.at_to_edit(name).leave(session)
+  @deliver(edit tx, name)
+  if @rooms.at(name).is_empty() { @rooms.remove(name) }
+}
+
+pub fn Harbor.join(edit self, edit tx: Tx, session: SessionId, boat: Name, name: Name)
+    fails Refusal {
+  if @sessions.at(session).boat is not none { fail Refusal.already_aboard }
+  if @rooms.size() >= max_rooms and not @rooms.has(boat) { fail Refusal.harbor_full }
+
+  @rooms.get_or_insert(boat, Room(boat)).join(session, name)
+  @sessions.at_to_edit(session).boat = boat
+  @deliver(edit tx, boat)
+}
+
+pub fn Harbor.say(edit self, edit tx: Tx, session: SessionId, words: Str) fails Refusal {
+  boat = @sessions.at(session).boat else fail Refusal.not_aboard
+  @rooms.at_to_edit(boat).say(session, words)
+  @deliver(edit tx, boat)
+}
+
+pub fn Harbor.has_output(self, session: SessionId) -> Bool {
+  not @sessions.at(session).outbox.text.is_empty()
+}
+
+pub fn Harbor.take_output(edit self, session: SessionId) -> Outbox {
+  replace(edit @sessions.at_to_edit(session).outbox, Outbox {})
+}
+
+fn Harbor.deliver(edit self, edit tx: Tx, boat: Str) {
+  for letter in @rooms.at_to_edit(boat).take_mail() { @tell(edit tx, letter.to, letter.text) }
+}
+
+pub fn Harbor.tell(edit self, edit tx: Tx, session: SessionId, text: Str) {
+  edit outbox = @sessions.at_to_edit(session).outbox
+  if outbox.is_last { return }
+  outbox.is_last = outbox.text.size + text.size > max_outbox_size
+  outbox.text.add(if outbox.is_last { "You fell too far behind.\n" } else { text })
+  tx.wake_all(output_signal(session))
+}
+
+// Ends the session's connection, once it has been sent these last words.
+pub fn Harbor.dismiss(edit self, edit tx: Tx, session: SessionId, text: Str) {
+  @tell(edit tx, session, text)
+  @sessions.at_to_edit(session).outbox.is_last = true
+}

@@ -1,0 +1,13 @@
+// Every reason that a player's line can be turned down. A refused line changes nothing.
+
+pub table Refusal | message: Str {
+  unknown_command | "That isn't a command. Try: help"
+  unprintable     | "Please send plain text, with no control characters."
+  too_long        | "That line is too long."
+  bad_name        | "A name is 1 to 12 letters or digits, and begins with a letter."
+  not_aboard      | "You aren't in a boat yet. Try: join BOAT NAME"
+  already_aboard  | "You're already in a boat."
+  name_taken      | "Someone in that boat already has that name."
+  boat_full       | "That boat already has five castaways."
+  harbor_full     | "The harbor has no room for another boat. Try again later."
+}

@@ -1,0 +1,97 @@
+// Handles one connection: it passes each line to the harbor, and sends what's in its outbox.
+import net
+import rate_limit { Bucket, BucketLimit }
+import shared_state { Tx }
+import tasks
+import server/listener
+import ./command { Command }
+import ./harbor { Harbor, Shared }
+import ./manual
+import ./refusal { Refusal }
+import ./room { SessionId }
+
+const max_line_size = 400
+
+// Faster lines are delayed, so that nobody can flood the others off the boat.
+const pace: BucketLimit = BucketLimit { n: 10, per: 1s, burst: 100 }
+
+pub const options: listener.Options = listener.Options {
+  idle_timeout: 30m,
+  shutdown_timeout: 4s,
+  files_per_connection: 0,
+  memory_per_connection: 64 << 10,
+  limits: tasks.Limits { cpu: :per_slice(10s), memory: 4 << 20 },
+}
+
+// However the connection ends, even in a panic, this is dropped, and that runs the cleanup.
+unique type Visit { session: SessionId } cleanup disconnect(session)
+
+fn disconnect(session: SessionId) {
+  shared_state.change(Shared, (state, tx) => state.disconnect(edit tx, session))
+}
+
+pub fn handle_connection(edit connection: listener.Connection) {
+  visit = Visit { session: shared_state.change(Shared, (state, _) => state.connect()) }
+  var allowance = Bucket.full(pace, Clock.monotonic())
+  connection.send(manual.welcome)
+  loop {
+    outbox = shared_state.change(Shared, (state, _) => state.take_output(visit.session))
+    connection.send(outbox.text)
+    if outbox.is_last { return }
+
+    line = next_line(edit connection, visit.session) else continue
+    while allowance.try_take(pace, Clock.monotonic()) is :wait(delay) {
+      connection.flush()
+      if tasks.sleep(delay) is not :woke { return }
+    }
+
+    answer(visit.session, line)
+  }
+}
+
+// Returns none if there's something to send first.
+fn next_line(edit connection: listener.Connection, session: SessionId) -> List<u8>? {
+  connection.mark_idle()  // A shutdown doesn't wait for a connection that is between lines.
+  connection.read_line_or(
+    max_line_size,
+    harbor.output_signal(session),
+    () => shared_state.read(Shared, state => state.has_output(session)),
+  ) catch :too_long {
+    connection.skip_line()
+    refuse(session, :too_long)
+    none
+  }
+}
+
+fn answer(session: SessionId, line: [u8]) {
+  {
+    parsed = command.parse(line)
+    shared_state.change(Shared, (state, tx) => obey(edit state, edit tx, session, parsed))
+  } catch refusal {
+    refuse(session, refusal)
+  }
+}
+
+fn obey(edit state: Harbor, edit tx: Tx, session: SessionId, parsed: Command) {
+  match parsed {
+    :nothing => {}
+    :help => state.tell(edit tx, session, manual.help)
+    :quit => state.dismiss(edit tx, session, "Farewell.\n")
+    :join(boat, name) => state.join(edit tx, session, boat, name)
+    :say(words) => state.say(edit tx, session, words)
+  }
+}
+
+fn refuse(session: SessionId, refusal: Refusal) {
+  shared_state.change(Shared, (state, tx) => state.tell(edit tx, session, "! {refusal.message}\n"))
+}
+
+// The listener calls this whenever a connection ends, unless handle_connection returned normally.
+pub fn send_goodbye(socket: net.Conn, reason: listener.EndReason) {
+  match reason {
+    :full => _ = Net.write(socket, "The server is full. Try again later.\n")
+    :draining => _ = Net.write(socket, "The server is shutting down.\n")
+    :idle => _ = Net.write(socket, "You have been silent for too long. Farewell.\n")
+    :too_long | :stopped(_) | :closed | :aborted => {}
+  }
+}
