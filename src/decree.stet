@@ -1,0 +1,50 @@
+// A day's decree: the laws that stand for each citizen, and the biscuits that each is served.
+import arrays
+import ./court { Judgment, Law, judge }
+import ./crew { Crew, Id, crew_size, everyone }
+
+// `tin` is how many biscuits the boat held when the decree was made.
+pub type Decree {
+  pub readonly judgments: [Judgment; crew_size],
+  pub readonly served: [Size; crew_size],
+  pub readonly tin: Size,
+}
+  claim @served.sum() <= @tin
+
+pub fn Decree.new(laws: [Law], crew: Crew, tin: Size) -> Decree {
+  claim result.tin == tin
+  claim every id: Id { result.served[id] <= result.judgments[id].ration() }
+
+  // Nobody goes short while there's a biscuit left.
+  claim result.served.sum() == tin
+    or every id: Id { result.served[id] == result.judgments[id].ration() }
+
+  judgments = arrays.map(everyone, id => judge(laws, crew, id))
+  owed = arrays.map(judgments, judgment => Size(judgment.ration()))
+
+  // The strongest law is served first. Under one law, the hungriest are, and then the bow.
+  queue = everyone.sorted_by(id => {
+    (judgments[id].ration_case()?.precedence() else (0, 0, 0), -crew[id].hunger, crew[id].seat)
+  })
+
+  Decree { judgments, served: serve(owed, queue, tin), tin }
+}
+
+fn serve(owed: [Size; crew_size], queue: [Id], tin: Size) -> [Size; crew_size] {
+  claim result.sum() <= tin
+  claim every id: Id { result[id] <= owed[id] }
+  claim result.sum() == tin or every id in queue { result[id] == owed[id] }
+
+  var served: [Size; crew_size] = [0; crew_size], left = tin
+  for at, id in queue {
+    invariant served.sum() + left == tin
+    invariant every each: Id { served[each] <= owed[each] }
+    invariant left == 0 or every each in queue[..at] { served[each] == owed[each] }
+
+    portion = min(owed[id] - served[id], left)
+    served[id] += portion
+    left -= portion
+  }
+
+  served
+}
