@@ -1,0 +1,53 @@
+import ./helpers { law }
+
+test "a day's work moves the boat, and rations ease hunger or fill a pocket" {
+  var boat = Boat()
+  laws = [
+    law(1, :bylaw, :all, :ration(1)),
+    law(2, :bylaw, :even, :must(:row)),
+    law(3, :bylaw, :stern, :must(:fish)),
+    law(4, :bylaw, :bow, :must(:nap)),
+  ]
+  day = boat.live_day(laws, :squall)
+  expect (day.miles, day.leaked, day.bailed, day.caught) == (4, 3, 0, 4)
+  expect (boat.day, boat.miles_left, boat.water, boat.tin) == (2, 46, 3, 39)
+  expect boat.crew.map(citizen => citizen.hunger) == [0, 1, 0, 1, 0]
+  expect boat.crew.map(citizen => citizen.pocket) == [3, 2, 2, 2, 2]
+  expect boat.crew.map(citizen => citizen.rowed_yesterday) == [false, true, false, true, false]
+  expect boat.leak() == 6
+}
+
+test "the anthem speeds every rower, until they're faint" {
+  var boat = Boat()
+  laws = [law(1, :bylaw, :even, :must(:row)), law(2, :bylaw, :bow, :must(:sing))]
+  for miles in [6, 6, 6, 2] { expect boat.live_day(laws, :calm).miles == miles }
+}
+
+test "bailing stops at a dry boat" {
+  var boat = Boat()
+  expect boat.live_day([law(1, :bylaw, :all, :must(:bail))], :calm).bailed == 3
+  expect boat.water == 0
+}
+
+test "today's catch isn't served until tomorrow" {
+  var boat = Boat()
+  for _ in 0..3 { _ = boat.live_day([law(1, :act, :all, :ration(3))], :calm) }
+  laws = [law(1, :act, :all, :ration(3)), law(2, :act, :bow, :must(:fish))]
+  expect boat.live_day(laws, :calm).decree.served.sum() == 0
+  expect boat.live_day(laws, :calm).decree.served.sum() == 4
+}
+
+fn voyage(laws: [Law]) -> (Fate, Int) {
+  var boat = Boat()
+  loop {
+    _ = boat.live_day(laws, :calm)
+    if boat.fate() is some(fate) { return (fate, boat.day - 1) }
+  }
+}
+
+test "a voyage ends in one of three ways" {
+  fed = law(1, :bylaw, :all, :ration(2))
+  expect voyage([]) == (:sunk, 5)
+  expect voyage([fed, law(2, :bylaw, :all, :must(:row))]) == (:landfall, 5)
+  expect voyage([fed, law(2, :bylaw, :all, :must(:bail))]) == (:lost_at_sea, 15)
+}
