@@ -1,0 +1,120 @@
+// The law book, which only a vote can change.
+import arrays
+import ./court { Judgment, Law, Rank, judge }
+import ./crew { Crew, Id, crew_size, everyone }
+import ./phrase { Phrase }
+
+pub type Motion = enact(Phrase) | repeal(Law)
+pub type Ballot = aye | nay | abstain
+pub type Ballots = [Ballot; crew_size]
+
+// `outranked` is a repeal that had the votes, but too few hands for a law of that rank.
+pub type Verdict = carried(Rank) | defeated | vetoed(by: Id) | outranked
+
+// `judgments` has the laws that governed the vote.
+pub data Tally {
+  ballots: Ballots,
+  judgments: [Judgment; crew_size],
+  ayes: Size,
+  nays: Size,
+  verdict: Verdict,
+}
+
+pub type Book { pub readonly laws: List<Law>, pub readonly next_number: Size }
+  // A later law has a higher number, so age can settle any tie.
+  claim every i in 0..@laws.size {
+    every j in 0..i { @laws[j].number < @laws[i].number }
+  }
+  claim every law in @laws { law.number < @next_number }
+
+pub fn Book.new() -> Book {
+  Book {
+    laws: [
+      Law { number: 1, rank: :bylaw, phrase: Phrase { who: :all, what: :ration(1) } },
+      Law { number: 2, rank: :bylaw, phrase: Phrase { who: :back_three, what: :must(:row) } },
+      Law { number: 3, rank: :bylaw, phrase: Phrase { who: :stern, what: :must(:bail) } },
+    ],
+    next_number: 4,
+  }
+}
+
+pub fn Book.put_to_vote(
+  edit self,
+  motion: Motion,
+  author: Id,
+  crew: Crew,
+  ballots: Ballots,
+) -> Tally {
+  // The count is made under the laws as they were.
+  claim result == count(old @laws, motion, crew, ballots)
+  claim if result.verdict is not :carried(_) { @laws == old @laws }
+  claim if result.verdict is :carried(rank) and motion is :enact(phrase) {
+    @laws == old @laws + [Law { number: old @next_number, rank, phrase, author }]
+  }
+
+  tally = count(@laws, motion, crew, ballots)
+  :carried(rank) = tally.verdict else return tally
+  @laws = @amended(motion, rank, author)
+  if motion is :enact(_) { @next_number += 1 }
+  tally
+}
+
+// Returns what the laws would be if the motion were carried.
+pub fn Book.amended(self, motion: Motion, rank: Rank, author: Id) -> List<Law> {
+  match motion {
+    :enact(phrase) => @laws + [Law { number: @next_number, rank, phrase, author }]
+    :repeal(repealed) => @laws.filter(law => law.number != repealed.number)
+  }
+}
+
+fn count(laws: [Law], motion: Motion, crew: Crew, ballots: Ballots) -> Tally {
+  judgments = arrays.map(everyone, id => judge(laws, crew, id))
+  ayes = everyone.sum(id => if ballots[id] is :aye { votes(judgments[id]) } else { 0 })
+  nays = everyone.sum(id => if ballots[id] is :nay { votes(judgments[id]) } else { 0 })
+  hands_for = ballots.count(ballot => ballot is :aye)
+  hands_against = ballots.count(ballot => ballot is :nay)
+  rank = rank_for(hands_for)
+
+  // Hands break a tie, so the republic goes on even if its laws leave nobody a vote.
+  has_majority = ayes > nays or (ayes == nays and hands_for > hands_against)
+  vetoer = everyone.first_where(id => ballots[id] is :nay and judgments[id].has_power(:veto))
+  verdict: Verdict = if not has_majority {
+    :defeated
+  } else if vetoer is some(id) {
+    :vetoed(id)
+  } else if motion is :repeal(law) and rank.level < law.rank.level {
+    :outranked
+  } else {
+    :carried(rank)
+  }
+
+  Tally { ballots, judgments, ayes, nays, verdict }
+}
+
+pub fn votes(judgment: Judgment) -> Size {
+  if judgment.has_power(:no_vote) { return 0 }
+  if judgment.has_power(:double_vote) { 2 } else { 1 }
+}
+
+table rank_for(hands: Int) -> Rank {
+  5    => :charter
+  4    => :act
+  else => :bylaw
+}
+
+// What a bill says has no bearing on its own count: the same ballots would do the same for any
+// other.
+pub proof fn no_bill_governs_its_passage(
+  laws: [Law],
+  crew: Crew,
+  ballots: Ballots,
+  a: Phrase,
+  b: Phrase,
+) {
+  claim count(laws, :enact(a), crew, ballots) == count(laws, :enact(b), crew, ballots)
+}
+
+// Whatever the laws say, the whole crew together can carry anything.
+pub proof fn five_ayes_always_carry(laws: [Law], motion: Motion, crew: Crew) {
+  claim count(laws, motion, crew, [:aye; crew_size]).verdict == :carried(:charter)
+}
