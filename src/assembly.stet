@@ -30,7 +30,7 @@ pub type Book { pub readonly laws: List<Law>, pub readonly next_number: Size }
 pub fn Book.new() -> Book {
   Book {
     laws: [
-      Law { number: 1, rank: :bylaw, phrase: Phrase { who: :all, what: :ration(1) } },
+      Law { number: 1, rank: :bylaw, phrase: Phrase { who: :everyone, what: :ration(1) } },
       Law { number: 2, rank: :bylaw, phrase: Phrase { who: :back_three, what: :must(:row) } },
       Law { number: 3, rank: :bylaw, phrase: Phrase { who: :stern, what: :must(:bail) } },
     ],

@@ -1,7 +1,7 @@
 import ./helpers { in_order }
 import ./phrase { Power, Who }
 
-const any_bill: Motion = :enact(Phrase { who: :all, what: :must(:sing) })
+const any_bill: Motion = :enact(Phrase { who: :everyone, what: :must(:sing) })
 
 fn grant(who: Who, power: Power) -> Motion { :enact(Phrase { who, what: :power(power) }) }
 
@@ -50,7 +50,7 @@ test "a veto can't block its own passage, but can block its repeal" {
 
 test "hands decide when nobody has a vote" {
   var book = Book()
-  _ = book.vote(grant(:all, :no_vote), "yyyyy")
+  _ = book.vote(grant(:everyone, :no_vote), "yyyyy")
   expect book.vote(any_bill, "yynnn") == :defeated
   expect book.vote(any_bill, "yyynn") == :carried(:bylaw)
 }

@@ -3,7 +3,7 @@ import ./helpers { law }
 test "a day's work moves the boat, and rations ease hunger or fill a pocket" {
   var boat = Boat()
   laws = [
-    law(1, :bylaw, :all, :ration(1)),
+    law(1, :bylaw, :everyone, :ration(1)),
     law(2, :bylaw, :even, :must(:row)),
     law(3, :bylaw, :stern, :must(:fish)),
     law(4, :bylaw, :bow, :must(:nap)),
@@ -25,14 +25,17 @@ test "the anthem speeds every rower, until they're faint" {
 
 test "bailing stops at a dry boat" {
   var boat = Boat()
-  expect boat.live_day([law(1, :bylaw, :all, :must(:bail))], :calm).bailed == 3
+  expect boat.live_day([law(1, :bylaw, :everyone, :must(:bail))], :calm).bailed == 3
   expect boat.water == 0
 }
 
 test "today's catch isn't served until tomorrow" {
   var boat = Boat()
-  for _ in 0..3 { _ = boat.live_day([law(1, :act, :all, :ration(3))], :calm) }
-  laws = [law(1, :act, :all, :ration(3)), law(2, :act, :bow, :must(:fish))]
+  for _ in 0..3 {
+    _ = boat.live_day([law(1, :act, :everyone, :ration(3))], :calm)
+  }
+
+  laws = [law(1, :act, :everyone, :ration(3)), law(2, :act, :bow, :must(:fish))]
   expect boat.live_day(laws, :calm).decree.served.sum() == 0
   expect boat.live_day(laws, :calm).decree.served.sum() == 4
 }
@@ -46,8 +49,8 @@ fn voyage(laws: [Law]) -> (Fate, Int) {
 }
 
 test "a voyage ends in one of three ways" {
-  fed = law(1, :bylaw, :all, :ration(2))
+  fed = law(1, :bylaw, :everyone, :ration(2))
   expect voyage([]) == (:sunk, 5)
-  expect voyage([fed, law(2, :bylaw, :all, :must(:row))]) == (:landfall, 5)
-  expect voyage([fed, law(2, :bylaw, :all, :must(:bail))]) == (:lost_at_sea, 15)
+  expect voyage([fed, law(2, :bylaw, :everyone, :must(:row))]) == (:landfall, 5)
+  expect voyage([fed, law(2, :bylaw, :everyone, :must(:bail))]) == (:lost_at_sea, 15)
 }

@@ -8,12 +8,12 @@ fn verdicts(laws: [Law], id: Id) -> List<Text> {
 }
 
 test "rank beats narrowness and age" {
-  laws = [law(1, :act, :all, :must(:row)), law(2, :bylaw, :bow, :must(:bail))]
+  laws = [law(1, :act, :everyone, :must(:row)), law(2, :bylaw, :bow, :must(:bail))]
   expect verdicts(laws, 0) == ["1 stands", "1 beats 2 by rank"]
 }
 
 test "narrowness beats age, only for those whom both laws cover" {
-  laws = [law(1, :act, :bow, :must(:row)), law(2, :act, :all, :must(:bail))]
+  laws = [law(1, :act, :bow, :must(:row)), law(2, :act, :everyone, :must(:bail))]
   expect verdicts(laws, 0) == ["1 stands", "1 beats 2 by narrowness"]
   expect verdicts(laws, 1) == ["2 stands"]
 }
@@ -28,18 +28,18 @@ test "between equals the newer wins, in whatever order they're listed" {
 
 test "a law that's overruled beats nothing" {
   laws = [
-    law(1, :charter, :all, :must_not(:row)),
-    law(2, :act, :all, :must(:row)),
-    law(3, :bylaw, :all, :must(:bail)),
+    law(1, :charter, :everyone, :must_not(:row)),
+    law(2, :act, :everyone, :must(:row)),
+    law(3, :bylaw, :everyone, :must(:bail)),
   ]
   expect verdicts(laws, 2) == ["1 stands", "3 stands", "1 beats 2 by rank"]
 }
 
 test "laws that agree or can both be obeyed all stand" {
   laws = [
-    law(1, :act, :all, :must(:row)),
-    law(2, :act, :all, :must(:row)),
-    law(3, :act, :all, :must(:sing)),
+    law(1, :act, :everyone, :must(:row)),
+    law(2, :act, :everyone, :must(:row)),
+    law(3, :act, :everyone, :must(:sing)),
   ]
   expect verdicts(laws, 2) == ["3 stands", "2 stands", "1 stands"]
 }

@@ -3,7 +3,7 @@
 import ./crew { Crew, Id, everyone, foremost }
 
 pub table Who | words: Str {
-  all         | "everyone"
+  everyone    | "everyone"
   bow         | "the citizen in the bow"
   middle      | "the citizen amidships"
   stern       | "the citizen in the stern"
@@ -48,7 +48,7 @@ pub data Phrase { place: Where? = none, who: Who, what: What }
 fn Who.includes(self, crew: Crew, id: Id) -> Bool {
   seat = crew[id].seat
   match self {
-    :all => true
+    :everyone => true
     :bow => seat == 1
     :middle => seat == 3
     :stern => seat == 5
@@ -116,5 +116,5 @@ pub fn What.words(self) -> Text {
 
 pub fn Phrase.words(self) -> Text {
   place = @place else return "{@who.words} {@what.words()}"
-  "{place.words} {if @who is :all { "anyone" } else { @who.words }} {@what.words()}"
+  "{place.words} {if @who is :everyone { "anyone" } else { @who.words }} {@what.words()}"
 }

@@ -17,7 +17,7 @@ fn seats(place: Where?, who: Who) -> List<Int> {
 }
 
 test "each WHO card picks its citizens" {
-  expect seats(none, :all) == [1, 2, 3, 4, 5]
+  expect seats(none, :everyone) == [1, 2, 3, 4, 5]
   expect seats(none, :bow) == [1]
   expect seats(none, :middle) == [3]
   expect seats(none, :stern) == [5]
@@ -57,4 +57,4 @@ test "no order contradicts itself" (what: What) { expect not what.contradicts(wh
 expect Phrase { place: :behind, who: :hungriest, what: :must(:bail) }.words()
   == "whoever sits behind the hungriest citizen must bail"
 
-expect Phrase { who: :all, what: :ration(1) }.words() == "everyone gets 1 biscuit"
+expect Phrase { who: :everyone, what: :ration(1) }.words() == "everyone gets 1 biscuit"

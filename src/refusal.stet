@@ -10,4 +10,6 @@ pub table Refusal | message: Str {
   name_taken      | "Someone in that boat already has that name."
   boat_full       | "That boat already has five castaways."
   harbor_full     | "The harbor has no room for another boat. Try again later."
+  no_such_card    | "You have no card with that number. Try: hand"
+  not_a_sentence  | "A law takes one WHO card, one WHAT card, and at most one WHERE card."
 }

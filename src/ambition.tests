@@ -1,0 +1,30 @@
+import ./helpers { in_order, law }
+
+test "each ambition pays what its wish says" {
+  laws = [
+    law(1, :bylaw, :everyone, :must(:row)),
+    law(2, :act, :bow, :must(:bail)),
+    law(3, :act, :middle, :must(:fish)),
+    law(4, :act, :stern, :must(:nap)),
+    law(5, :bylaw, :odd, :must(:sing)),
+    law(6, :bylaw, :front_two, :ration(3)),
+    law(7, :bylaw, :bow, :power(:double_vote)),
+    law(8, :bylaw, :stern, :power(:no_vote)),
+  ]
+  ambition = each(Ambition.all)
+  expected: List<Int> = match ambition {
+    :athlete => [0, 2, 0, 2, 0]
+    :martyr => [2, 0, 0, 0, 0]
+    :angler => [0, 0, 3, 0, 0]
+    :tenor => [2, 0, 0, 0, 0]
+    :dreamer => [0, 0, 0, 0, 3]
+    :glutton => [3, 1, 0, 0, 0]  // The tin runs out.
+    :barrister => [1, 0, 2, 0, 2]
+    :tyrant => [4, 1, 1, 1, 0]
+  }
+
+  decree = Decree(laws, in_order, 4)
+  expect List.filled_by(5, id => Int(ambition.glory(decree, id))) == expected
+}
+
+expect score(10, Citizen { seat: 1, hunger: 3, pocket: 1 }) == 8
