@@ -12,4 +12,7 @@ pub table Refusal | message: Str {
   harbor_full     | "The harbor has no room for another boat. Try again later."
   no_such_card    | "You have no card with that number. Try: hand"
   not_a_sentence  | "A law takes one WHO card, one WHAT card, and at most one WHERE card."
+  own_seat        | "You already have your own seat."
+  too_poor        | "You don't have that many biscuits in your pocket."
+  no_such_offer   | "You have no open offer with that number. It may have lapsed."
 }
