@@ -15,4 +15,9 @@ pub table Refusal | message: Str {
   own_seat        | "You already have your own seat."
   too_poor        | "You don't have that many biscuits in your pocket."
   no_such_offer   | "You have no open offer with that number. It may have lapsed."
+  not_speaker     | "It isn't your turn to propose."
+  no_such_law     | "The book has no law with that number. Try: laws"
+  no_vote_open    | "There's nothing to vote on just now."
+  not_bargaining  | "That has to wait for the bargaining, after the vote."
+  not_hungry      | "You aren't hungry."
 }

@@ -1,0 +1,196 @@
+// One voyage. Each day has a proposal, a vote, a round of bargaining and a decree.
+import arrays
+import random { Rng }
+import ./ambition { Ambition }
+import ./assembly { Ballot, Book, Motion, Tally }
+import ./boat { Boat, Day, Fate, Weather }
+import ./crew { Id, crew_size, everyone }
+import ./hand { Hand }
+import ./market { Market, Offer }
+import ./refusal { Refusal }
+
+const climate: List<Weather> = [:calm, :calm, :calm, :squall, :breeze, :flotsam]
+
+pub type Phase = proposing | voting(Motion) | bargaining | over(Fate)
+
+// What every citizen may know.
+pub data Republic {
+  names: [Text; crew_size],
+  boat: Boat = Boat(),
+  book: Book = Book(),
+  market: Market = Market(),
+  phase: Phase = :proposing,
+}
+
+// What only one citizen may know, until the voyage is over.
+pub data Secret { ambition: Ambition, hand: Hand, glory: Size = 0 }
+
+pub type Move =
+  | propose(cards: List<Int>)
+  | repeal(number: Int)
+  | pass
+  | vote(Ballot)
+  | offer(to: Id, price: Size)
+  | accept(number: Int)
+  | cancel(number: Int)
+  | eat
+  | ready
+
+// Something that everyone is told.
+pub type Event =
+  | proposed(Motion)
+  | passed
+  | voted(Id)
+  | counted(Motion, Tally)
+  | offered(Offer)
+  | swapped(Offer)
+  | canceled(by: Id, offer: Offer)
+  | ate(Id)
+  | readied(Id)
+  | lived(Day)
+
+pub type Game {
+  pub readonly republic: Republic,
+  secrets: [Secret; crew_size],
+  ballots: [Ballot?; crew_size] = [none; crew_size],  // They're sealed until the count.
+  is_ready: [Bool; crew_size] = [false; crew_size],
+  rng: Rng,
+}
+
+pub fn Game.new(names: [Text; crew_size], seed: i128) -> Game {
+  var rng = random.new(seed)
+  ambitions = rng.sample(Ambition.all, crew_size)
+  secrets = arrays.map(everyone, id => {
+    Secret { ambition: ambitions[id], hand: Hand.deal(edit rng, ambitions[id].favorite) }
+  })
+
+  Game { republic: Republic { names }, secrets, rng }
+}
+
+pub fn Game.secret(self, id: Id) -> read Secret { @secrets[id] }
+
+// The right to propose goes round the citizens, wherever they sit.
+pub fn Republic.speaker(self) -> Id { (@boat.day - 1).floor_mod(crew_size) }
+
+pub fn Game.is_waiting_for(self, id: Id) -> Bool {
+  match @republic.phase {
+    :proposing => id == @republic.speaker()
+    :voting(_) => @ballots[id] is none
+    :bargaining => not @is_ready[id]
+    :over(_) => false
+  }
+}
+
+pub fn Game.act(edit self, id: Id, move: Move) -> Event fails Refusal {
+  // No move changes the laws, and only accepting an offer changes anyone's seat.
+  claim @republic.book == (old @republic).book
+  claim move is :accept(_) or every each: Id {
+    @republic.boat.crew[each].seat == (old @republic).boat.crew[each].seat
+  }
+
+  if @refusal(id, move) is some(reason) { fail reason }
+
+  match move {
+    :propose(cards) => @open_vote(:enact(@secrets[id].hand.compose(cards)))
+    :repeal(number) => {
+      law = @republic.book.laws.first_where(each => each.number == number)
+        else fail Refusal.no_such_law
+      @open_vote(:repeal(law))
+    }
+    :pass => @pass_turn()
+    :vote(ballot) => {
+      @ballots[id] = ballot
+      :voted(id)
+    }
+    :offer(to, price) => :offered(@republic.market.offer(@republic.boat, id, to, price))
+    :accept(number) => {
+      offer = @republic.market.accept(edit @republic.boat, id, number)
+      @reopen_bargaining()
+      :swapped(offer)
+    }
+    :cancel(number) => :canceled(id, @republic.market.cancel(id, number))
+    :eat => @eat(id)
+    :ready => {
+      @is_ready[id] = true
+      :readied(id)
+    }
+  }
+}
+
+fn Game.refusal(self, id: Id, move: Move) -> Refusal? {
+  phase = @republic.phase
+  match move {
+    :propose(_) | :repeal(_) | :pass => {
+      if phase is :proposing and id == @republic.speaker() { none } else { :not_speaker }
+    }
+    :vote(_) => if phase is :voting(_) { none } else { :no_vote_open }
+    :offer(_, _) | :accept(_) | :cancel(_) | :eat | :ready => {
+      if phase is :bargaining { none } else { :not_bargaining }
+    }
+  }
+}
+
+// Ends the phase. Anyone who hasn't acted yet passes, abstains or stays in their seat.
+pub fn Game.close_phase(edit self) -> Event {
+  require @republic.phase is not :over(_)
+  claim every each: Id {
+    @republic.boat.crew[each].seat == (old @republic).boat.crew[each].seat
+  }
+
+  match @republic.phase {
+    :proposing => @pass_turn()
+    :voting(motion) => @count_ballots(motion)
+    :bargaining => @end_day()
+    :over(_) => panic("the voyage is over")
+  }
+}
+
+fn Game.open_vote(edit self, motion: Motion) -> Event {
+  @ballots = [none; crew_size]
+  @ballots[@republic.speaker()] = Ballot.aye
+  @republic.phase = :voting(motion)
+  :proposed(motion)
+}
+
+fn Game.pass_turn(edit self) -> Event {
+  @reopen_bargaining()
+  :passed
+}
+
+fn Game.count_ballots(edit self, motion: Motion) -> Event {
+  ballots = arrays.map(@ballots, ballot => ballot else Ballot.abstain)
+  tally = @republic.book.put_to_vote(motion, @republic.speaker(), @republic.boat.crew, ballots)
+  @reopen_bargaining()
+  :counted(motion, tally)
+}
+
+// Everyone gets another say after anything that may change whom the laws cover.
+fn Game.reopen_bargaining(edit self) {
+  @republic.phase = :bargaining
+  @is_ready = [false; crew_size]
+}
+
+fn Game.eat(edit self, id: Id) -> Event fails Refusal {
+  citizen = @republic.boat.crew[id]
+  if citizen.pocket == 0 { fail Refusal.too_poor }
+  if citizen.hunger == 0 { fail Refusal.not_hungry }
+
+  @republic.boat.eat_from_pocket(id)
+  @republic.market.drop_stale_offers(@republic.boat)
+  @reopen_bargaining()
+  :ate(id)
+}
+
+fn Game.end_day(edit self) -> Event {
+  edit spoken = @secrets[@republic.speaker()]
+  spoken.hand = Hand.deal(edit @rng, spoken.ambition.favorite)
+
+  @republic.market.close()
+  day = @republic.boat.live_day(@republic.book.laws, climate[@rng.below(climate.size)])
+  for id in everyone {
+    @secrets[id].glory += @secrets[id].ambition.glory(day.decree, id)
+  }
+
+  @republic.phase = if @republic.boat.fate() is some(fate) { :over(fate) } else { :proposing }
+  :lived(day)
+}

@@ -1,0 +1,73 @@
+fn new_game(seed: Int = 1) -> Game { Game(["Ann", "Bob", "Cy", "Di", "Ed"], seed) }
+
+fn Game.awaited(self) -> List<Id> { everyone.filter(id => @is_waiting_for(id)) }
+
+test "a day goes from proposal to vote to bargaining to decree" {
+  var game = new_game()
+  expect game.act(1, :pass) fails :not_speaker
+  expect game.act(0, :vote(:aye)) fails :no_vote_open
+  expect game.act(0, :repeal(9)) fails :no_such_law
+  expect game.act(0, :propose([3, 7])) is :proposed(_)
+  expect game.awaited() == [1, 2, 3, 4]
+  expect game.act(1, :eat) fails :not_bargaining
+
+  for id in [1, 2, 3] { _ = game.act(id, :vote(:aye)) }
+  _ = game.act(3, :vote(:nay))
+  expect game.close_phase() is :counted(_, tally)
+    and tally.ballots == [:aye, :aye, :aye, :nay, :abstain]
+  expect game.republic.book.laws.size == 4
+
+  expect game.close_phase() is :lived(_)
+  expect game.republic.boat.day == 2
+  expect game.awaited() == [1]
+}
+
+test "a swap changes which laws apply, and gives everyone another say" {
+  var game = new_game()
+  _ = game.act(0, :pass)
+  _ = game.act(2, :ready)
+  _ = game.act(4, :offer(0, 1))
+  expect game.awaited() == [0, 1, 3, 4]
+  _ = game.act(0, :accept(1))
+  expect game.awaited() == [0, 1, 2, 3, 4]
+
+  expect game.close_phase() is :lived(day)
+    and day.decree.judgments[0].has_duty(:bail)
+    and not day.decree.judgments[4].has_duty(:bail)
+}
+
+test "eating a promised biscuit ends the offer, and so does nightfall" {
+  var game = new_game()
+  for _ in 0..3 { _ = game.close_phase() }
+  expect game.act(0, :eat) fails :not_hungry
+  _ = game.act(4, :offer(0, 2))
+  _ = game.act(4, :eat)
+  expect game.republic.market.offers.is_empty()
+
+  _ = game.act(4, :offer(0, 1))
+  for _ in 0..2 { _ = game.close_phase() }
+  expect game.act(0, :accept(2)) fails :no_such_offer
+}
+
+test "under the founding laws alone, the boat never lands" (seed: Int) {
+  var game = new_game(seed)
+  while game.republic.phase is not :over(_) { _ = game.close_phase() }
+  expect game.republic.phase == :over(:sunk)
+}
+
+test "no move panics, and a refused one changes nothing" (seed: Int, steps: List<(Id, Move?)>) {
+  var game = new_game(seed)
+  for (id, step) in steps {
+    if game.republic.phase is :over(_) { return }
+    before = game
+    _ = if step is some(move) {
+      game.act(id, move) catch _ {
+        expect (game.republic, game.secrets, game.ballots, game.is_ready)
+          == (before.republic, before.secrets, before.ballots, before.is_ready)
+        continue
+      }
+    } else {
+      game.close_phase()
+    }
+  }
+}
