@@ -9,11 +9,11 @@ pub table Ambition | title: Str  | favorite: What       | wish: Str {
   athlete          | "Athlete"   | :must(:row)          | "2 glory for each day you row"
   martyr           | "Martyr"    | :must(:bail)         | "2 glory for each day you bail"
   angler           | "Angler"    | :must(:fish)         | "3 glory for each day you fish"
-  tenor            | "Tenor"     | :must(:sing)         | "2 glory for each day you sing"
-  dreamer          | "Dreamer"   | :must(:nap)          | "3 glory for each day you nap"
-  glutton          | "Glutton"   | :ration(3)           | "1 glory for each biscuit you're served"
+  tenor            | "Tenor"     | :must(:sing)         | "3 glory for each day you sing"
+  dreamer          | "Dreamer"   | :must(:nap)          | "4 glory for each day you nap"
+  glutton          | "Glutton"   | :ration(3)           | "2 glory for each day you're served 2 biscuits or more"
   barrister        | "Barrister" | :must_not(:row)      | "1 glory a day for each law overruled in your case"
-  tyrant           | "Tyrant"    | :power(:double_vote) | "1 glory a day for each citizen with fewer votes than you"
+  tyrant           | "Tyrant"    | :power(:double_vote) | "3 glory for each day someone has fewer votes than you"
 }
 
 pub fn Ambition.glory(self, decree: Decree, id: Id) -> Size {
@@ -22,11 +22,11 @@ pub fn Ambition.glory(self, decree: Decree, id: Id) -> Size {
     :athlete => if judgment.has_duty(:row) { 2 } else { 0 }
     :martyr => if judgment.has_duty(:bail) { 2 } else { 0 }
     :angler => if judgment.has_duty(:fish) { 3 } else { 0 }
-    :tenor => if judgment.has_duty(:sing) { 2 } else { 0 }
-    :dreamer => if judgment.has_duty(:nap) { 3 } else { 0 }
-    :glutton => decree.served[id]
+    :tenor => if judgment.has_duty(:sing) { 3 } else { 0 }
+    :dreamer => if judgment.has_duty(:nap) { 4 } else { 0 }
+    :glutton => if decree.served[id] >= 2 { 2 } else { 0 }
     :barrister => judgment.overruled.size
-    :tyrant => decree.judgments.count(other => votes(other) < votes(judgment))
+    :tyrant => if decree.judgments.any(other => votes(other) < votes(judgment)) { 3 } else { 0 }
   }
 }
 

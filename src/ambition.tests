@@ -16,11 +16,11 @@ test "each ambition pays what its wish says" {
     :athlete => [0, 2, 0, 2, 0]
     :martyr => [2, 0, 0, 0, 0]
     :angler => [0, 0, 3, 0, 0]
-    :tenor => [2, 0, 0, 0, 0]
-    :dreamer => [0, 0, 0, 0, 3]
-    :glutton => [3, 1, 0, 0, 0]  // The tin runs out.
+    :tenor => [3, 0, 0, 0, 0]
+    :dreamer => [0, 0, 0, 0, 4]
+    :glutton => [2, 0, 0, 0, 0]  // The tin runs out.
     :barrister => [1, 0, 2, 0, 2]
-    :tyrant => [4, 1, 1, 1, 0]
+    :tyrant => [3, 3, 3, 3, 0]
   }
 
   decree = Decree(laws, in_order, 4)

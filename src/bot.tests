@@ -1,0 +1,48 @@
+import ./court { Rank }
+import ./game { Event, Game }
+
+// Plays a voyage with five bots. Any move that the game refuses fails the test.
+fn play(seed: Int) -> (Game, List<Event>) {
+  var game = Game(["Ann", "Bob", "Cy", "Di", "Ed"], seed), events = List<Event>()
+  var offered = Set<(Int, Int)>()
+  while game.republic.phase is not :over(_) {
+    today = game.republic.boat.day
+    if game.republic.market.offers.first() is some(offer) {
+      offered.add((today, offer.from))
+      events.push(game.act(offer.to, answer(game.republic, game.secret(offer.to), offer)))
+    } else if everyone.first_where(id => game.is_waiting_for(id)) is some(id) {
+      events.push(game.act(id, move(game.republic, game.secret(id), id, offered.has((today, id)))))
+    } else {
+      events.push(game.close_phase())
+    }
+  }
+
+  (game, events)
+}
+
+test "bots play whole voyages by the rules, and their politics are varied" {
+  var landfalls = 0, events = List<Event>()
+  for seed in 0..30 {
+    (game, history) = play(seed)
+    if game.republic.phase is :over(:landfall) { landfalls += 1 }
+    events.append(history)
+  }
+
+  expect 15 <= landfalls < 30
+  expect events.any(event => event is :swapped(_))
+  expect events.any(event => event is :counted(:repeal(_), _))
+  verdicts =
+    events.filter_map(event => if event is :counted(_, tally) { tally.verdict } else { none })
+  for rank in Rank.all { expect verdicts.has(:carried(rank)) }
+  expect verdicts.has(:defeated)
+  expect verdicts.any(verdict => verdict is :vetoed(_))
+}
+
+test "a bot gives up its seat only for one that suits its ambition" {
+  game = Game(["Ann", "Bob", "Cy", "Di", "Ed"], 1)
+  martyr = Secret { ..game.secret(4), ambition: :martyr }
+  athlete = Secret { ..game.secret(4), ambition: :athlete }
+  offer = Offer { number: 1, from: 2, to: 4, from_seat: 3, to_seat: 5, price: 2 }
+  expect answer(game.republic, martyr, offer) == :cancel(1)
+  expect answer(game.republic, athlete, offer) == :accept(1)
+}
