@@ -1,0 +1,67 @@
+import ./boat { Boat }
+import ./helpers { in_order, law }
+
+const names: [Text; 5] = ["Ann", "Bob", "Cy", "Di", "Ed"]
+
+test "the first morning" {
+  republic = Republic { names }
+  expect situation(republic) + forecast(republic) == """
+    === DAY 1 OF 15 === Calm.
+       bow \\ 1 Ann | 2 Bob | 3 Cy | 4 Di | 5 Ed | stern
+      ~~~~~~\\___________________________________/~~~~~~
+    Land is 50 miles off. The tin holds 40 biscuits.
+    The boat holds 0 of the 15 buckets that would sink it. Today's leak is 3.
+      seat  citizen  hunger  pocket  as the laws stand
+      1     Ann      0       2       no duty, 1 biscuit
+      2     Bob      0       2       no duty, 1 biscuit
+      3     Cy       0       2       row, 1 biscuit
+      4     Di       0       2       row, 1 biscuit
+      5     Ed       0       2       bail, 1 biscuit
+      That makes 4 miles, water level, 5 served, 0 netted.
+
+    """
+  expect law_book(republic).ends_with("must bail\n       a founding law; covers Ed\n")
+}
+
+test "orders cite their laws, each ground for overruling, and a short ration" {
+  laws = [
+    law(1, :bylaw, :everyone, :must(:fish)),
+    law(2, :act, :odd, :must(:row)),
+    law(3, :act, :back_three, :must(:bail)),
+    law(4, :bylaw, :everyone, :must(:bail)),
+    law(5, :bylaw, :middle, :ration(3)),
+    law(6, :bylaw, :everyone, :ration(1)),
+  ]
+  made = Decree(laws, in_order, 2)
+  expect orders(made.judgments[2], made.served[2]) == """
+      BAIL          #3 act: anyone in the back three seats must bail (and #4)
+      2 biscuits    #5 bylaw: the citizen amidships gets 3 biscuits
+                    cut short: the tin ran out
+      overruled     #2 act: anyone in an odd seat must row
+                    beaten by #3, which is newer
+      overruled     #6 bylaw: everyone gets 1 biscuit
+                    beaten by #5, which is narrower: it covers 1, not 5
+      overruled     #1 bylaw: everyone must fish for biscuits
+                    beaten by #3, which has the higher rank
+
+    """
+}
+
+test "a decree prints every law that covers each citizen" (drafts: List<Law>) {
+  laws = List.filled_by(drafts.size, at => Law { ..drafts[at], number: 1000 + at })
+  var boat = Boat()
+  day = boat.live_day(laws, :calm)
+  sections = decree(names, 1, day).split_text(", in seat ").list()
+  for id in bow_to_stern(day.crew) {
+    section = sections[day.crew[id].seat]
+    for each in laws {
+      expect section.contains("#{each.number}") == each.phrase.covers(day.crew, id)
+    }
+
+    for ruling in day.decree.judgments[id].overruled {
+      expect section.contains(
+        "{cite(ruling.loser.law)}\n{" ".repeat(16)}beaten by #{ruling.winner.law.number},"
+      )
+    }
+  }
+}
