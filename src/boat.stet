@@ -94,6 +94,13 @@ pub fn Boat.live_day(edit self, laws: [Law], tomorrow: Weather) -> Day {
   day
 }
 
+// Returns how today would end under these laws, and leaves this boat alone.
+pub fn Boat.foresee(self, laws: [Law]) -> (Boat, Day) {
+  var later = copy self
+  day = later.live_day(laws, :calm)
+  (later, day)
+}
+
 // Adds up what everyone with this duty gets done. A citizen who's faint only manages 1.
 fn work(crew: Crew, decree: Decree, duty: Duty, each: Size) -> Size {
   everyone.sum(id => {

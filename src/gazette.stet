@@ -31,8 +31,7 @@ pub fn situation(republic: Republic) -> Text {
 
 // Shows the crew, with what tonight's decree would be if nothing changed.
 pub fn forecast(republic: Republic) -> Text {
-  var boat = copy republic.boat
-  day = boat.live_day(republic.book.laws, :calm)
+  (_, day) = republic.boat.foresee(republic.book.laws)
   var rows: List<List<Text>> = [["seat", "citizen", "hunger", "pocket", "as the laws stand"]]
   for id in bow_to_stern(day.crew) {
     citizen = day.crew[id]
@@ -46,8 +45,13 @@ pub fn forecast(republic: Republic) -> Text {
     ])
   }
 
-  warning = if boat.fate() is :sunk { "  AS THINGS STAND, THE BOAT SINKS TONIGHT.\n" } else { "" }
-  "{columns(rows)}  That makes {totals(day)}.\n{warning}"
+  columns(rows) + outlook(republic)
+}
+
+pub fn outlook(republic: Republic) -> Text {
+  (later, day) = republic.boat.foresee(republic.book.laws)
+  warning = if later.fate() is :sunk { "  AS THINGS STAND, THE BOAT SINKS TONIGHT.\n" } else { "" }
+  "  That makes {totals(day)}.\n{warning}"
 }
 
 // Sums up a citizen's day, as in "row and sing, 2 biscuits".

@@ -1,0 +1,49 @@
+import ./assembly { Ballots }
+import ./phrase { Phrase }
+
+fn founded() -> Republic { Republic { names: ["Ann", "Bob", "Cy", "Di", "Ed"] } }
+
+fn Republic.hold_vote(edit self, motion: Motion, ballots: Ballots) -> Text {
+  tally = @book.put_to_vote(motion, 0, @boat.crew, ballots)
+  report(self, :counted(motion, tally)).trim()
+}
+
+test "a proposal shows what it would do at each rank" {
+  expect report(founded(), :proposed(:enact(Phrase { who: :odd, what: :must(:fish) }))).trim()
+    == """
+      Ann moves that anyone in an odd seat must fish for biscuits.
+        As a bylaw, tonight makes 2 miles, water level, 5 served, 8 netted:
+          Ann: no duty, 1 biscuit -> fish, 1 biscuit
+          Cy: row, 1 biscuit -> fish, 1 biscuit
+        As an act (4 hands), tonight makes 2 miles, water up 3, 5 served, 12 netted:
+          Ann: no duty, 1 biscuit -> fish, 1 biscuit
+          Cy: row, 1 biscuit -> fish, 1 biscuit
+          Ed: bail, 1 biscuit -> fish, 1 biscuit
+      """
+}
+
+test "a count cites the voting laws that governed it, and not the one that it passed" {
+  var republic = founded()
+  double: Motion = :enact(Phrase { who: :bow, what: :power(:double_vote) })
+  expect republic.hold_vote(double, [:aye, :aye, :aye, :aye, :abstain]) == """
+    AYE: Ann, Bob, Cy, Di
+    ABSTAIN: Ed
+    CARRIED, 4 to 0. It becomes act #4.
+    """
+  expect republic.hold_vote(:repeal(republic.book.laws[3]), [:nay, :aye, :aye, :aye, :abstain])
+    == """
+      AYE: Bob, Cy, Di
+      NAY: Ann
+      ABSTAIN: Ed
+        Ann           #4 act: the citizen in the bow votes twice
+      FAILED, though the vote was 3 to 2. Repealing an act takes 4 hands.
+      """
+}
+
+test "an offer states its terms" {
+  offer = Offer { number: 7, from: 0, to: 4, from_seat: 1, to_seat: 5, price: 2 }
+  expect report(founded(), :offered(offer))
+    == "Offer 7: Ann offers seat 1 and 2 biscuits for Ed's seat 5.\n"
+  expect report(founded(), :swapped(offer))
+    == "Ed accepts offer 7, and moves to seat 1. Ann moves to seat 5.\n"
+}
