@@ -39,7 +39,7 @@ fn words(card: Card) -> Text {
   }
 }
 
-// Tells a player what they can do now. Its last line begins with "> ".
+// Tells a player what they can do now, in lines that begin with "> ".
 pub fn prompt(republic: Republic, secret: Secret, id: Id) -> Text {
   speaker = republic.speaker()
   match republic.phase {
@@ -55,7 +55,7 @@ pub fn prompt(republic: Republic, secret: Secret, id: Id) -> Text {
       "\n{seat_choices(republic, secret, id)}{gazette.outlook(republic)}{open_offers(republic, id)}"
         + "> Bargain with \"offer NAME [BISCUITS]\", \"eat\" from your pocket, or say \"ready\".\n"
     }
-    :over(_) => "> Type \"start\" to found another republic.\n"
+    :over(_) => ""
   }
 }
 

@@ -1,0 +1,159 @@
+// A game with its players. Bots move for whoever isn't a person, and the people are kept informed.
+import arrays
+import ./assembly { Motion }
+import ./bot
+import ./briefing
+import ./crew { Id, crew_size, everyone }
+import ./game { Event, Game, Move }
+import ./gazette
+import ./news
+import ./refusal { Refusal }
+
+const bot_names: [Str; crew_size] = ["Barnacle", "Kipper", "Gull", "Marlin", "Whelk"]
+
+pub data Post { to: Id, text: Text }
+
+// Something that a player can ask to see.
+pub type View = boat | laws | hand | trial(cards: List<Int>)
+
+pub type Voyage {
+  game: Game,
+  is_person: [Bool; crew_size],
+  has_offered: [Bool; crew_size] = [false; crew_size],  // today
+  needs_prompt: [Bool; crew_size] = [true; crew_size],
+  posts: List<Post> = [],
+}
+
+// The people get the first ids, in this order.
+pub fn Voyage.new(people: [Text], seed: i128) -> Voyage {
+  require 1 <= people.size <= crew_size
+
+  bots = bot_names.filter(name => not people.any(person => person.equals_no_case_ascii(name)))
+  names = arrays.map(everyone, id => if id < people.size {
+    Text(people[id])
+  } else {
+    Text(bots[id - people.size])
+  })
+
+  var voyage = Voyage {
+    game: Game(names, seed),
+    is_person: arrays.map(everyone, id => id < people.size),
+  }
+
+  republic = voyage.game.republic
+  voyage.tell_everyone("\nThe rowboat declares its independence!\n{gazette.law_book(republic)}")
+  for id in everyone { voyage.tell(id, briefing.ambition(voyage.game.secret(id))) }
+  voyage.announce_morning()
+  voyage.carry_on()
+  voyage
+}
+
+pub fn Voyage.is_over(self) -> Bool { @game.republic.phase is :over(_) }
+
+// Returns what the people have yet to be sent, oldest first.
+pub fn Voyage.take_posts(edit self) -> List<Post> { replace(edit @posts, []) }
+
+pub fn Voyage.citizen_named(self, name: Str) -> Id? {
+  everyone.first_where(id => @game.republic.names[id].equals_no_case_ascii(name))
+}
+
+pub fn Voyage.play(edit self, id: Id, move: Move) fails Refusal {
+  @announce(@game.act(id, move))
+  @carry_on()
+}
+
+pub fn Voyage.show(self, id: Id, view: View) -> Text fails Refusal {
+  republic = @game.republic
+  secret = @game.secret(id)
+  match view {
+    :boat => gazette.situation(republic) + gazette.forecast(republic) + @status(id)
+    :laws => gazette.law_book(republic)
+    :hand => briefing.ambition(secret) + briefing.hand(secret)
+    :trial(cards) => {
+      motion = Motion.enact(secret.hand.compose(cards))
+      "You could move {news.wording(motion)}.\n{news.preview(republic, motion, id)}"
+    }
+  }
+}
+
+fn Voyage.status(self, id: Id) -> Text {
+  republic = @game.republic
+  floor = if republic.phase is :voting(motion) {
+    news.report(republic, :proposed(motion))
+  } else {
+    ""
+  }
+
+  awaited = everyone.filter(each => @game.is_waiting_for(each)).map(each => republic.names[each])
+  "{floor}Waiting for: {awaited.join(", ")}.\n{briefing.prompt(republic, @game.secret(id), id)}"
+}
+
+// Hands a citizen over to a bot, or back to a person.
+pub fn Voyage.set_person(edit self, id: Id, is_person: Bool) {
+  @is_person[id] = is_person
+  @carry_on()
+}
+
+// Plays on until a person has to act. With no people aboard, the voyage stands still.
+fn Voyage.carry_on(edit self) {
+  while @is_person.has(true) and not @is_over() {
+    if @next_bot_move() is some((id, move)) {
+      @announce(@game.act(id, move) catch refusal { panic("a bot was refused: {refusal.name}") })
+    } else if everyone.any(id => @game.is_waiting_for(id)) {
+      break
+    } else {
+      @announce(@game.close_phase())
+    }
+  }
+
+  for id in everyone {
+    if replace(edit @needs_prompt[id], false) and @is_person[id] {
+      @tell(id, briefing.prompt(@game.republic, @game.secret(id), id))
+    }
+  }
+}
+
+fn Voyage.next_bot_move(self) -> (Id, Move)? {
+  republic = @game.republic
+  if republic.market.offers.first_where(each => not @is_person[each.to]) is some(offer) {
+    return (offer.to, bot.answer(republic, @game.secret(offer.to), offer))
+  }
+
+  id = try everyone.first_where(each => not @is_person[each] and @game.is_waiting_for(each))
+  (id, bot.move(republic, @game.secret(id), id, @has_offered[id]))
+}
+
+fn Voyage.announce(edit self, event: Event) {
+  // Bots never keep anyone waiting, so it's no news that one has finished.
+  if event is :voted(id) | :readied(id) and not @is_person[id] { return }
+
+  @tell_everyone(news.report(@game.republic, event))
+  match event {
+    :proposed(_) | :passed | :counted(_, _) | :swapped(_) | :ate(_) =>
+      @needs_prompt = [true; crew_size]
+    :offered(offer) => {
+      @has_offered[offer.from] = true
+      @needs_prompt[offer.to] = true
+    }
+    :lived(_) => if @is_over() {
+      @tell_everyone(briefing.finale(@game))
+    } else {
+      @announce_morning()
+    }
+    :voted(_) | :readied(_) | :canceled(_, _) => {}
+  }
+}
+
+fn Voyage.announce_morning(edit self) {
+  @tell_everyone("\n{gazette.situation(@game.republic)}{gazette.forecast(@game.republic)}")
+  @has_offered = [false; crew_size]
+  @needs_prompt = [true; crew_size]
+}
+
+fn Voyage.tell_everyone(edit self, text: Str) {
+  for id in everyone { @tell(id, text) }
+}
+
+fn Voyage.tell(edit self, id: Id, text: Str) {
+  if @is_person[id] { @posts.push(Post { to: id, text }) }
+}

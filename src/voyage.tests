@@ -1,0 +1,84 @@
+import ./ambition { Ambition }
+
+fn Voyage.heard_by(edit self, id: Id) -> Text {
+  @take_posts().filter(post => post.to == id).map(post => post.text).join("")
+}
+
+// Makes the least eventful move for a person whom the game is waiting for.
+fn Voyage.play_along(edit self) {
+  id = everyone.first_where(each => @game.is_waiting_for(each)) else panic("the game is stuck")
+  expect @is_person[id]
+  move: Move = match @game.republic.phase {
+    :proposing => :propose([3, 7])
+    :voting(_) => :vote(:aye)
+    :bargaining | :over(_) => :ready
+  }
+
+  @play(id, move)
+}
+
+test "bots fill the empty seats, under names that nobody has" {
+  expect Voyage(["kipper", "Ann"], 1).game.republic.names
+    == ["kipper", "Ann", "Barnacle", "Gull", "Marlin"]
+}
+
+test "each person hears their own ambition and no other, until the finale" {
+  var voyage = Voyage(["Ann", "Bob", "Cy"], each(0..6))
+  while not voyage.is_over() {
+    var posts = voyage.take_posts()
+    for view in [View.boat, View.laws, View.hand] {
+      posts.push(Post { to: 1, text: voyage.show(1, view) })
+    }
+
+    for post in posts {
+      secret = voyage.game.secret(post.to)
+      expect post.to < 3
+      expect Ambition.all.all(
+        other => other == secret.ambition or not post.text.contains(other.title)
+      )
+      if post.text.contains("YOUR CARDS") { expect post.text.contains(briefing.hand(secret)) }
+    }
+
+    voyage.play_along()
+  }
+
+  expect voyage.heard_by(2).contains(voyage.game.secret(0).ambition.title)
+}
+
+test "a bot moves for someone who leaves, and an empty boat stands still" {
+  var voyage = Voyage(["Ann", "Bob"], 1)
+  voyage.set_person(0, false)
+  expect voyage.heard_by(1).contains("Ann moves ")
+
+  before = voyage.game.republic
+  voyage.set_person(1, false)
+  expect voyage.game.republic == before
+}
+
+test "a bot answers an offer at once" {
+  var voyage = Voyage(["Ann"], 1)
+  voyage.play(0, :pass)
+  voyage.play(0, :offer(4, 0))
+  expect voyage.game.republic.market.offers.all(offer => offer.to == 0)
+}
+
+type Step = move(Move) | show(View) | set_person(Bool) | play_along
+
+test "whatever people do, the game waits only for a person" (seed: Int, steps: List<(Id, Step)>) {
+  var voyage = Voyage(["Ann", "Bob", "Cy", "Di", "Ed"], seed)
+  for (id, step) in steps {
+    match step {
+      :move(move) => if voyage.is_person[id] {
+        voyage.play(id, move) catch _ {}
+      }
+      :show(view) => _ = voyage.show(id, view) catch _ { continue }
+      :set_person(is_person) => voyage.set_person(id, is_person)
+      :play_along => if voyage.is_person.has(true) { voyage.play_along() }
+    }
+
+    if voyage.is_over() { return }
+    awaited = everyone.filter(each => voyage.game.is_waiting_for(each))
+    expect not awaited.is_empty()
+    expect awaited.all(each => voyage.is_person[each]) or not voyage.is_person.has(true)
+  }
+}
