@@ -1,5 +1,7 @@
 // Reads a player's line as a command.
+import ./game { Move }
 import ./refusal { Refusal }
+import ./voyage { View }
 
 // Everyone sees a name, so it mustn't be able to pass for a number or for the server's words.
 pub type Name = Text where is_name(it)
@@ -10,7 +12,10 @@ fn is_name(word: Str) -> Bool {
     and word.bytes.all(byte => byte.is_letter() or byte.is_digit())
 }
 
-pub type Command = nothing | help | quit | join(boat: Name, name: Name) | say(Text)
+pub type Command = nothing | help | rules | quit | join(boat: Name, name: Name) | aboard(Request)
+
+// What only someone in a boat can ask for. An offer names its recipient, whom the voyage looks up.
+pub type Request = say(Text) | start | show(View) | play(Move) | offer(to: Name, price: Size)
 
 pub fn parse(line: [u8]) -> Command fails Refusal {
   text = (line.utf8() else fail Refusal.unprintable).replace("\t", " ")
@@ -23,17 +28,51 @@ pub fn parse(line: [u8]) -> Command fails Refusal {
   match (verb.lower_ascii()[..], tail.words().list()[..]) {
     ("", []) => :nothing
     ("help", []) => :help
+    ("rules", []) => :rules
     ("quit", []) => :quit
     ("join", [boat, name]) => :join(parse_name(boat.lower_ascii()), parse_name(name))
-    ("say", [_, ..]) => :say(tail)
+    ("say", [_, ..]) => :aboard(:say(tail))
+    (other, words) => :aboard(parse_request(other, words))
+  }
+}
+
+fn parse_request(verb: Str, words: [Str]) -> Request fails Refusal {
+  match (verb, words) {
+    ("start", []) => :start
+    ("boat", []) => :show(:boat)
+    ("laws", []) => :show(:laws)
+    ("hand", []) => :show(:hand)
+    ("try", _) => :show(:trial(words.map(word => parse_number(word))))
+    ("propose", _) => :play(:propose(words.map(word => parse_number(word))))
+    ("repeal", [law]) => :play(:repeal(parse_number(law.trim_prefix("#"))))
+    ("pass", []) => :play(:pass)
+    ("aye", []) => :play(:vote(:aye))
+    ("nay", []) => :play(:vote(:nay))
+    ("abstain", []) => :play(:vote(:abstain))
+    ("offer", [name]) => :offer(parse_name(name), 0)
+    ("offer", [name, price]) => :offer(parse_name(name), parse_number(price))
+    ("accept", [offer]) => :play(:accept(parse_number(offer)))
+    ("decline" | "withdraw", [offer]) => :play(:cancel(parse_number(offer)))
+    ("eat", []) => :play(:eat)
+    ("ready", []) => :play(:ready)
     else => fail Refusal.unknown_command
   }
+}
+
+fn parse_number(word: Str) -> Size {
+  number = word.to_int() else fail Refusal.bad_number
+  Size.of(number) else fail Refusal.bad_number
 }
 
 fn parse_name(word: Str) -> Name { Name.of(word) else fail Refusal.bad_name }
 
 expect parse("  JOIN  Dory\tAnn ") == :join("dory", "Ann")
-expect parse("say  two  words ") == :say("two  words")
+expect parse("say  two  words ") == :aboard(:say("two  words"))
+expect parse("propose 1 3 7") == :aboard(:play(:propose([1, 3, 7])))
+expect parse("repeal #2") == :aboard(:play(:repeal(2)))
+expect parse("offer Bob") == :aboard(:offer("Bob", 0))
+expect parse("offer Bob -1") fails :bad_number
+expect parse("accept 99999999999999999999") fails :bad_number
 expect parse("join dory 4nn") fails :bad_name
 expect parse("join dory Bartholomew13") fails :bad_name
 expect parse("say \rBob says: aye") fails :unprintable

@@ -2,9 +2,9 @@
 // runs on a draft, so if it's refused or panics, the state stays as it was.
 import shared_state { SharedState, Table, Tx, Visitor }
 import tasks
-import ./command { Name }
+import ./command { Name, Request }
 import ./refusal { Refusal }
-import ./room { Room, SessionId }
+import ./room { HouseRules, Room, SessionId }
 
 const max_rooms = 2000
 const max_outbox_size = 256 << 10  // A client that falls further behind than this is disconnected.
@@ -18,6 +18,7 @@ data Session { boat: Name? = none, outbox: Outbox = Outbox {} }
 pub shared port Shared = SharedState<Harbor>
 
 pub type Harbor {
+  house_rules: HouseRules,
   rooms: Table<Text, Room> = Table(),
   sessions: Table<SessionId, Session> = Table(),
   next_session: SessionId = 0,
@@ -28,7 +29,9 @@ fn Harbor.visit_tables(edit self, edit visitor: Visitor) {
   @sessions.visit(edit visitor)
 }
 
-pub fn new() -> SharedState<Harbor> { shared_state.new(Harbor {}, Harbor.visit_tables) }
+pub fn new(house_rules: HouseRules) -> SharedState<Harbor> {
+  shared_state.new(Harbor { house_rules }, Harbor.visit_tables)
+}
 
 // Is woken when something is added to this session's outbox.
 pub fn output_signal(session: SessionId) -> tasks.Notify { output_added.derive(session) }
@@ -54,14 +57,14 @@ pub fn Harbor.join(edit self, edit tx: Tx, session: SessionId, boat: Name, name:
   if @sessions.at(session).boat is not none { fail Refusal.already_aboard }
   if @rooms.size() >= max_rooms and not @rooms.has(boat) { fail Refusal.harbor_full }
 
-  @rooms.get_or_insert(boat, Room(boat)).join(session, name)
+  @rooms.get_or_insert(boat, Room(boat, @house_rules)).join(session, name)
   @sessions.at_to_edit(session).boat = boat
   @deliver(edit tx, boat)
 }
 
-pub fn Harbor.say(edit self, edit tx: Tx, session: SessionId, words: Str) fails Refusal {
+pub fn Harbor.request(edit self, edit tx: Tx, session: SessionId, request: Request) fails Refusal {
   boat = @sessions.at(session).boat else fail Refusal.not_aboard
-  @rooms.at_to_edit(boat).say(session, words)
+  @rooms.at_to_edit(boat).request(session, request)
   @deliver(edit tx, boat)
 }
 

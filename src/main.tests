@@ -4,7 +4,7 @@ import tasks
 import server/scenarios { checkpoint, close, send_sigterm, write_bytes }
 
 fn with_server(scenario: fn()) {
-  scenarios.run(main, settings: ["--listen", "127.0.0.1:8090"], scenario)
+  scenarios.run(main, settings: ["--listen", "127.0.0.1:8090", "--seed", "1"], scenario)
 }
 
 // Sends text on the named connection, which stays open, and returns what arrives within a second.
@@ -72,5 +72,70 @@ test "a shutdown doesn't wait for an idle client" with scenarios {
     expect since.exit_codes() == [0]
     elapsed_ms = checkpoint().at - since.at
     expect elapsed_ms < 1000
+  })
+}
+
+const five: [Str; 5] = ["Ann", "Bob", "Cy", "Di", "Ed"]
+
+fn set_sail(names: [Str]) {
+  board("dory", names)
+  expect send(names[0], "start\n").contains("=== DAY 1 OF 15 ===")
+  for name in names { _ = receive(name) }
+}
+
+test "five people pass a law, trade seats and get a decree" with scenarios {
+  with_server(() => {
+    set_sail(five)
+    expect send("late", "join dory Flo\n").ends_with("! That boat has already set sail.\n")
+    expect send("Bob", "pass\n") == "! It isn't your turn to propose.\n"
+    expect send("Ann", "propose 3 7\n").contains("Ann moves that ")
+    for name in ["Bob", "Cy", "Di"] { _ = send(name, "aye\n") }
+    expect send("Ed", "nay\n").contains("CARRIED, 4 to 1. It becomes act #4.")
+
+    _ = send("Ed", "offer bob 2\n")
+    expect send("Bob", "accept 1\n").contains("Bob accepts offer 1, and moves to seat 5.")
+    for name in five[1..] { _ = send(name, "ready\n") }
+    decree = send("Ann", "ready\n")
+    expect decree.contains("Bob, in seat 5\n")
+    expect decree.contains("=== DAY 2 OF 15 ===")
+  })
+}
+
+test "one person plays to the end with bots, and can start again" with scenarios {
+  with_server(() => {
+    set_sail(["Ann"])
+    var heard = ""
+    for _ in 0..15 { heard.add(send("Ann", "pass\naye\nready\n")) }
+    expect heard.contains("> Type \"start\" to found another republic.")
+    expect send("Ann", "start\n").contains("=== DAY 1 OF 15 ===")
+  })
+}
+
+test "when several accept offers for each other's seats at once, one swap happens" with scenarios {
+  with_server(() => {
+    set_sail(five)
+    _ = send("Ann", "pass\noffer Bob\n")
+    _ = send("Bob", "offer Cy\n")
+    _ = send("Cy", "offer Ann\n")
+    takers = ["Bob", "Cy", "Ann"]
+    _ = simulate(only: [], () => tasks.map_index(3, i => send(takers[i], "accept {i + 1}\n")))
+    expect receive("Ed").count(" accepts offer ") == 1
+  })
+}
+
+test "votes that arrive at once are all counted, once" with scenarios {
+  with_server(() => {
+    set_sail(five)
+    _ = send("Ann", "repeal 2\n")
+    _ = simulate(only: [], () => tasks.map_index(4, i => send(five[i + 1], "aye\naye\n")))
+    expect receive("Ann").count("CARRIED, 5 to 0. Law #2 goes overboard.") == 1
+  })
+}
+
+test "a bot takes over from someone who disconnects" with scenarios {
+  with_server(() => {
+    set_sail(["Ann", "Bob"])
+    close("Ann")
+    expect receive("Bob").starts_with("Ann stares out to sea. A bot takes over.\n\nAnn moves ")
   })
 }

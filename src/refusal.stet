@@ -20,4 +20,8 @@ pub table Refusal | message: Str {
   no_vote_open    | "There's nothing to vote on just now."
   not_bargaining  | "That has to wait for the bargaining, after the vote."
   not_hungry      | "You aren't hungry."
+  bad_number      | "That should be a number, such as 2."
+  already_sailed  | "That boat has already set sail."
+  not_sailing     | "The voyage hasn't begun. Try: start"
+  no_such_citizen | "Nobody in the boat has that name."
 }

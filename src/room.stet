@@ -1,47 +1,104 @@
-// The people in one boat, and what each of them is told.
-import ./command { Name }
+// The people in one boat, before, during and between their voyages.
+import ./command { Name, Request }
+import ./crew { Id, crew_size }
 import ./refusal { Refusal }
-
-const max_members = 5
+import ./voyage { Voyage }
 
 pub type SessionId = Int
 
 pub data Letter { to: SessionId, text: Text }
 
-data Member { name: Name, session: SessionId }
+// The server's settings, which are the same for every boat.
+pub data HouseRules { seed: Int? }
 
-pub type Room { name: Name, members: List<Member> = [], mail: List<Letter> = [] }
+// A member who leaves during a voyage keeps their place, with no session.
+data Member { name: Name, session: SessionId? }
 
-pub fn Room.new(name: Name) -> Room { Room { name } }
+// During a voyage, a member's position in `members` is their citizen's Id.
+pub type Room {
+  name: Name,
+  house_rules: HouseRules,
+  members: List<Member> = [],
+  voyage: Voyage? = none,
+  mail: List<Letter> = [],
+}
 
-pub fn Room.is_empty(self) -> Bool { @members.is_empty() }
+pub fn Room.new(name: Name, house_rules: HouseRules) -> Room { Room { name, house_rules } }
+
+pub fn Room.is_empty(self) -> Bool { @members.all(member => member.session is none) }
 
 // Returns what the members have yet to be sent, oldest first.
 pub fn Room.take_mail(edit self) -> List<Letter> { replace(edit @mail, []) }
 
 pub fn Room.join(edit self, session: SessionId, name: Name) fails Refusal {
-  if @members.size >= max_members { fail Refusal.boat_full }
+  if @voyage is not none { fail Refusal.already_sailed }
+  if @members.size >= crew_size { fail Refusal.boat_full }
   if @members.any(member => member.name.equals_no_case_ascii(name)) { fail Refusal.name_taken }
 
   @members.push(Member { name, session })
-  names = @members.map(member => Text(member.name)).join(", ")
-  @tell_everyone("{name} climbs into the boat {@name}. Aboard: {names}.\n")
+  @tell_everyone("{name} climbs into the boat {@name}. Aboard: {@names().join(", ")}.\n")
+  @tell(session, "> Type \"start\" when everyone is here. Bots take the empty seats.\n")
 }
 
 pub fn Room.leave(edit self, session: SessionId) {
-  member = @members.remove(@member_at(session))
-  @tell_everyone("{member.name} swims off.\n")
+  id = @id_of(session)
+  name = @members[id].name
+  if edit @voyage is some(under_way) {
+    @members[id].session = none
+    under_way.set_person(id, false)
+    @tell_everyone("{name} stares out to sea. A bot takes over.\n")
+    @relay()
+  } else {
+    _ = @members.remove(id)
+    @tell_everyone("{name} swims off.\n")
+  }
 }
 
-pub fn Room.say(edit self, session: SessionId, words: Str) {
-  @tell_everyone("{@members[@member_at(session)].name} says: {words}\n")
+pub fn Room.request(edit self, session: SessionId, request: Request) fails Refusal {
+  id = @id_of(session)
+  match request {
+    :say(words) => @tell_everyone("{@members[id].name} says: {words}\n")
+    :start => {
+      if @voyage is not none { fail Refusal.already_sailed }
+      @voyage = Voyage(@names(), @house_rules.seed else Random.below(Int.max_value()))
+    }
+    :show(view) => @tell(session, @under_way().show(id, view))
+    :play(move) => @under_way().play(id, move)
+    :offer(name, price) => {
+      to = @under_way().citizen_named(name) else fail Refusal.no_such_citizen
+      @under_way().play(id, :offer(to, price))
+    }
+  }
+
+  @relay()
 }
 
-fn Room.member_at(self, session: SessionId) -> Size {
+fn Room.under_way(self) -> edit Voyage fails Refusal { @voyage else fail Refusal.not_sailing }
+
+// Passes on what the voyage has to say, and goes back to the dock if it's over.
+fn Room.relay(edit self) {
+  edit under_way = @voyage else return
+  is_over = under_way.is_over()
+  for post in under_way.take_posts() {
+    if @members[post.to].session is some(session) { @tell(session, post.text) }
+  }
+
+  if is_over {
+    @voyage = none
+    @members.retain(member => member.session is not none)
+    @tell_everyone("> Type \"start\" to found another republic.\n")
+  }
+}
+
+fn Room.names(self) -> List<Text> { @members.map(member => Text(member.name)) }
+
+fn Room.id_of(self, session: SessionId) -> Id {
   @members.find_where(member => member.session == session)
     else panic("the harbor only passes on the sessions of this room's members")
 }
 
 fn Room.tell_everyone(edit self, text: Str) {
-  for member in @members { @mail.push(Letter { to: member.session, text }) }
+  for session in @members.filter_map(member => member.session) { @tell(session, text) }
 }
+
+fn Room.tell(edit self, session: SessionId, text: Str) { @mail.push(Letter { to: session, text }) }

@@ -76,9 +76,10 @@ fn obey(edit state: Harbor, edit tx: Tx, session: SessionId, parsed: Command) {
   match parsed {
     :nothing => {}
     :help => state.tell(edit tx, session, manual.help)
+    :rules => state.tell(edit tx, session, manual.rules)
     :quit => state.dismiss(edit tx, session, "Farewell.\n")
     :join(boat, name) => state.join(edit tx, session, boat, name)
-    :say(words) => state.say(edit tx, session, words)
+    :aboard(request) => state.request(edit tx, session, request)
   }
 }
 
