@@ -1,8 +1,8 @@
 // Plays a citizen whom no person is playing. A bot sees just what a person in its place would.
 import ./ambition { Ambition, score }
-import ./assembly { votes }
+import ./assembly { Ballot, Motion, votes }
 import ./boat { Boat, sinks_at }
-import ./court { Law }
+import ./court { Law, Rank }
 import ./crew { Id, crew_size, everyone }
 import ./decree { Decree }
 import ./game { Move, Republic, Secret }
@@ -16,14 +16,7 @@ const max_bribe = 2
 pub fn move(republic: Republic, secret: Secret, id: Id, has_offered: Bool) -> Move {
   match republic.phase {
     :proposing => best_motion(republic, secret, id)
-    :voting(motion) => {
-      amended = republic.book.amended(motion, :bylaw, republic.speaker())
-      before = worth(republic.boat, republic.book.laws, secret.ambition, id)
-      gain = worth(republic.boat, amended, secret.ambition, id) - before
-      :vote(
-        if gain >= grudge((republic.speaker() - id).floor_mod(crew_size)) { :aye } else { :nay }
-      )
-    }
+    :voting(motion) => :vote(ballot(republic, secret.ambition, id, motion))
     :bargaining => if has_offered {
       :ready
     } else {
@@ -31,6 +24,16 @@ pub fn move(republic: Republic, secret: Secret, id: Id, has_offered: Bool) -> Mo
     }
     :over(_) => panic("the game waits for nobody once it's over")
   }
+}
+
+// The bot's own hand may raise the law's rank, so it weighs the motion at every rank.
+fn ballot(republic: Republic, ambition: Ambition, id: Id, motion: Motion) -> Ballot {
+  speaker = republic.speaker()
+  total = Rank.all.sum(
+    rank => worth(republic.boat, republic.book.amended(motion, rank, speaker), ambition, id)
+  )
+  gain = total / Rank.all.size - worth(republic.boat, republic.book.laws, ambition, id)
+  if gain >= grudge((speaker - id).floor_mod(crew_size)) { :aye } else { :nay }
 }
 
 // Returns what a motion has to be worth to win the bot's vote. Each bot indulges the two speakers

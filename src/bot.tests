@@ -1,5 +1,5 @@
-import ./court { Rank }
 import ./game { Event, Game }
+import ./phrase { Phrase }
 
 // Plays a voyage with five bots. Any move that the game refuses fails the test.
 fn play(seed: Int) -> (Game, List<Event>) {
@@ -45,4 +45,11 @@ test "a bot gives up its seat only for one that suits its ambition" {
   offer = Offer { number: 1, from: 2, to: 4, from_seat: 3, to_seat: 5, price: 2 }
   expect answer(game.republic, martyr, offer) == :cancel(1)
   expect answer(game.republic, athlete, offer) == :accept(1)
+}
+
+test "a bot opposes a law that's harmless as a bylaw, but would sink the boat as an act" {
+  var republic = Republic { names: ["Ann", "Bob", "Cy", "Di", "Ed"] }
+  _ = republic.boat.live_day([], :calm)
+  motion: Motion = :enact(Phrase { who: :everyone, what: :must(:nap) })
+  expect ballot(republic, :athlete, each(2, 3), motion) == :nay
 }

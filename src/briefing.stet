@@ -1,11 +1,11 @@
 // Prints what's for one player's eyes, and the finale, in which every secret comes out.
 import ./ambition { score }
-import ./boat { Fate }
+import ./boat { Boat, Fate }
 import ./crew { Id, bow_to_stern, everyone }
 import ./game { Game, Republic, Secret }
 import ./gazette
 import ./hand { Card }
-import ./news
+import ./phrase { biscuits }
 
 pub fn ambition(secret: Secret) -> Text {
   "You are secretly the {secret.ambition.title}: {secret.ambition.wish}. You have {secret.glory}.\n"
@@ -52,7 +52,7 @@ pub fn prompt(republic: Republic, secret: Secret, id: Id) -> Text {
     :voting(_) if id == speaker => "> The others are voting on your motion.\n"
     :voting(_) => "> Vote \"aye\", \"nay\" or \"abstain\".\n"
     :bargaining => {
-      "\n{seat_choices(republic, secret, id)}{gazette.outlook(republic)}{open_offers(republic, id)}"
+      "\n{seat_choices(republic, secret, id)}{gazette.outlook(republic)}{open_offers(republic, secret, id)}"
         + "> Bargain with \"offer NAME [BISCUITS]\", \"eat\" from your pocket, or say \"ready\".\n"
     }
     :over(_) => ""
@@ -60,31 +60,36 @@ pub fn prompt(republic: Republic, secret: Secret, id: Id) -> Text {
 }
 
 fn seat_choices(republic: Republic, secret: Secret, id: Id) -> Text {
-  rows = bow_to_stern(republic.boat.crew).map(other => {
+  rows: List<List<Text>> = bow_to_stern(republic.boat.crew).map(other => {
     var boat = copy republic.boat
     if other != id { boat.swap_seats(id, other, 0) }
-    (_, day) = boat.foresee(republic.book.laws)
-    glory = secret.ambition.glory(day.decree, id)
-    row: List<Text> = [
-      "{boat.crew[id].seat}",
-      if other == id { "yours" } else { "{republic.names[other]}'s" },
-      gazette.lot(day.decree, id),
-      if glory == 0 { "" } else { "+{glory} glory" },
-    ]
-    row
+    owner = if other == id { "yours" } else { "{republic.names[other]}'s" }
+    ["{boat.crew[id].seat}", owner, prospects(boat, republic, secret, id)]
   })
 
   pocket = republic.boat.crew[id].pocket
   "What each seat would bring you tonight (you have {pocket} in your pocket):\n{gazette.columns(rows)}"
 }
 
-fn open_offers(republic: Republic, id: Id) -> Text {
-  republic.market.offers
-    .filter(offer => offer.to == id)
-    .map(offer => {
-      "> {news.terms(republic, offer)} \"accept {offer.number}\" or \"decline {offer.number}\".\n"
-    })
-    .join("")
+// The price can change who's richest or poorest, so an offer may differ from the seat alone.
+fn open_offers(republic: Republic, secret: Secret, id: Id) -> Text {
+  var text = ""
+  for offer in republic.market.offers.filter(each => each.to == id) {
+    var boat = copy republic.boat
+    boat.swap_seats(offer.from, id, offer.price)
+    text.add(
+      "> \"accept {offer.number}\" for {republic.names[offer.from]}'s seat and {biscuits(offer.price)}."
+    )
+    text.add(" Tonight: {prospects(boat, republic, secret, id)}.\n")
+  }
+
+  text
+}
+
+fn prospects(boat: Boat, republic: Republic, secret: Secret, id: Id) -> Text {
+  (_, day) = boat.foresee(republic.book.laws)
+  glory = secret.ambition.glory(day.decree, id)
+  "{gazette.lot(day.decree, id)}{if glory == 0 { "" } else { ", {glory} glory" }}"
 }
 
 table ending(fate: Fate) -> Str {

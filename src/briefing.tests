@@ -1,3 +1,5 @@
+import ./phrase { Phrase }
+
 fn new_game() -> Game { Game(["Ann", "Bob", "Cy", "Di", "Ed"], 1) }
 
 test "only the speaker is shown cards" {
@@ -17,11 +19,23 @@ test "a bargainer sees what each seat is worth, and the offers made to them" {
       2  Bob's  no duty, 1 biscuit
       3  Cy's   row, 1 biscuit
       4  Di's   row, 1 biscuit
-      5  Ed's   bail, 1 biscuit     +2 glory
+      5  Ed's   bail, 1 biscuit, 2 glory
       That makes 4 miles, water level, 5 served, 0 netted.
-    > Offer 1: Cy offers seat 3 and 1 biscuit for Ann's seat 1. "accept 1" or "decline 1".
+    > "accept 1" for Cy's seat and 1 biscuit. Tonight: row, 1 biscuit.
     > Bargain with "offer NAME [BISCUITS]", "eat" from your pocket, or say "ready".
     """
+}
+
+test "an offer's forecast counts its price" {
+  var game = new_game()
+  _ = game.act(0, :pass)
+  _ = game.act(1, :offer(0, 1))
+  var republic = copy game.republic
+  feast = Phrase { who: :richest, what: :ration(3) }
+  _ = republic.book.put_to_vote(:enact(feast), 0, republic.boat.crew, [:aye; 5])
+  text = prompt(republic, Secret { ..game.secret(0), ambition: :martyr }, 0)
+  expect text.contains("2  Bob's  no duty, 1 biscuit\n")
+  expect text.contains("Bob's seat and 1 biscuit. Tonight: no duty, 3 biscuits.")
 }
 
 test "the finale reveals every ambition, and a sunk boat has no winner" {

@@ -38,7 +38,7 @@ pub fn wording(motion: Motion) -> Text {
   }
 }
 
-pub fn terms(republic: Republic, offer: Offer) -> Text {
+fn terms(republic: Republic, offer: Offer) -> Text {
   sweetener = if offer.price == 0 { "" } else { " and {biscuits(offer.price)}" }
   "Offer {offer.number}: {republic.names[offer.from]} offers seat {offer.from_seat}{sweetener}"
     + " for {republic.names[offer.to]}'s seat {offer.to_seat}."
