@@ -68,6 +68,31 @@ pub fn Harbor.request(edit self, edit tx: Tx, session: SessionId, request: Reque
   @deliver(edit tx, boat)
 }
 
+// Runs until the server stops. A panic in one boat leaves the others' clocks running.
+pub fn keep_time() {
+  while tasks.sleep(1s) is :woke {
+    now = Clock.monotonic()
+    for boat in shared_state.read(
+      Shared,
+      state => state.rooms.keys_where((_, each) => each.is_overdue(now)),
+    ) {
+      tasks.isolated(
+        () => shared_state.change(Shared, (state, tx) => state.call_time(edit tx, boat, now))
+      ) catch why {
+        Log.line("couldn't call time in boat {boat}: {why}")
+      }
+    }
+  }
+}
+
+fn Harbor.call_time(edit self, edit tx: Tx, boat: Str, now: MonotonicTime) {
+  // The players may have moved on, or left, since the boat was found to be overdue.
+  edit found = @rooms.get_to_edit(boat) else return
+  if not found.is_overdue(now) { return }
+  found.call_time()
+  @deliver(edit tx, boat)
+}
+
 pub fn Harbor.has_output(self, session: SessionId) -> Bool {
   not @sessions.at(session).outbox.text.is_empty()
 }

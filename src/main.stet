@@ -1,4 +1,4 @@
-// rowboat --listen HOST:PORT [--seed N]
+// rowboat --listen HOST:PORT [--phase-time 2m] [--seed N]
 //
 // Serves the Republic of the Rowboat to players with line-by-line clients.
 
@@ -10,15 +10,18 @@ import ./harbor { Shared }
 import ./room { HouseRules }
 import ./talk
 
+type PhaseTime = Duration where it >= 1s, "has to be at least 1s"
+
 data Options is cli.Cli {
-  listen: net.Address,  // where players connect
-  seed: Int?,           // deals every voyage the same cards, ambitions and weather
+  listen: net.Address,         // where players connect
+  phase_time: PhaseTime = 2m,  // how long to wait for a proposal, a vote or a round of bargaining
+  seed: Int?,                  // deals every voyage the same cards, ambitions and weather
 }
 
 // The exit code is 2 for a bad option, and 1 for any other failure.
 fn main() {
-  Options { listen: address, seed } = cli.read<Options>("rowboat")
-  with Shared = harbor.new(HouseRules { seed }) {
+  Options { listen: address, phase_time, seed } = cli.read<Options>("rowboat")
+  with Shared = harbor.new(HouseRules { seed, phase_time }) {
     has_listened = listener.serve(
       address.host,
       address.port,
@@ -26,6 +29,7 @@ fn main() {
       port => Console.line("listening on {address.line_with_port(port)}"),
       connection => talk.handle_connection(edit connection),
       talk.send_goodbye,
+      background: harbor.keep_time,
     )
     if not has_listened { tasks.quit(1) }
   }

@@ -1,7 +1,7 @@
 // These tests run the real main on a simulated network and clock, so a wait takes no time and a
 // race can be repeated.
 import tasks
-import server/scenarios { checkpoint, close, send_sigterm, write_bytes }
+import server/scenarios { checkpoint, close, send_sigterm, wait, write_bytes }
 
 fn with_server(scenario: fn()) {
   scenarios.run(main, settings: ["--listen", "127.0.0.1:8090", "--seed", "1"], scenario)
@@ -137,5 +137,35 @@ test "a bot takes over from someone who disconnects" with scenarios {
     set_sail(["Ann", "Bob"])
     close("Ann")
     expect receive("Bob").starts_with("Ann stares out to sea. A bot takes over.\n\nAnn moves ")
+  })
+}
+
+test "the clock ends each phase for those who are silent, and dealing doesn't restart it"
+    with scenarios {
+  with_server(() => {
+    set_sail(["Ann", "Bob"])
+    wait(110s)
+    expect receive("Bob") == ""
+    wait(10s)
+    expect receive("Bob").starts_with("Time is up for Ann.\nAnn proposes nothing today.\n")
+
+    wait(100s)
+    expect send("Bob", "offer Ann\nready\n").contains("Bob is ready.")
+    wait(20s)
+    expect receive("Bob").starts_with("Time is up for Ann.\n\n--- DECREE OF DAY 1 ---")
+
+    _ = send("Bob", "repeal 1\n")
+    wait(121s)
+    expect receive("Bob").contains("ABSTAIN: Ann\n")
+  })
+}
+
+test "someone who's alone has no clock" with scenarios {
+  with_server(() => {
+    set_sail(["Ann", "Bob"])
+    close("Bob")
+    _ = receive("Ann")
+    wait(10m)
+    expect receive("Ann") == ""
   })
 }

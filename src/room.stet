@@ -9,10 +9,13 @@ pub type SessionId = Int
 pub data Letter { to: SessionId, text: Text }
 
 // The server's settings, which are the same for every boat.
-pub data HouseRules { seed: Int? }
+pub data HouseRules { seed: Int?, phase_time: Duration }
 
 // A member who leaves during a voyage keeps their place, with no session.
 data Member { name: Name, session: SessionId? }
+
+// When the phase that follows `phases_ended` others has to end.
+data Deadline { phases_ended: Size, at: MonotonicTime }
 
 // During a voyage, a member's position in `members` is their citizen's Id.
 pub type Room {
@@ -20,6 +23,7 @@ pub type Room {
   house_rules: HouseRules,
   members: List<Member> = [],
   voyage: Voyage? = none,
+  deadline: Deadline? = none,
   mail: List<Letter> = [],
 }
 
@@ -73,6 +77,16 @@ pub fn Room.request(edit self, session: SessionId, request: Request) fails Refus
   @relay()
 }
 
+pub fn Room.is_overdue(self, now: MonotonicTime) -> Bool {
+  @deadline is some(due) and due.at <= now
+}
+
+pub fn Room.call_time(edit self) {
+  edit under_way = @voyage else panic("only a voyage has a deadline")
+  under_way.call_time()
+  @relay()
+}
+
 fn Room.under_way(self) -> edit Voyage fails Refusal { @voyage else fail Refusal.not_sailing }
 
 // Passes on what the voyage has to say, and goes back to the dock if it's over.
@@ -87,6 +101,20 @@ fn Room.relay(edit self) {
     @voyage = none
     @members.retain(member => member.session is not none)
     @tell_everyone("> Type \"start\" to found another republic.\n")
+  }
+
+  @set_clock()
+}
+
+// Someone who plays alone keeps nobody waiting, and so has no deadline.
+fn Room.set_clock(edit self) {
+  has_company = @members.count(member => member.session is not none) >= 2
+  if @voyage?.phases_ended is some(phases_ended) and has_company {
+    if @deadline?.phases_ended == phases_ended { return }
+    @deadline = Deadline { phases_ended, at: Clock.monotonic() + @house_rules.phase_time }
+    @tell_everyone("> ({@house_rules.phase_time} on the clock)\n")
+  } else {
+    @deadline = none
   }
 }
 

@@ -22,6 +22,7 @@ pub type Voyage {
   has_offered: [Bool; crew_size] = [false; crew_size],  // today
   needs_prompt: [Bool; crew_size] = [true; crew_size],
   posts: List<Post> = [],
+  pub readonly phases_ended: Size = 0,
 }
 
 // The people get the first ids, in this order.
@@ -62,6 +63,13 @@ pub fn Voyage.play(edit self, id: Id, move: Move) fails Refusal {
   @carry_on()
 }
 
+// Ends the phase without those who haven't acted.
+pub fn Voyage.call_time(edit self) {
+  @tell_everyone("Time is up for {@awaited()}.\n")
+  @announce(@game.close_phase())
+  @carry_on()
+}
+
 pub fn Voyage.show(self, id: Id, view: View) -> Text fails Refusal {
   republic = @game.republic
   secret = @game.secret(id)
@@ -84,8 +92,11 @@ fn Voyage.status(self, id: Id) -> Text {
     ""
   }
 
-  awaited = everyone.filter(each => @game.is_waiting_for(each)).map(each => republic.names[each])
-  "{floor}Waiting for: {awaited.join(", ")}.\n{briefing.prompt(republic, @game.secret(id), id)}"
+  "{floor}Waiting for: {@awaited()}.\n{briefing.prompt(republic, @game.secret(id), id)}"
+}
+
+fn Voyage.awaited(self) -> Text {
+  everyone.filter(id => @game.is_waiting_for(id)).map(id => @game.republic.names[id]).join(", ")
 }
 
 // Hands a citizen over to a bot, or back to a person.
@@ -128,6 +139,7 @@ fn Voyage.announce(edit self, event: Event) {
   if event is :voted(id) | :readied(id) and not @is_person[id] { return }
 
   @tell_everyone(news.report(@game.republic, event))
+  if event is :proposed(_) | :passed | :counted(_, _) | :lived(_) { @phases_ended += 1 }
   match event {
     :proposed(_) | :passed | :counted(_, _) | :swapped(_) | :ate(_) =>
       @needs_prompt = [true; crew_size]
