@@ -12,7 +12,14 @@ fn is_name(word: Str) -> Bool {
     and word.bytes.all(byte => byte.is_letter() or byte.is_digit())
 }
 
-pub type Command = nothing | help | rules | quit | join(boat: Name, name: Name) | aboard(Request)
+pub type Command =
+  | nothing
+  | help
+  | rules
+  | quit
+  | join(boat: Name, name: Name)
+  | rejoin(boat: Name, ticket: Text)
+  | aboard(Request)
 
 // What only someone in a boat can ask for. An offer names its recipient, whom the voyage looks up.
 pub type Request = say(Text) | start | show(View) | play(Move) | offer(to: Name, price: Size)
@@ -31,6 +38,7 @@ pub fn parse(line: [u8]) -> Command fails Refusal {
     ("rules", []) => :rules
     ("quit", []) => :quit
     ("join", [boat, name]) => :join(parse_name(boat.lower_ascii()), parse_name(name))
+    ("rejoin", [boat, ticket]) => :rejoin(parse_name(boat.lower_ascii()), ticket)
     ("say", [_, ..]) => :aboard(:say(tail))
     (other, words) => :aboard(parse_request(other, words))
   }

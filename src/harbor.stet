@@ -6,7 +6,8 @@ import ./command { Name, Request }
 import ./refusal { Refusal }
 import ./room { HouseRules, Room, SessionId }
 
-const max_rooms = 2000
+const patience = 15m               // how long a deserted voyage is kept
+const crowded_at = 2000            // With this many boats, a new one displaces one that's deserted.
 const max_outbox_size = 256 << 10  // A client that falls further behind than this is disconnected.
 const output_added = tasks.Notify.new()
 
@@ -55,9 +56,31 @@ pub fn Harbor.disconnect(edit self, edit tx: Tx, session: SessionId) {
 pub fn Harbor.join(edit self, edit tx: Tx, session: SessionId, boat: Name, name: Name)
     fails Refusal {
   if @sessions.at(session).boat is not none { fail Refusal.already_aboard }
-  if @rooms.size() >= max_rooms and not @rooms.has(boat) { fail Refusal.harbor_full }
+  if @rooms.size() >= crowded_at and not @rooms.has(boat) { @drop_longest_deserted() }
 
   @rooms.get_or_insert(boat, Room(boat, @house_rules)).join(session, name)
+  @sessions.at_to_edit(session).boat = boat
+  @deliver(edit tx, boat)
+}
+
+// This bounds the deserted boats. The listener's limit on connections bounds the others.
+fn Harbor.drop_longest_deserted(edit self) {
+  deserted = @rooms.keys_where((_, each) => each.deserted_at is not none)
+  boat =
+    deserted.min_by(each => @rooms.at(each).deserted_at else panic("it's deserted")) else return
+  @rooms.remove(boat)
+}
+
+pub fn Harbor.rejoin(edit self, edit tx: Tx, session: SessionId, boat: Name, ticket: Str)
+    fails Refusal {
+  if @sessions.at(session).boat is not none { fail Refusal.already_aboard }
+
+  edit found = @rooms.get_to_edit(boat) else fail Refusal.bad_ticket
+  if found.rejoin(session, ticket) is some(replaced) {
+    @sessions.at_to_edit(replaced).boat = none
+    @dismiss(edit tx, replaced, "You have come back on another connection.\n")
+  }
+
   @sessions.at_to_edit(session).boat = boat
   @deliver(edit tx, boat)
 }
@@ -72,6 +95,7 @@ pub fn Harbor.request(edit self, edit tx: Tx, session: SessionId, request: Reque
 pub fn keep_time() {
   while tasks.sleep(1s) is :woke {
     now = Clock.monotonic()
+    shared_state.change(Shared, (state, _) => state.forget_deserted(now))
     for boat in shared_state.read(
       Shared,
       state => state.rooms.keys_where((_, each) => each.is_overdue(now)),
@@ -83,6 +107,10 @@ pub fn keep_time() {
       }
     }
   }
+}
+
+fn Harbor.forget_deserted(edit self, now: MonotonicTime) {
+  @rooms.retain((_, each) => not (each.deserted_at is some(since) and now - since >= patience))
 }
 
 fn Harbor.call_time(edit self, edit tx: Tx, boat: Str, now: MonotonicTime) {

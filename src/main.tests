@@ -169,3 +169,48 @@ test "someone who's alone has no clock" with scenarios {
     expect receive("Ann") == ""
   })
 }
+
+// Returns the line that the server told the player to come back with.
+fn sail_alone(name: Str) -> Text {
+  reply = send(name, "join dory {name}\nstart\n")
+  rest = reply.cut_text("come back with: ").1 else panic("no ticket was given")
+  "{rest.lines()[0]}\n"
+}
+
+test "a ticket gets a player's place back, and nothing else does" with scenarios {
+  with_server(() => {
+    way_back = sail_alone("Ann")
+    hand = send("Ann", "hand\n")
+    close("Ann")
+    wait(14m)
+
+    expect send("thief", "join dory Ann\n").ends_with("! That boat has already set sail.\n")
+    guess = write_bytes("thief", "rejoin dory {"0".repeat(32)}\nhand\n", 1s)
+    expect guess.bytes() == "! No boat of that name has a place for that ticket.\n"
+    expect guess.is_closed()
+
+    expect send("again", way_back).contains("=== DAY 1 OF 15 ===")
+    wait(5m)
+    expect send("again", "hand\n") == hand
+  })
+}
+
+test "a ticket replaces a connection that's still open, even if two use it at once" with scenarios {
+  with_server(() => {
+    way_back = sail_alone("Ann")
+    _ = simulate(only: [], () => tasks.map_index(2, i => send("again-{i}", way_back)))
+    expect receive("Ann") == "You have come back on another connection.\n"
+    answers = ["again-0", "again-1"].map(each => send(each, "say here\n"))
+    expect answers.count(answer => answer.contains("Ann says: here")) == 1
+  })
+}
+
+test "a deserted voyage is forgotten in the end" with scenarios {
+  with_server(() => {
+    way_back = sail_alone("Ann")
+    close("Ann")
+    wait(16m)
+    expect send("again", way_back).contains("! No boat of that name")
+    board("dory", ["Bob"])
+  })
+}

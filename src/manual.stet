@@ -10,6 +10,7 @@ pub const welcome: Str = """
 
 pub const help: Str = """
   join BOAT NAME         climb into a boat
+  rejoin BOAT TICKET     get your place back, after losing the connection
   start                  set sail, with bots in any empty seats
   boat, laws, hand       see the boat, the law book, or your cards and ambition
   try CARDS              see what a law would do, as in: try 1 3 7

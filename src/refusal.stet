@@ -9,7 +9,7 @@ pub table Refusal | message: Str {
   already_aboard  | "You're already in a boat."
   name_taken      | "Someone in that boat already has that name."
   boat_full       | "That boat already has five castaways."
-  harbor_full     | "The harbor has no room for another boat. Try again later."
+  bad_ticket      | "No boat of that name has a place for that ticket."
   no_such_card    | "You have no card with that number. Try: hand"
   not_a_sentence  | "A law takes one WHO card, one WHAT card, and at most one WHERE card."
   own_seat        | "You already have your own seat."

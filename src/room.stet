@@ -1,4 +1,6 @@
 // The people in one boat, before, during and between their voyages.
+import codec
+import sha256
 import ./command { Name, Request }
 import ./crew { Id, crew_size }
 import ./refusal { Refusal }
@@ -11,8 +13,9 @@ pub data Letter { to: SessionId, text: Text }
 // The server's settings, which are the same for every boat.
 pub data HouseRules { seed: Int?, phase_time: Duration }
 
-// A member who leaves during a voyage keeps their place, with no session.
-data Member { name: Name, session: SessionId? }
+// A member who leaves during a voyage keeps their place, with no session, and can reclaim it with
+// their ticket.
+data Member { name: Name, ticket: Text, session: SessionId? }
 
 // When the phase that follows `phases_ended` others has to end.
 data Deadline { phases_ended: Size, at: MonotonicTime }
@@ -24,12 +27,14 @@ pub type Room {
   members: List<Member> = [],
   voyage: Voyage? = none,
   deadline: Deadline? = none,
+  pub readonly deserted_at: MonotonicTime? = none,  // when the last person left a voyage
   mail: List<Letter> = [],
 }
 
 pub fn Room.new(name: Name, house_rules: HouseRules) -> Room { Room { name, house_rules } }
 
-pub fn Room.is_empty(self) -> Bool { @members.all(member => member.session is none) }
+// Nobody is here, and nobody has a voyage to come back to.
+pub fn Room.is_empty(self) -> Bool { @members.is_empty() }
 
 // Returns what the members have yet to be sent, oldest first.
 pub fn Room.take_mail(edit self) -> List<Letter> { replace(edit @mail, []) }
@@ -39,9 +44,26 @@ pub fn Room.join(edit self, session: SessionId, name: Name) fails Refusal {
   if @members.size >= crew_size { fail Refusal.boat_full }
   if @members.any(member => member.name.equals_no_case_ascii(name)) { fail Refusal.name_taken }
 
-  @members.push(Member { name, session })
+  ticket = codec.hex(Random.bytes(16))
+  @members.push(Member { name, ticket, session })
   @tell_everyone("{name} climbs into the boat {@name}. Aboard: {@names().join(", ")}.\n")
+  @tell(session, "If you're cut off at sea, come back with: rejoin {@name} {ticket}\n")
   @tell(session, "> Type \"start\" when everyone is here. Bots take the empty seats.\n")
+}
+
+// Returns the session that had this place until now, whose connection may have died unnoticed.
+pub fn Room.rejoin(edit self, session: SessionId, ticket: Str) -> SessionId? fails Refusal {
+  id: Id = @members.find_where(member => sha256.constant_time_eq(member.ticket, ticket))
+    else fail Refusal.bad_ticket
+  replaced = replace(edit @members[id].session, session)
+  @deserted_at = none
+  @tell_everyone("{@members[id].name} is back.\n")
+  if edit @voyage is some(under_way) {
+    under_way.welcome_back(id)
+    @relay()
+  }
+
+  replaced
 }
 
 pub fn Room.leave(edit self, session: SessionId) {
@@ -49,7 +71,8 @@ pub fn Room.leave(edit self, session: SessionId) {
   name = @members[id].name
   if edit @voyage is some(under_way) {
     @members[id].session = none
-    under_way.set_person(id, false)
+    under_way.hand_to_bot(id)
+    if @members.all(member => member.session is none) { @deserted_at = Clock.monotonic() }
     @tell_everyone("{name} stares out to sea. A bot takes over.\n")
     @relay()
   } else {

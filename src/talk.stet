@@ -79,12 +79,20 @@ fn obey(edit state: Harbor, edit tx: Tx, session: SessionId, parsed: Command) {
     :rules => state.tell(edit tx, session, manual.rules)
     :quit => state.dismiss(edit tx, session, "Farewell.\n")
     :join(boat, name) => state.join(edit tx, session, boat, name)
+    :rejoin(boat, ticket) => state.rejoin(edit tx, session, boat, ticket)
     :aboard(request) => state.request(edit tx, session, request)
   }
 }
 
 fn refuse(session: SessionId, refusal: Refusal) {
-  shared_state.change(Shared, (state, tx) => state.tell(edit tx, session, "! {refusal.message}\n"))
+  text = "! {refusal.message}\n"
+  shared_state.change(Shared, (state, tx) => {
+    if refusal is :bad_ticket {
+      state.dismiss(edit tx, session, text)
+    } else {
+      state.tell(edit tx, session, text)
+    }
+  })
 }
 
 // The listener calls this whenever a connection ends, unless handle_connection returned normally.

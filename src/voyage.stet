@@ -74,7 +74,7 @@ pub fn Voyage.show(self, id: Id, view: View) -> Text fails Refusal {
   republic = @game.republic
   secret = @game.secret(id)
   match view {
-    :boat => gazette.situation(republic) + gazette.forecast(republic) + @status(id)
+    :boat => @overview(id)
     :laws => gazette.law_book(republic)
     :hand => briefing.ambition(secret) + briefing.hand(secret)
     :trial(cards) => {
@@ -84,24 +84,25 @@ pub fn Voyage.show(self, id: Id, view: View) -> Text fails Refusal {
   }
 }
 
-fn Voyage.status(self, id: Id) -> Text {
+fn Voyage.overview(self, id: Id) -> Text {
   republic = @game.republic
-  floor = if republic.phase is :voting(motion) {
-    news.report(republic, :proposed(motion))
-  } else {
-    ""
-  }
-
-  "{floor}Waiting for: {@awaited()}.\n{briefing.prompt(republic, @game.secret(id), id)}"
+  var text = gazette.situation(republic) + gazette.forecast(republic)
+  if republic.phase is :voting(motion) { text.add(news.report(republic, :proposed(motion))) }
+  "{text}Waiting for: {@awaited()}.\n{briefing.prompt(republic, @game.secret(id), id)}"
 }
 
 fn Voyage.awaited(self) -> Text {
   everyone.filter(id => @game.is_waiting_for(id)).map(id => @game.republic.names[id]).join(", ")
 }
 
-// Hands a citizen over to a bot, or back to a person.
-pub fn Voyage.set_person(edit self, id: Id, is_person: Bool) {
-  @is_person[id] = is_person
+pub fn Voyage.hand_to_bot(edit self, id: Id) {
+  @is_person[id] = false
+  @carry_on()
+}
+
+pub fn Voyage.welcome_back(edit self, id: Id) {
+  @is_person[id] = true
+  @tell(id, briefing.ambition(@game.secret(id)) + @overview(id))
   @carry_on()
 }
 

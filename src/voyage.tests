@@ -47,11 +47,11 @@ test "each person hears their own ambition and no other, until the finale" {
 
 test "a bot moves for someone who leaves, and an empty boat stands still" {
   var voyage = Voyage(["Ann", "Bob"], 1)
-  voyage.set_person(0, false)
+  voyage.hand_to_bot(0)
   expect voyage.heard_by(1).contains("Ann moves ")
 
   before = voyage.game.republic
-  voyage.set_person(1, false)
+  voyage.hand_to_bot(1)
   expect voyage.game.republic == before
 }
 
@@ -62,7 +62,7 @@ test "a bot answers an offer at once" {
   expect voyage.game.republic.market.offers.all(offer => offer.to == 0)
 }
 
-type Step = move(Move) | show(View) | set_person(Bool) | play_along
+type Step = move(Move) | show(View) | leave | come_back | play_along
 
 test "whatever people do, the game waits only for a person" (seed: Int, steps: List<(Id, Step)>) {
   var voyage = Voyage(["Ann", "Bob", "Cy", "Di", "Ed"], seed)
@@ -72,7 +72,8 @@ test "whatever people do, the game waits only for a person" (seed: Int, steps: L
         voyage.play(id, move) catch _ {}
       }
       :show(view) => _ = voyage.show(id, view) catch _ { continue }
-      :set_person(is_person) => voyage.set_person(id, is_person)
+      :leave => voyage.hand_to_bot(id)
+      :come_back => voyage.welcome_back(id)
       :play_along => if voyage.is_person.has(true) { voyage.play_along() }
     }
 
