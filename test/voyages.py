@@ -1,0 +1,107 @@
+#!/usr/bin/env python3
+"""Plays many voyages at once against the built server, with random legal and illegal moves, and
+audits each decree from the printed text alone. The argument is the number of boats."""
+import asyncio
+import os
+import random
+import re
+import resource
+import subprocess
+import sys
+
+PORT = int(os.environ["PORT"])
+BOATS = int(sys.argv[1]) if len(sys.argv) > 1 else 40
+NAMES = ["Ann", "Bob", "Cy", "Di", "Ed"]
+RANKS = ["bylaw", "act", "charter"]
+audited = {"decrees": 0, "overrulings": 0, "short rations": 0, "swaps": 0}
+
+
+def audit_citizen(section):
+    duties = set(re.findall(r"^  ([A-Z]+) ", section, re.M))
+    assert len(duties) <= 1 or duties in ({"ROW", "SING"}, {"BAIL", "SING"}), section
+    assert not duties & {d.upper() for d in re.findall(r"^  may not (\w+)", section, re.M)}, section
+
+    standing = dict(re.findall(r"^  (?!overruled).*?#(\d+) (\w+):", section, re.M))
+    rulings = re.findall(r"overruled +#(\d+) (\w+): .*\n +beaten by #(\d+), (.*)", section)
+    assert len(rulings) == section.count("overruled"), section
+    for loser, rank, winner, reason in rulings:
+        lead = RANKS.index(standing[winner]) - RANKS.index(rank)
+        if "higher rank" in reason:
+            assert lead > 0, section
+        elif "narrower" in reason:
+            fewer, more = map(int, re.findall(r"\d", reason))
+            assert lead == 0 and fewer < more, section
+        else:
+            assert lead == 0 and int(winner) > int(loser), section
+
+    audited["overrulings"] += len(rulings)
+    audited["short rations"] += section.count("cut short")
+    return sum(map(int, re.findall(r"^  (\d+) biscuits? ", section, re.M)))
+
+
+def audit(transcript):
+    expected_tin = 40
+    for day in transcript.split("=== DAY ")[1:]:
+        tin = int(re.search(r"The tin holds (\w+)", day)[1].replace("no", "0"))
+        assert tin == expected_tin, day
+        decree = day[day.index("--- DECREE"):day.index("In all:")]
+        assert re.findall(r", in seat (\d)\n", decree) == list("12345"), decree
+        served = sum(map(audit_citizen, decree.split(", in seat ")[1:]))
+        assert served <= tin, day
+        expected_tin = tin - served + int(re.search(r"In all: .* (\d+) netted", day)[1])
+        audited["decrees"] += 1
+        audited["swaps"] += day.count(" accepts offer ")
+
+
+def reply(line, rng):
+    if line.startswith("> Your turn"):
+        place = rng.choice(["", "", "1", "2"])
+        motion = f"propose {place} {rng.randint(3, 6)} {rng.randint(7, 14)}"
+        return [f"repeal {rng.randint(1, 30)}", motion, "pass"]
+    if line.startswith("> Vote"):
+        return [rng.choice(["aye", "aye", "aye", "nay", "abstain"])]
+    if line.startswith('> "accept') and rng.random() < 0.5:
+        return [line.split('"')[1]]
+    if line.startswith("> Bargain"):
+        extra = [f"offer {rng.choice(NAMES)} {rng.randint(0, 2)}", "eat", "laws", "say " + "x" * 390]
+        return [each for each in extra if rng.random() < 0.15] + ["ready"]
+    return []
+
+
+async def play(boat, place, people):
+    rng = random.Random(boat * 5 + place)
+    reader, writer = await asyncio.open_connection("127.0.0.1", PORT)
+    writer.write(f"join boat{boat} {NAMES[place]}\n".encode())
+    heard = []
+    while not heard or "another republic" not in heard[-1]:
+        line = (await reader.readline()).decode()
+        assert line, "the connection ended:\n" + "".join(heard[-30:])
+        heard.append(line)
+        is_all_aboard = "Aboard: " in line and line.count(",") == people - 1
+        moves = ["start"] if is_all_aboard and place == 0 else reply(line, rng)
+        writer.write("".join(move + "\n" for move in moves).encode())
+
+    writer.close()
+    if place == 0:
+        audit("".join(heard))
+
+
+async def play_all():
+    crews = [(boat, 1 + boat % 5) for boat in range(BOATS)]
+    players = [play(boat, place, people) for boat, people in crews for place in range(people)]
+    await asyncio.wait_for(asyncio.gather(*players), 300)
+
+
+_, most_files = resource.getrlimit(resource.RLIMIT_NOFILE)
+resource.setrlimit(resource.RLIMIT_NOFILE, (most_files, most_files))
+command = [os.environ["PROGRAM"], "--listen", f"127.0.0.1:{PORT}"]
+server = subprocess.Popen(command, stdout=subprocess.PIPE)
+try:
+    assert server.stdout.readline().startswith(b"listening on")
+    asyncio.run(play_all())
+finally:
+    server.terminate()
+
+assert server.wait(10) == 0
+assert all(audited.values()), audited
+print(audited)
