@@ -68,6 +68,8 @@ pub fn Book.amended(self, motion: Motion, rank: Rank, author: Id) -> List<Law> {
 }
 
 fn count(laws: [Law], motion: Motion, crew: Crew, ballots: Ballots) -> Tally {
+  claim every id: Id { result.judgments[id] == judge(laws, crew, id) }
+
   judgments = arrays.map(everyone, id => judge(laws, crew, id))
   ayes = everyone.sum(id => if ballots[id] is :aye { votes(judgments[id]) } else { 0 })
   nays = everyone.sum(id => if ballots[id] is :nay { votes(judgments[id]) } else { 0 })

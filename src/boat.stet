@@ -57,6 +57,8 @@ pub fn Boat.fate(self) -> Fate? {
 }
 
 pub fn Boat.live_day(edit self, laws: [Law], tomorrow: Weather) -> Day {
+  claim result.decree == Decree(laws, old @crew, old @tin)
+
   // Only what the boat held in the morning is handed out, and it comes out of the tin.
   claim result.decree.served.sum() <= old @tin
   claim @tin == old @tin - result.decree.served.sum() + result.caught

@@ -55,10 +55,17 @@ pub fn judge(laws: [Law], crew: Crew, id: Id) -> Judgment {
     if law.phrase.covers(crew, id) { result.mentions(Case { law, reach: law.phrase.reach(crew) }) }
   }
 
-  claim every case in result.standing { laws.has(case.law) and case.law.phrase.covers(crew, id) }
+  claim every case in result.standing { applies(case, laws, crew, id) }
+  claim every each in result.overruled { applies(each.loser, laws, crew, id) }
 
   covering = laws.filter(law => law.phrase.covers(crew, id))
   settle(covering.map(law => Case { law, reach: law.phrase.reach(crew) }))
+}
+
+spec fn applies(case: Case, laws: [Law], crew: Crew, id: Id) -> Bool {
+  laws.has(case.law)
+    and case.law.phrase.covers(crew, id)
+    and case.reach == case.law.phrase.reach(crew)
 }
 
 spec fn Judgment.mentions(self, case: Case) -> Bool {
@@ -69,6 +76,7 @@ spec fn Judgment.mentions(self, case: Case) -> Bool {
 fn settle(cases: [Case]) -> Judgment {
   claim every case in cases { result.mentions(case) }
   claim every case in result.standing { cases.has(case) }
+  claim every each in result.overruled { cases.has(each.loser) }
 
   ordered = cases.sorted_by(case => case.precedence())
   var standing = List<Case>(), overruled = List<Overruling>()
@@ -78,7 +86,7 @@ fn settle(cases: [Case]) -> Judgment {
       every b in standing { not conflict(a, b) }
     }
 
-    invariant every each in overruled { is_justified(each, standing) }
+    invariant every each in overruled { is_justified(each, standing) and cases.has(each.loser) }
     invariant every done in ordered[..at] {
       standing.has(done) or overruled.any(each => each.loser == done)
     }

@@ -13,6 +13,7 @@ pub type Decree {
 
 pub fn Decree.new(laws: [Law], crew: Crew, tin: Size) -> Decree {
   claim result.tin == tin
+  claim every id: Id { result.judgments[id] == judge(laws, crew, id) }
   claim every id: Id { result.served[id] <= result.judgments[id].ration() }
 
   // Nobody goes short while there's a biscuit left.
