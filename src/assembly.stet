@@ -1,7 +1,6 @@
 // The law book, which only a vote can change.
-import arrays
 import ./court { Judgment, Law, Rank, judge }
-import ./crew { Crew, Id, crew_size, everyone }
+import ./crew { Crew, Id, crew_size, everyone, for_each_citizen }
 import ./phrase { Phrase }
 
 pub type Motion = enact(Phrase) | repeal(Law)
@@ -70,7 +69,7 @@ pub fn Book.amended(self, motion: Motion, rank: Rank, author: Id) -> List<Law> {
 fn count(laws: [Law], motion: Motion, crew: Crew, ballots: Ballots) -> Tally {
   claim every id: Id { result.judgments[id] == judge(laws, crew, id) }
 
-  judgments = arrays.map(everyone, id => judge(laws, crew, id))
+  judgments = for_each_citizen(id => judge(laws, crew, id))
   ayes = everyone.sum(id => if ballots[id] is :aye { votes(judgments[id]) } else { 0 })
   nays = everyone.sum(id => if ballots[id] is :nay { votes(judgments[id]) } else { 0 })
   hands_for = ballots.count(ballot => ballot is :aye)

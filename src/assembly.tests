@@ -7,7 +7,7 @@ fn grant(who: Who, power: Power) -> Motion { :enact(Phrase { who, what: :power(p
 
 // `marks` has a y, an n or a - for each seat from the bow.
 fn Book.vote(edit self, motion: Motion, marks: Str) -> Verdict {
-  ballots: Ballots = arrays.map(everyone, id => match marks[id] {
+  ballots: Ballots = for_each_citizen(id => match marks[id] {
     'y' => Ballot.aye
     'n' => Ballot.nay
     else => Ballot.abstain

@@ -1,7 +1,6 @@
 // The boat and its crew, and what a day under the laws does to them.
-import arrays
 import ./court { Judgment, Law }
-import ./crew { Citizen, Crew, Id, Seat, everyone }
+import ./crew { Citizen, Crew, Id, Seat, everyone, for_each_citizen }
 import ./decree { Decree }
 import ./phrase { Duty }
 
@@ -43,7 +42,7 @@ pub type Boat {
 pub data Day { crew: Crew, decree: Decree, miles: Size, leaked: Size, bailed: Size, caught: Size }
 
 pub fn Boat.new() -> Boat {
-  crew = arrays.map(everyone, id => Citizen { seat: id + 1, pocket: first_pocket })
+  crew = for_each_citizen(id => Citizen { seat: id + 1, pocket: first_pocket })
   Boat { crew, loaded: first_tin + crew.size * first_pocket }
 }
 

@@ -14,6 +14,11 @@ pub type Crew = [Citizen; crew_size]
 
 pub const everyone: [Id; crew_size] = [0, 1, 2, 3, 4]
 
+// Makes an array that's indexed by Id.
+pub fn for_each_citizen<T>(make: fn(Id) -> T) -> [T; crew_size] {
+  [make(0), make(1), make(2), make(3), make(4)]
+}
+
 // Returns the citizen with the highest score. A tie goes to the one nearest the bow.
 pub fn foremost(crew: Crew, score: fn(Citizen) -> Int) -> Id {
   everyone.max_by(id => (score(crew[id]), -crew[id].seat)) else panic("a crew isn't empty")

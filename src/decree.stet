@@ -1,7 +1,6 @@
 // A day's decree: the laws that stand for each citizen, and the biscuits that each is served.
-import arrays
 import ./court { Judgment, Law, judge }
-import ./crew { Crew, Id, crew_size, everyone }
+import ./crew { Crew, Id, crew_size, everyone, for_each_citizen }
 
 // `tin` is how many biscuits the boat held when the decree was made.
 pub type Decree {
@@ -20,8 +19,8 @@ pub fn Decree.new(laws: [Law], crew: Crew, tin: Size) -> Decree {
   claim result.served.sum() == tin
     or every id: Id { result.served[id] == result.judgments[id].ration() }
 
-  judgments = arrays.map(everyone, id => judge(laws, crew, id))
-  owed = arrays.map(judgments, judgment => Size(judgment.ration()))
+  judgments = for_each_citizen(id => judge(laws, crew, id))
+  owed = for_each_citizen(id => Size(judgments[id].ration()))
 
   // The strongest law is served first. Under one law, the hungriest are, and then the bow.
   queue = everyone.sorted_by(id => {

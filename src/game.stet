@@ -1,10 +1,9 @@
 // One voyage. Each day has a proposal, a vote, a round of bargaining and a decree.
-import arrays
 import random { Rng }
 import ./ambition { Ambition }
 import ./assembly { Ballot, Book, Motion, Tally }
 import ./boat { Boat, Day, Fate, Weather }
-import ./crew { Id, crew_size, everyone }
+import ./crew { Id, crew_size, everyone, for_each_citizen }
 import ./hand { Hand }
 import ./market { Market, Offer }
 import ./refusal { Refusal }
@@ -60,7 +59,7 @@ pub type Game {
 pub fn Game.new(names: [Text; crew_size], seed: i128) -> Game {
   var rng = random.new(seed)
   ambitions = rng.sample(Ambition.all, crew_size)
-  secrets = arrays.map(everyone, id => {
+  secrets = for_each_citizen(id => {
     Secret { ambition: ambitions[id], hand: Hand.deal(edit rng, ambitions[id].favorite) }
   })
 
@@ -158,7 +157,7 @@ fn Game.pass_turn(edit self) -> Event {
 }
 
 fn Game.count_ballots(edit self, motion: Motion) -> Event {
-  ballots = arrays.map(@ballots, ballot => ballot else Ballot.abstain)
+  ballots = for_each_citizen(id => @ballots[id] else Ballot.abstain)
   tally = @republic.book.put_to_vote(motion, @republic.speaker(), @republic.boat.crew, ballots)
   @reopen_bargaining()
   :counted(motion, tally)

@@ -1,9 +1,8 @@
 // A game with its players. Bots move for whoever isn't a person, and the people are kept informed.
-import arrays
 import ./assembly { Motion }
 import ./bot
 import ./briefing
-import ./crew { Id, crew_size, everyone }
+import ./crew { Id, crew_size, everyone, for_each_citizen }
 import ./game { Event, Game, Move }
 import ./gazette
 import ./news
@@ -30,7 +29,7 @@ pub fn Voyage.new(people: [Text], seed: i128) -> Voyage {
   require 1 <= people.size <= crew_size
 
   bots = bot_names.filter(name => not people.any(person => person.equals_no_case_ascii(name)))
-  names = arrays.map(everyone, id => if id < people.size {
+  names = for_each_citizen(id => if id < people.size {
     Text(people[id])
   } else {
     Text(bots[id - people.size])
@@ -38,7 +37,7 @@ pub fn Voyage.new(people: [Text], seed: i128) -> Voyage {
 
   var voyage = Voyage {
     game: Game(names, seed),
-    is_person: arrays.map(everyone, id => id < people.size),
+    is_person: for_each_citizen(id => id < people.size),
   }
 
   republic = voyage.game.republic
