@@ -12,6 +12,22 @@
 2. Every law that covers me either stands, or is shown with the law that beat it. That one stands, contradicts it, and wins by rank, then narrowness, then age.
 3. A law that changes how votes work never governs its own passage.
 4. No decree hands out more biscuits than the boat holds, and no biscuit appears or vanishes unexplained.
-5. I only change seats by a bargain that I made or accepted, on its stated terms, and nobody shares a seat.
+5. I only change seats by a bargain that I (or my bot, while I'm away) made or accepted, on its stated terms, and nobody shares a seat.
 6. Nobody else sees my ambition or my cards until the voyage is over.
-7. A player who goes quiet or leaves can't hold up the rest of us.
+7. A player who goes quiet or leaves can't hold up the rest of us for longer than the clock allows.
+
+## Other rules
+The game's own `rules` command, in src/manual.stet, gives the numbers for work, hunger and voting.
+- A law that's overruled for a citizen beats no other law for them. Laws that agree all stand, and rations don't add up.
+- People take the seats from the bow in the order they joined, and propose in that order wherever they sit later.
+- A proposer gets a new hand after their day. Every hand has a card that suits its owner's ambition.
+- A proposer's vote starts as aye. Any vote can be changed until the count, and is sealed until then.
+- Each citizen has one open offer at most. It lapses when either party moves, when its price is spent, or at the decree.
+- After a swap or a snack, everyone has to say `ready` again. The clock doesn't restart.
+- The clock runs only while two or more people are connected. When it runs out, the silent pass, abstain or stay put.
+- A boat that reaches land on the day it fills has landed. Equal best scores share the win.
+- A bot plays for someone who disconnects, and may spend their pocket. Their ticket gets the place back, and closes any older connection. A wrong ticket closes the connection.
+- Nobody new can join a voyage that's under way.
+- A voyage with nobody connected stands still, and is kept for 15 minutes. Once there are 2,000 boats, a new one displaces the longest deserted.
+- A name has 1 to 12 ASCII letters or digits, and its case doesn't tell it from another. A line has 400 bytes at most, and a mistyped one doesn't close the connection.
+- After a burst of 100 lines, a client is slowed to 10 a second. One that's silent for 30 minutes, or falls 256 KB behind, is disconnected.
