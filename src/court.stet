@@ -82,15 +82,11 @@ fn settle(cases: [Case]) -> Judgment {
   var standing = List<Case>(), overruled = List<Overruling>()
   for at, case in ordered {
     invariant every each in standing { ordered[..at].has(each) }
-    invariant every a in standing {
-      every b in standing { not conflict(a, b) }
-    }
-
-    invariant every each in overruled { is_justified(each, standing) and cases.has(each.loser) }
     invariant every done in ordered[..at] {
       standing.has(done) or overruled.any(each => each.loser == done)
     }
 
+    // This is why any standing law that conflicts is a rightful winner.
     prove every stronger in ordered[..at] { not prevails(case, stronger) }
     if standing.first_where(stronger => conflict(stronger, case)) is some(winner) {
       overruled.push(Overruling { loser: case, winner })

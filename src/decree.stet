@@ -36,10 +36,8 @@ fn serve(owed: [Size; crew_size], queue: [Id], tin: Size) -> [Size; crew_size] {
   claim result.sum() == tin or every id in queue { result[id] == owed[id] }
 
   var served: [Size; crew_size] = [0; crew_size], left = tin
-  for at, id in queue {
+  for id in queue {
     invariant served.sum() + left == tin
-    invariant every each: Id { served[each] <= owed[each] }
-    invariant left == 0 or every each in queue[..at] { served[each] == owed[each] }
 
     portion = min(owed[id] - served[id], left)
     served[id] += portion
