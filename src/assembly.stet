@@ -51,6 +51,16 @@ pub fn Book.put_to_vote(
     @laws == old @laws + [Law { number: old @next_number, rank, phrase, author }]
   }
 
+  // A repeal strikes out the law with that number, and leaves every other as it was.
+  claim if result.verdict is :carried(_) and motion is :repeal(repealed) {
+    @laws == (old @laws).filter(law => law.number != repealed.number)
+  }
+
+  // Whatever is moved, no law is lost unless the motion names it.
+  claim every law in old @laws {
+    @laws.has(law) or (motion is :repeal(repealed) and repealed.number == law.number)
+  }
+
   tally = count(@laws, motion, crew, ballots)
   :carried(rank) = tally.verdict else return tally
   @laws = @amended(motion, rank, author)

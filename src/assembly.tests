@@ -63,3 +63,11 @@ test "a repeal needs the law's own rank, and its number isn't used again" {
   _ = book.vote(any_bill, "yyynn")
   expect book.laws.map(law => law.number) == [1, 2, 3, 5]
 }
+
+test "a repeal leaves other laws that give the same order, even in the same words" {
+  var book = Book()
+  _ = book.vote(:enact(Phrase { who: :bow, what: :must(:row) }), "yyynn")
+  _ = book.vote(:enact(book.laws[1].phrase), "yyynn")
+  expect book.vote(:repeal(book.laws[1]), "yyynn") == :carried(:bylaw)
+  expect book.laws.map(law => law.number) == [1, 3, 4, 5]
+}
