@@ -76,7 +76,7 @@ pub fn Book.amended(self, motion: Motion, rank: Rank, author: Id) -> List<Law> {
   }
 }
 
-fn count(laws: [Law], motion: Motion, crew: Crew, ballots: Ballots) -> Tally {
+pub fn count(laws: [Law], motion: Motion, crew: Crew, ballots: Ballots) -> Tally {
   claim every id: Id { result.judgments[id] == judge(laws, crew, id) }
 
   judgments = for_each_citizen(id => judge(laws, crew, id))

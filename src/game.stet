@@ -1,9 +1,11 @@
 // One voyage. Each day has a proposal, a vote, a round of bargaining and a decree.
 import random { Rng }
 import ./ambition { Ambition }
-import ./assembly { Ballot, Book, Motion, Tally }
+import ./assembly { Ballot, Book, Motion, Tally, count }
 import ./boat { Boat, Day, Fate, Weather }
 import ./crew { Id, crew_size, everyone, for_each_citizen }
+import ./court { Law }
+import ./decree { Decree }
 import ./hand { Hand }
 import ./market { Market, Offer }
 import ./refusal { Refusal }
@@ -136,11 +138,47 @@ pub fn Game.close_phase(edit self) -> Event {
     @republic.boat.crew[each].seat == (old @republic).boat.crew[each].seat
   }
 
+  spec was = old @republic
+  claim if was.phase is :proposing {
+    result is :passed and @republic.book == was.book and @republic.boat == was.boat
+  }
+
+  // A vote is counted from the ballots that were cast, under the laws and seats of that moment.
+  claim if was.phase is :voting(motion) {
+    result is :counted(counted, tally)
+      and counted == motion
+      and every id: Id {
+        tally.ballots[id] == ((old @ballots)[id] else Ballot.abstain)
+      }
+      and tally == count(was.book.laws, motion, was.boat.crew, tally.ballots)
+      and @republic.book.laws == was.laws_after(motion, tally)
+      and @republic.boat == was.boat
+  }
+
+  // A decree applies the whole law book to the crew as they sit, and is served from the tin.
+  claim if was.phase is :bargaining {
+    result is :lived(day)
+      and day.crew == was.boat.crew
+      and day.decree == Decree(was.book.laws, was.boat.crew, was.boat.tin)
+      and @republic.boat.tin == was.boat.tin - day.decree.served.sum() + day.caught
+      and @republic.book == was.book
+      and @republic.market.offers.is_empty()
+  }
+
   match @republic.phase {
     :proposing => @pass_turn()
     :voting(motion) => @count_ballots(motion)
     :bargaining => @end_day()
     :over(_) => panic("the voyage is over")
+  }
+}
+
+spec fn Republic.laws_after(self, motion: Motion, tally: Tally) -> [Law] {
+  :carried(rank) = tally.verdict else return @book.laws
+  match motion {
+    :enact(phrase) =>
+      @book.laws + [Law { number: @book.next_number, rank, phrase, author: @speaker() }]
+    :repeal(repealed) => @book.laws.filter(law => law.number != repealed.number)
   }
 }
 

@@ -1,3 +1,5 @@
+import ./phrase { Phrase }
+
 fn new_game(seed: Int = 1) -> Game { Game(["Ann", "Bob", "Cy", "Di", "Ed"], seed) }
 
 fn Game.awaited(self) -> List<Id> { everyone.filter(id => @is_waiting_for(id)) }
@@ -70,4 +72,36 @@ test "no move panics, and a refused one changes nothing" (seed: Int, steps: List
       game.close_phase()
     }
   }
+}
+
+// Holds a vote in which the citizens with these ids say aye, and the rest nay.
+fn Game.decide(edit self, motion: Motion, ayes: [Id]) -> Tally {
+  _ = @open_vote(motion)
+  for id in everyone {
+    _ = @act(id, :vote(if ayes.has(id) { :aye } else { :nay }))
+  }
+
+  :counted(_, tally) = @close_phase() else panic("a vote ends in a count")
+  tally
+}
+
+const anthem: Motion = :enact(Phrase { who: :everyone, what: :must(:sing) })
+
+test "a veto goes with the seat" {
+  var game = new_game()
+  _ = game.decide(:enact(Phrase { who: :stern, what: :power(:veto) }), everyone)
+  _ = game.act(4, :offer(1, 0))
+  _ = game.act(1, :accept(1))
+  _ = game.close_phase()
+  expect game.decide(anthem, [0, 2, 3, 4]).verdict == :vetoed(1)
+  expect game.decide(anthem, [0, 1, 2, 3]).verdict == :carried(:act)
+}
+
+test "the founding laws still apply when the book is as long as it can get" {
+  var game = new_game()
+  for _ in 0..15 { _ = game.decide(anthem, everyone) }
+  :lived(day) = game.close_phase() else panic("bargaining ends in a decree")
+  stern = day.decree.judgments[4]
+  expect stern.standing.size == 17 and stern.has_duty(:bail)
+  expect stern.overruled.map(each => each.loser.law.number) == [2]
 }
