@@ -3,7 +3,7 @@ import random { Rng }
 import ./ambition { Ambition }
 import ./assembly { Ballot, Book, Motion, Tally, count }
 import ./boat { Boat, Day, Fate, Weather }
-import ./crew { Id, crew_size, everyone, for_each_citizen }
+import ./crew { Crew, Id, crew_size, everyone, for_each_citizen }
 import ./court { Law }
 import ./decree { Decree }
 import ./hand { Hand }
@@ -57,6 +57,19 @@ pub type Game {
   is_ready: [Bool; crew_size] = [false; crew_size],
   rng: Rng,
 }
+  claim every offer in @republic.market.offers { offer.can_be_honored(@republic.boat) }
+
+  // An offer's number is never used again, so a late "accept" can't get other terms.
+  claim every method {
+    @republic.market.next_number >= (old @republic).market.next_number
+  }
+
+  // Only a citizen's move can change a seat or open an offer.
+  claim every method except [act] {
+    every id: Id {
+      @republic.boat.crew[id].seat == (old @republic).boat.crew[id].seat
+    } and every offer in @republic.market.offers { (old @republic).market.offers.has(offer) }
+  }
 
 pub fn Game.new(names: [Text; crew_size], seed: i128) -> Game {
   var rng = random.new(seed)
@@ -89,6 +102,42 @@ pub fn Game.act(edit self, id: Id, move: Move) -> Event fails Refusal {
     @republic.boat.crew[each].seat == (old @republic).boat.crew[each].seat
   }
 
+  spec was = old @republic
+  claim if fails { identical(self, old self) }
+
+  // An offer is only ever opened in the mover's name, on their terms, with a new number.
+  claim every offer in @republic.market.offers {
+    was.market.offers.has(offer) or (succeeds and result == :offered(offer))
+  }
+
+  claim if succeeds and result is :offered(offer) {
+    move == :offer(offer.to, offer.price)
+      and offer.from == id
+      and offer.number >= was.market.next_number
+      and @republic.market.offers.has(offer)
+  }
+
+  // The citizen whom an offer was made to can accept it, and nobody else can.
+  claim if move is :accept(number) {
+    succeeds
+      == (was.phase is :bargaining
+        and was.market.offers.any(offer => offer.number == number and offer.to == id))
+  }
+
+  claim if succeeds and move is :accept(number) {
+    result is :swapped(offer)
+      and was.market.offers.has(offer)
+      and offer.number == number
+      and offer.to == id
+      and is_swap(offer, was.boat.crew, @republic.boat.crew)
+  }
+
+  // Either party can call an offer off, and then it's gone.
+  claim if succeeds and move is :cancel(number) {
+    was.market.offers.any(offer => offer.number == number and (offer.to == id or offer.from == id))
+      and every offer in @republic.market.offers { offer.number != number }
+  }
+
   if @refusal(id, move) is some(reason) { fail reason }
 
   match move {
@@ -118,6 +167,19 @@ pub fn Game.act(edit self, id: Id, move: Move) -> Event fails Refusal {
   }
 }
 
+// The two parties get the seats and the price that the offer states, and nothing else changes.
+spec fn is_swap(offer: Offer, before: Crew, after: Crew) -> Bool {
+  before[offer.from].seat == offer.from_seat
+    and before[offer.to].seat == offer.to_seat
+    and after[offer.from].seat == offer.to_seat
+    and after[offer.to].seat == offer.from_seat
+    and after[offer.from].pocket == before[offer.from].pocket - offer.price
+    and after[offer.to].pocket == before[offer.to].pocket + offer.price
+    and every id: Id {
+      id == offer.from or id == offer.to or after[id] == before[id]
+    }
+}
+
 fn Game.refusal(self, id: Id, move: Move) -> Refusal? {
   phase = @republic.phase
   match move {
@@ -134,10 +196,6 @@ fn Game.refusal(self, id: Id, move: Move) -> Refusal? {
 // Ends the phase. Anyone who hasn't acted yet passes, abstains or stays in their seat.
 pub fn Game.close_phase(edit self) -> Event {
   require @republic.phase is not :over(_)
-  claim every each: Id {
-    @republic.boat.crew[each].seat == (old @republic).boat.crew[each].seat
-  }
-
   spec was = old @republic
   claim if was.phase is :proposing {
     result is :passed and @republic.book == was.book and @republic.boat == was.boat

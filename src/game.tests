@@ -105,3 +105,11 @@ test "the founding laws still apply when the book is as long as it can get" {
   expect stern.standing.size == 17 and stern.has_duty(:bail)
   expect stern.overruled.map(each => each.loser.law.number) == [2]
 }
+
+test "nobody can accept an offer but the citizen it was made to" {
+  var game = new_game()
+  _ = game.act(0, :pass)
+  _ = game.act(4, :offer(1, 2))
+  expect game.act(each(0, 2, 3, 4), :accept(1)) fails :no_such_offer
+  expect game.act(1, :accept(1)) is :swapped(_)
+}

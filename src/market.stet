@@ -8,7 +8,11 @@ import ./refusal { Refusal }
 pub data Offer { number: Size, from: Id, to: Id, from_seat: Seat, to_seat: Seat, price: Size }
   where from != to
 
-pub type Market { pub readonly offers: List<Offer> = [], next_number: Size = 1 }
+pub type Market { pub readonly offers: List<Offer> = [], pub readonly next_number: Size = 1 }
+  claim every offer in @offers { offer.number < @next_number }
+  claim every i in 0..@offers.size {
+    every j in 0..i { @offers[j].number < @offers[i].number }
+  }
 
 pub fn Market.new() -> Market { Market {} }
 
@@ -73,7 +77,7 @@ pub fn Market.drop_stale_offers(edit self, boat: Boat) {
 
 pub fn Market.close(edit self) { @offers.clear() }
 
-fn Offer.can_be_honored(self, boat: Boat) -> Bool {
+pub fn Offer.can_be_honored(self, boat: Boat) -> Bool {
   boat.crew[@from].seat == @from_seat
     and boat.crew[@to].seat == @to_seat
     and @price <= boat.crew[@from].pocket
