@@ -138,6 +138,34 @@ pub fn Game.act(edit self, id: Id, move: Move) -> Event fails Refusal {
       and every offer in @republic.market.offers { offer.number != number }
   }
 
+  // Only the speaker can open a vote, on their own cards or on the law that they name.
+  claim if succeeds and result is :proposed(motion) {
+    was.phase is :proposing
+      and id == was.speaker()
+      and @republic.phase == :voting(motion)
+      and every other: Id {
+        @ballots[other] == if other == id { Ballot.aye } else { none }
+      }
+      and match (move, motion) {
+        (:propose(cards), :enact(phrase)) => phrase == (old @secrets)[id].hand.compose(cards)
+        (:repeal(number), :repeal(law)) => law.number == number and was.book.laws.has(law)
+        else => false
+      }
+  }
+
+  // While a vote is open, anyone can cast or change their own ballot, and nothing else happens.
+  claim if was.phase is :voting(_) {
+    succeeds == (move is :vote(_))
+      and @republic == was
+      and (if move is :vote(ballot) { @ballots[id] == ballot })
+      and every other: Id { other == id or @ballots[other] == (old @ballots)[other] }
+  }
+
+  // Nobody can say "ready" for someone else.
+  claim every other: Id {
+    other == id or (old @is_ready)[other] or not @is_ready[other]
+  }
+
   if @refusal(id, move) is some(reason) { fail reason }
 
   match move {

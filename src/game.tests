@@ -113,3 +113,12 @@ test "nobody can accept an offer but the citizen it was made to" {
   expect game.act(each(0, 2, 3, 4), :accept(1)) fails :no_such_offer
   expect game.act(1, :accept(1)) is :swapped(_)
 }
+
+test "a ballot isn't carried over to the next vote" {
+  var game = new_game()
+  _ = game.decide(anthem, everyone)
+  _ = game.close_phase()
+  _ = game.act(1, :repeal(1))
+  expect game.close_phase() is :counted(_, tally)
+    and tally.ballots == [:abstain, :aye, :abstain, :abstain, :abstain]
+}
