@@ -62,6 +62,12 @@ pub fn Boat.live_day(edit self, laws: [Law], tomorrow: Weather) -> Day {
   claim result.decree.served.sum() <= old @tin
   claim @tin == old @tin - result.decree.served.sum() + result.caught
   claim every id: Id { @crew[id].seat == (old @crew)[id].seat }
+  claim every id: Id {
+    has_had_supper(result.decree, id, (old @crew)[id], @crew[id])
+  }
+
+  // Biscuits only come aboard when someone fishes.
+  claim (result.caught > 0) == result.decree.judgments.any(judgment => judgment.has_duty(:fish))
 
   decree = Decree(laws, @crew, @tin)
   has_song = decree.judgments.any(judgment => judgment.has_duty(:sing))
@@ -93,6 +99,16 @@ pub fn Boat.live_day(edit self, laws: [Law], tomorrow: Weather) -> Day {
   @day += 1
   @weather = tomorrow
   day
+}
+
+// Each biscuit that's served either takes away one hunger, or is pocketed once there's none left.
+pub spec fn has_had_supper(decree: Decree, id: Id, before: Citizen, after: Citizen) -> Bool {
+  pocketed = after.pocket - before.pocket
+  eaten = before.hunger + effort(decree.judgments[id]) - after.hunger
+  pocketed >= 0
+    and eaten >= 0
+    and pocketed + eaten == decree.served[id]
+    and (pocketed == 0 or after.hunger == 0)
 }
 
 // Returns how today would end under these laws, and leaves this boat alone.

@@ -54,3 +54,12 @@ test "a voyage ends in one of three ways" {
   expect voyage([fed, law(2, :bylaw, :everyone, :must(:row))]) == (:landfall, 5)
   expect voyage([fed, law(2, :bylaw, :everyone, :must(:bail))]) == (:lost_at_sea, 15)
 }
+
+test "a snack moves one biscuit from a pocket to its owner" {
+  var boat = Boat()
+  _ = boat.live_day([], :calm)
+  boat.eat_from_pocket(1)
+  expect boat.crew.map(citizen => citizen.pocket) == [2, 1, 2, 2, 2]
+  expect boat.crew.map(citizen => citizen.hunger) == [1, 0, 1, 1, 1]
+  expect boat.tin == 40
+}

@@ -112,6 +112,13 @@ pub fn Judgment.ration_case(self) -> Case? {
 }
 
 pub fn Judgment.ration(self) -> Ration {
+  // It's what every standing law about rations says, or nothing if there's no such law.
+  claim every case in @standing {
+    if case.law.phrase.what is :ration(count) { result == count }
+  }
+
+  claim result == 0 or @standing.any(case => case.law.phrase.what == :ration(result))
+
   if @ration_case()?.law.phrase.what is some(:ration(count)) { count } else { 0 }
 }
 

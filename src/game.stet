@@ -2,7 +2,7 @@
 import random { Rng }
 import ./ambition { Ambition }
 import ./assembly { Ballot, Book, Motion, Tally, count }
-import ./boat { Boat, Day, Fate, Weather }
+import ./boat { Boat, Day, Fate, Weather, has_had_supper }
 import ./crew { Crew, Id, crew_size, everyone, for_each_citizen }
 import ./court { Law }
 import ./decree { Decree }
@@ -161,6 +161,17 @@ pub fn Game.act(edit self, id: Id, move: Move) -> Event fails Refusal {
       and every other: Id { other == id or @ballots[other] == (old @ballots)[other] }
   }
 
+  // No move touches the tin, and a pocket only changes by a bargain or by its owner's snack.
+  claim @republic.boat.tin == was.boat.tin
+  claim move is :accept(_) | :eat or @republic.boat == was.boat
+  claim if succeeds and move is :eat {
+    @republic.boat.crew[id].pocket == was.boat.crew[id].pocket - 1
+      and @republic.boat.crew[id].hunger == was.boat.crew[id].hunger - 1
+      and every other: Id {
+        other == id or @republic.boat.crew[other] == was.boat.crew[other]
+      }
+  }
+
   // Nobody can say "ready" for someone else.
   claim every other: Id {
     other == id or (old @is_ready)[other] or not @is_ready[other]
@@ -247,6 +258,9 @@ pub fn Game.close_phase(edit self) -> Event {
       and day.crew == was.boat.crew
       and day.decree == Decree(was.book.laws, was.boat.crew, was.boat.tin)
       and @republic.boat.tin == was.boat.tin - day.decree.served.sum() + day.caught
+      and every id: Id {
+        has_had_supper(day.decree, id, day.crew[id], @republic.boat.crew[id])
+      }
       and @republic.book == was.book
       and @republic.market.offers.is_empty()
   }
