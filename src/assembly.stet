@@ -1,7 +1,7 @@
 // The law book, which only a vote can change.
 import ./court { Judgment, Law, Rank, judge }
 import ./crew { Crew, Id, crew_size, everyone, for_each_citizen }
-import ./phrase { Phrase }
+import ./phrase { Phrase, Power }
 
 pub type Motion = enact(Phrase) | repeal(Law)
 pub type Ballot = aye | nay | abstain
@@ -78,6 +78,23 @@ pub fn Book.amended(self, motion: Motion, rank: Rank, author: Id) -> List<Law> {
 
 pub fn count(laws: [Law], motion: Motion, crew: Crew, ballots: Ballots) -> Tally {
   claim every id: Id { result.judgments[id] == judge(laws, crew, id) }
+  claim result.ballots == ballots
+  claim result.ayes == weight_of(:aye, result) and result.nays == weight_of(:nay, result)
+
+  spec hands = ballots.count(ballot => ballot is :aye)
+  spec wins = result.ayes > result.nays
+    or (result.ayes == result.nays and hands > ballots.count(ballot => ballot is :nay))
+  spec is_vetoed = everyone.any(id => casts_veto(result, id))
+  spec has_hands =
+    motion is not :repeal(_) or (motion is :repeal(law) and hands >= hands_for_rank(law.rank))
+  claim match result.verdict {
+    :defeated => not wins
+    :vetoed(id) => wins and casts_veto(result, id)
+    :outranked => wins and not is_vetoed and not has_hands
+    :carried(rank) => wins and not is_vetoed and has_hands and every other: Rank {
+      (hands >= hands_for_rank(other)) == (rank.level >= other.level)
+    }
+  }
 
   judgments = for_each_citizen(id => judge(laws, crew, id))
   ayes = everyone.sum(id => if ballots[id] is :aye { votes(judgments[id]) } else { 0 })
@@ -102,7 +119,31 @@ pub fn count(laws: [Law], motion: Motion, crew: Crew, ballots: Ballots) -> Tally
   Tally { ballots, judgments, ayes, nays, verdict }
 }
 
+spec fn weight_of(ballot: Ballot, tally: Tally) -> Int {
+  everyone.sum(id => if tally.ballots[id] == ballot { votes(tally.judgments[id]) } else { 0 })
+}
+
+spec fn casts_veto(tally: Tally, id: Id) -> Bool {
+  tally.ballots[id] is :nay and holds(tally.judgments[id], :veto)
+}
+
+spec fn holds(judgment: Judgment, power: Power) -> Bool {
+  judgment.standing.any(case => case.law.phrase.what == :power(power))
+}
+
+spec fn hands_for_rank(rank: Rank) -> Int {
+  match rank {
+    :bylaw => 0
+    :act => 4
+    :charter => 5
+  }
+}
+
 pub fn votes(judgment: Judgment) -> Size {
+  claim result <= 2
+  claim (result == 0) == holds(judgment, :no_vote)
+  claim (result == 2) == holds(judgment, :double_vote)
+
   if judgment.has_power(:no_vote) { return 0 }
   if judgment.has_power(:double_vote) { 2 } else { 1 }
 }
