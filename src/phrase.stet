@@ -1,6 +1,6 @@
 // The phrase cards, and what a sentence made of them means: whom it covers, and what it
 // contradicts.
-import ./crew { Crew, Id, everyone, foremost }
+import ./crew { Citizen, Crew, Id, everyone, foremost }
 
 pub table Who | words: Str {
   everyone    | "everyone"
@@ -78,8 +78,53 @@ pub fn Phrase.covers(self, crew: Crew, id: Id) -> Bool {
   }
 }
 
+// What each card's words say, for a crew in which nobody shares a seat.
+pub proof fn a_phrase_covers_whom_it_says(phrase: Phrase, crew: Crew, id: Id) {
+  require every a: Id {
+    every b: Id { a == b or crew[a].seat != crew[b].seat }
+  }
+
+  claim phrase.covers(crew, id) == match phrase.place {
+    none => is_named(phrase.who, crew, id)
+    some(:except) => not is_named(phrase.who, crew, id)
+    some(place) => everyone.any(
+      other => is_named(phrase.who, crew, other)
+        and ((place is :behind | :beside and crew[id].seat == crew[other].seat + 1)
+          or (place is :in_front | :beside and crew[id].seat == crew[other].seat - 1))
+    )
+  }
+}
+
+spec fn is_named(who: Who, crew: Crew, id: Id) -> Bool {
+  me = crew[id]
+  match who {
+    :everyone => true
+    :bow => me.seat is 1
+    :middle => me.seat is 3
+    :stern => me.seat is 5
+    :front_two => me.seat is 1 | 2
+    :back_three => me.seat is 3 | 4 | 5
+    :odd => me.seat is 1 | 3 | 5
+    :even => me.seat is 2 | 4
+    :hungriest => every other in crew { is_ahead(me.hunger - other.hunger, me, other) }
+    :best_fed => every other in crew { is_ahead(other.hunger - me.hunger, me, other) }
+    :richest => every other in crew { is_ahead(me.pocket - other.pocket, me, other) }
+    :poorest => every other in crew { is_ahead(other.pocket - me.pocket, me, other) }
+    :rowers => me.rowed_yesterday
+  }
+}
+
+// A tie goes to the seat nearest the bow.
+spec fn is_ahead(lead: Int, one: Citizen, other: Citizen) -> Bool {
+  lead > 0 or (lead == 0 and one.seat <= other.seat)
+}
+
 // Returns how many citizens the phrase covers. The fewer, the narrower it is.
-pub fn Phrase.reach(self, crew: Crew) -> Size { everyone.count(id => @covers(crew, id)) }
+pub fn Phrase.reach(self, crew: Crew) -> Size {
+  claim result == everyone.filter(id => @covers(crew, id)).size
+
+  everyone.count(id => @covers(crew, id))
+}
 
 // Each duty takes the whole day, but one can sing at the oars or the bucket.
 table can_do_both(one: Duty, other: Duty) -> Bool {
@@ -91,12 +136,25 @@ table can_do_both(one: Duty, other: Duty) -> Bool {
 // Returns true if one citizen can't be subject to both.
 pub fn What.contradicts(self, other: What) -> Bool {
   claim result == other.contradicts(self)
+  claim result == (rules_out(self, other) or rules_out(other, self))
 
   match (self, other) {
     (:must(a), :must(b)) => a != b and not can_do_both(a, b)
     (:must(a), :must_not(b)) | (:must_not(a), :must(b)) => a == b
     (:ration(a), :ration(b)) => a != b
     (:power(a), :power(b)) => (a is :no_vote) != (b is :no_vote)
+    else => false
+  }
+}
+
+// The pairs that can't both be obeyed, each in one order. Any other two laws can stand together.
+spec fn rules_out(one: What, other: What) -> Bool {
+  match (one, other) {
+    (:must(:row), :must(:bail)) => true
+    (:must(duty), :must(second)) => duty is :fish | :nap and second != duty
+    (:must_not(duty), :must(second)) => second == duty
+    (:ration(fewer), :ration(more)) => fewer < more
+    (:power(:no_vote), :power(:double_vote | :veto)) => true
     else => false
   }
 }
