@@ -6,9 +6,14 @@ import cli
 import net
 import tasks
 import server/listener
+import ./game { Game }
 import ./harbor { Shared }
 import ./room { HouseRules }
 import ./talk
+import ./voyage { Voyage }
+
+// Every move is a person's own, or is made by a bot in `carry_on`. The claims there say for whom.
+claim never uses Game.act except [Voyage.play, Voyage.carry_on]
 
 type PhaseTime = Duration where it >= 1s, "has to be at least 1s"
 

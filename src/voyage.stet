@@ -17,16 +17,19 @@ pub type View = boat | laws | hand | trial(cards: List<Int>)
 
 pub type Voyage {
   game: Game,
-  is_person: [Bool; crew_size],
+  pub readonly is_person: [Bool; crew_size],
   has_offered: [Bool; crew_size] = [false; crew_size],  // today
   needs_prompt: [Bool; crew_size] = [true; crew_size],
   posts: List<Post> = [],
   pub readonly phases_ended: Size = 0,
 }
+  claim every method except [hand_to_bot, welcome_back] { @is_person == old @is_person }
 
 // The people get the first ids, in this order.
 pub fn Voyage.new(people: [Text], seed: i128) -> Voyage {
   require 1 <= people.size <= crew_size
+  claim every id: Id { result.is_person[id] == (id < people.size) }
+  claim result.waits_only_for_people()
 
   bots = bot_names.filter(name => not people.any(person => person.equals_no_case_ascii(name)))
   names = for_each_citizen(id => if id < people.size {
@@ -58,12 +61,23 @@ pub fn Voyage.citizen_named(self, name: Str) -> Id? {
 }
 
 pub fn Voyage.play(edit self, id: Id, move: Move) fails Refusal {
+  // The only move that's made for a person is this one, once.
+  claim before Game.act(_, mover, made) {
+    if Game.act called { not (old @is_person)[mover] } else { mover == id and made == move }
+  }
+
+  claim Game.act called
+  claim if succeeds { @waits_only_for_people() }
+
   @announce(@game.act(id, move))
   @carry_on()
 }
 
 // Ends the phase without those who haven't acted.
 pub fn Voyage.call_time(edit self) {
+  claim Game.close_phase called
+  claim @waits_only_for_people()
+
   @tell_everyone("Time is up for {@awaited()}.\n")
   @announce(@game.close_phase())
   @carry_on()
@@ -95,11 +109,18 @@ fn Voyage.awaited(self) -> Text {
 }
 
 pub fn Voyage.hand_to_bot(edit self, id: Id) {
+  claim every each: Id { @is_person[each] == (each != id and (old @is_person)[each]) }
+  claim @waits_only_for_people()
+
   @is_person[id] = false
   @carry_on()
 }
 
 pub fn Voyage.welcome_back(edit self, id: Id) {
+  claim every each: Id { @is_person[each] == (each == id or (old @is_person)[each]) }
+  claim before Game.act(_, mover, _) { mover != id }
+  claim @waits_only_for_people()
+
   @is_person[id] = true
   @tell(id, briefing.ambition(@game.secret(id)) + @overview(id))
   @carry_on()
@@ -107,6 +128,14 @@ pub fn Voyage.welcome_back(edit self, id: Id) {
 
 // Plays on until a person has to act. With no people aboard, the voyage stands still.
 fn Voyage.carry_on(edit self) {
+  // A bot never moves for a person, and no phase ends here while it's waiting for someone.
+  claim before Game.act(_, mover, _) { not (old @is_person)[mover] }
+  claim before Game.close_phase(game) {
+    every id: Id { not game.is_waiting_for(id) }
+  }
+
+  claim @waits_only_for_people()
+
   while @is_person.has(true) and not @is_over() {
     if @next_bot_move() is some((id, move)) {
       @announce(@game.act(id, move) catch refusal { panic("a bot was refused: {refusal.name}") })
@@ -122,6 +151,14 @@ fn Voyage.carry_on(edit self) {
       @tell(id, briefing.prompt(@game.republic, @game.secret(id), id))
     }
   }
+}
+
+// With a person aboard, the game is over or it's some person's turn. It never waits for a bot.
+spec fn Voyage.waits_only_for_people(self) -> Bool {
+  not @is_person.has(true)
+    or @is_over()
+    or (everyone.any(id => @game.is_waiting_for(id))
+      and every id: Id { @is_person[id] or not @game.is_waiting_for(id) })
 }
 
 fn Voyage.next_bot_move(self) -> (Id, Move)? {

@@ -83,3 +83,16 @@ test "whatever people do, the game waits only for a person" (seed: Int, steps: L
     expect awaited.all(each => voyage.is_person[each]) or not voyage.is_person.has(true)
   }
 }
+
+test "the bot stops playing for someone who's back" {
+  var voyage = Voyage(["Ann", "Bob"], 1)
+  voyage.hand_to_bot(1)
+  if each(false, true) {
+    voyage.hand_to_bot(0)
+    voyage.welcome_back(0)
+  }
+
+  voyage.welcome_back(1)
+  voyage.play(0, :repeal(1))
+  expect voyage.awaited() == "Bob"
+}
