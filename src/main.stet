@@ -8,12 +8,13 @@ import tasks
 import server/listener
 import ./game { Game }
 import ./harbor { Shared }
-import ./room { HouseRules }
+import ./room { HouseRules, Room }
 import ./talk
 import ./voyage { Voyage }
 
 // Every move is a person's own, or is made by a bot in `carry_on`. The claims there say for whom.
 claim never uses Game.act except [Voyage.play, Voyage.carry_on]
+claim never uses Voyage.play except [Room.request]
 
 type PhaseTime = Duration where it >= 1s, "has to be at least 1s"
 

@@ -30,6 +30,16 @@ pub type Room {
   pub readonly deserted_at: MonotonicTime? = none,  // when the last person left a voyage
   mail: List<Letter> = [],
 }
+  claim @members.size <= crew_size
+
+  // A bot plays for a member exactly while they have no connection.
+  claim if @voyage is some(under_way) {
+    every id: Id {
+      under_way.is_person[id] == (id < @members.size and @members[id].session is not none)
+    }
+  }
+
+  claim @voyage is not none or every member in @members { member.session is not none }
 
 pub fn Room.new(name: Name, house_rules: HouseRules) -> Room { Room { name, house_rules } }
 
@@ -57,12 +67,9 @@ pub fn Room.rejoin(edit self, session: SessionId, ticket: Str) -> SessionId? fai
     else fail Refusal.bad_ticket
   replaced = replace(edit @members[id].session, session)
   @deserted_at = none
+  if edit @voyage is some(under_way) { under_way.welcome_back(id) }
   @tell_everyone("{@members[id].name} is back.\n")
-  if edit @voyage is some(under_way) {
-    under_way.welcome_back(id)
-    @relay()
-  }
-
+  @relay()
   replaced
 }
 
@@ -82,6 +89,18 @@ pub fn Room.leave(edit self, session: SessionId) {
 }
 
 pub fn Room.request(edit self, session: SessionId, request: Request) fails Refusal {
+  // A move is made for the member who sent it, and is the one that they asked for.
+  claim before Voyage.play(voyage, mover, move) {
+    (old self).is_session_of(mover, session) and match request {
+      :play(asked) => move == asked
+      :offer(name, price) =>
+        move is :offer(to, paid) and paid == price and voyage.citizen_named(name) == to
+      else => false
+    }
+  }
+
+  claim if succeeds and request is :play(_) | :offer(_, _) { Voyage.play returned _ }
+
   id = @id_of(session)
   match request {
     :say(words) => @tell_everyone("{@members[id].name} says: {words}\n")
@@ -142,6 +161,10 @@ fn Room.set_clock(edit self) {
 }
 
 fn Room.names(self) -> List<Text> { @members.map(member => Text(member.name)) }
+
+spec fn Room.is_session_of(self, id: Id, session: SessionId) -> Bool {
+  id < @members.size and @members[id].session == session
+}
 
 fn Room.id_of(self, session: SessionId) -> Id {
   @members.find_where(member => member.session == session)
