@@ -99,6 +99,8 @@ table ending(fate: Fate) -> Str {
 }
 
 pub fn finale(game: Game) -> Text {
+  proved require game.republic.phase is :over(_)
+
   :over(fate) = game.republic.phase else panic("secrets are kept until the voyage is over")
   crew = game.republic.boat.crew
   scores = everyone.map(id => score(game.secret(id).glory, crew[id]))

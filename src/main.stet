@@ -6,6 +6,7 @@ import cli
 import net
 import tasks
 import server/listener
+import ./briefing
 import ./game { Game }
 import ./harbor { Shared }
 import ./room { HouseRules, Room }
@@ -15,6 +16,16 @@ import ./voyage { Voyage }
 // Every move is a person's own, or is made by a bot in `carry_on`. The claims there say for whom.
 claim never uses Game.act except [Voyage.play, Voyage.carry_on]
 claim never uses Voyage.play except [Room.request]
+
+// Only these read a secret. The first three claim whose it is, and the finale waits for the end.
+claim never uses Game.secret except [
+  Voyage.show,
+  Voyage.brief,
+  Voyage.next_bot_move,
+  briefing.finale,
+]
+
+claim never uses Voyage.show except [Room.request]
 
 type PhaseTime = Duration where it >= 1s, "has to be at least 1s"
 

@@ -15,6 +15,9 @@ pub data Post { to: Id, text: Text }
 // Something that a player can ask to see.
 pub type View = boat | laws | hand | trial(cards: List<Int>)
 
+// Something private that a player is told without asking.
+type Brief = ambition | prompt | catch_up
+
 pub type Voyage {
   game: Game,
   pub readonly is_person: [Bool; crew_size],
@@ -45,7 +48,7 @@ pub fn Voyage.new(people: [Text], seed: i128) -> Voyage {
 
   republic = voyage.game.republic
   voyage.tell_everyone("\nThe rowboat declares its independence!\n{gazette.law_book(republic)}")
-  for id in everyone { voyage.tell(id, briefing.ambition(voyage.game.secret(id))) }
+  for id in everyone { voyage.brief(id, :ambition) }
   voyage.announce_morning()
   voyage.carry_on()
   voyage
@@ -84,6 +87,8 @@ pub fn Voyage.call_time(edit self) {
 }
 
 pub fn Voyage.show(self, id: Id, view: View) -> Text fails Refusal {
+  claim before Game.secret(_, whose) { whose == id }
+
   republic = @game.republic
   secret = @game.secret(id)
   match view {
@@ -95,6 +100,20 @@ pub fn Voyage.show(self, id: Id, view: View) -> Text fails Refusal {
       "You could move {news.wording(motion)}.\n{news.preview(republic, motion, id)}"
     }
   }
+}
+
+// Whatever is posted that depends on a secret goes through here, to its owner alone.
+fn Voyage.brief(edit self, id: Id, brief: Brief) {
+  claim before Game.secret(_, whose) { whose == id }
+  claim identical(self, Voyage { ..old self, posts: @posts })
+  claim every post in @posts { post.to == id or (old @posts).has(post) }
+
+  secret = @game.secret(id)
+  @tell(id, match brief {
+    :ambition => briefing.ambition(secret)
+    :prompt => briefing.prompt(@game.republic, secret, id)
+    :catch_up => briefing.ambition(secret) + @overview(id)
+  })
 }
 
 fn Voyage.overview(self, id: Id) -> Text {
@@ -122,7 +141,7 @@ pub fn Voyage.welcome_back(edit self, id: Id) {
   claim @waits_only_for_people()
 
   @is_person[id] = true
-  @tell(id, briefing.ambition(@game.secret(id)) + @overview(id))
+  @brief(id, :catch_up)
   @carry_on()
 }
 
@@ -147,9 +166,7 @@ fn Voyage.carry_on(edit self) {
   }
 
   for id in everyone {
-    if replace(edit @needs_prompt[id], false) and @is_person[id] {
-      @tell(id, briefing.prompt(@game.republic, @game.secret(id), id))
-    }
+    if replace(edit @needs_prompt[id], false) and @is_person[id] { @brief(id, :prompt) }
   }
 }
 
@@ -162,6 +179,9 @@ spec fn Voyage.waits_only_for_people(self) -> Bool {
 }
 
 fn Voyage.next_bot_move(self) -> (Id, Move)? {
+  // A bot sees only the secret of the citizen it's playing.
+  claim every Game.secret(_, whose) returned _ { result is some((mover, _)) and mover == whose }
+
   republic = @game.republic
   if republic.market.offers.first_where(each => not @is_person[each.to]) is some(offer) {
     return (offer.to, bot.answer(republic, @game.secret(offer.to), offer))
