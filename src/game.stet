@@ -1,4 +1,6 @@
 // One voyage. Each day has a proposal, a vote, a round of bargaining and a decree.
+part secrecy
+
 import random { Rng }
 import ./ambition { Ambition }
 import ./assembly { Ballot, Book, Motion, Tally, count }

@@ -8,15 +8,30 @@ pub type Card = place(Where) | who(Who) | what(What)
 pub type Hand { pub readonly cards: List<Card> }
 
 pub fn Hand.deal(edit rng: Rng, favorite: What) -> Hand {
-  var whats: List<What> = [favorite]
-  for duty in rng.sample(Duty.all, 3) { whats.push_unique(:must(duty)) }
-  whats.push_unique(:must_not(Duty.all[rng.below(Duty.all.size)]))
-  whats.push_unique(:ration(rng.between(0, 3)))
-  whats.push_unique(:power(Power.all[rng.below(Power.all.size)]))
+  // The weather comes from the same generator, so it mustn't show what the favorite is.
+  claim identical(rng, after_drawing(old rng))
+
+  (subjects, drawn) = draw(edit rng)
+  whats = [favorite] + drawn.filter(what => what != favorite)
+  Hand { cards: subjects + whats.map(what => Card.what(what)) }
+}
+
+fn after_drawing(rng: Rng) -> Rng {
+  var later = copy rng
+  _ = draw(edit later)
+  later
+}
+
+// Returns the WHERE and WHO cards, and the orders for the WHAT cards.
+fn draw(edit rng: Rng) -> (List<Card>, List<What>) {
+  var whats = rng.sample(Duty.all, 3).map(duty => What.must(duty))
+  whats.push(:must_not(Duty.all[rng.below(Duty.all.size)]))
+  whats.push(:ration(rng.between(0, 3)))
+  whats.push(:power(Power.all[rng.below(Power.all.size)]))
 
   places = rng.sample(Where.all, 2).map(place => Card.place(place))
   whos = rng.sample(Who.all, 4).map(who => Card.who(who))
-  Hand { cards: places + whos + whats.map(what => Card.what(what)) }
+  (places + whos, whats)
 }
 
 // Makes a sentence from the cards with these numbers, which may come in any order.

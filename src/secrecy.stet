@@ -1,0 +1,67 @@
+// Proves that the game's public side doesn't depend on a secret. Each proof plays the same step in
+// two games that differ only in one secret. The server never calls this code.
+part of game
+
+// Returns the same game, but with another secret for this citizen.
+pub fn Game.with_secret(self, id: Id, secret: Secret) -> Game {
+  var other = copy self
+  other.secrets[id] = secret
+  other
+}
+
+type Outcome = done(Event) | refused(Refusal)
+
+fn attempt(edit game: Game, id: Id, move: Move) -> Outcome fails nothing {
+  :done(game.act(id, move) catch refusal { return :refused(refusal) })
+}
+
+// Outside this module, a game shows only its republic and whom it's waiting for, besides `secret`.
+fn Game.looks_like(self, other: Game) -> Bool {
+  @republic == other.republic
+    and everyone.all(id => @is_waiting_for(id) == other.is_waiting_for(id))
+}
+
+// No move or refusal shows anything of a secret, except that a proposal uses its mover's cards.
+pub fn a_move_keeps_secrets(game: Game, id: Id, move: Move, owner: Id, secret: Secret) -> Bool
+    fails nothing {
+  claim result
+
+  if owner == id and move is :propose(_) and secret.hand != game.secret(id).hand { return true }
+  var one = copy game, other = game.with_secret(owner, secret)
+  first = attempt(edit one, id, move)
+  second = attempt(edit other, id, move)
+  prove first == second by { cases move }
+  prove one.republic == other.republic by { cases move }
+  prove one.ballots == other.ballots by { cases move }
+  prove one.is_ready == other.is_ready by { cases move }
+  first == second and one.looks_like(other)
+}
+
+// Nor does a count, a decree or the next day's weather.
+pub fn a_phase_end_keeps_secrets(game: Game, owner: Id, secret: Secret) -> Bool fails nothing {
+  claim result
+
+  if game.republic.phase is :over(_) { return true }
+  var one = copy game, other = game.with_secret(owner, secret)
+  first = one.close_phase()
+  second = other.close_phase()
+  prove identical(one.rng, other.rng) by { cases game.republic.phase }
+  prove first == second by { cases game.republic.phase }
+  prove one.ballots == other.ballots by { cases game.republic.phase }
+  prove one.is_ready == other.is_ready by { cases game.republic.phase }
+  prove one.republic.book == other.republic.book by { cases game.republic.phase }
+  prove one.republic.boat == other.republic.boat by { cases game.republic.phase }
+  prove one.republic.phase == other.republic.phase by { cases game.republic.phase }
+  prove one.republic == other.republic by { cases game.republic.phase }
+  first == second and one.looks_like(other)
+}
+
+// Casting a ballot doesn't show which way it went.
+pub fn a_ballot_is_sealed(game: Game, id: Id, ballot: Ballot, opposite: Ballot) -> Bool
+    fails nothing {
+  claim result
+
+  var one = copy game, other = copy game
+  attempt(edit one, id, :vote(ballot)) == attempt(edit other, id, :vote(opposite))
+    and one.looks_like(other)
+}
