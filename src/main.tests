@@ -170,9 +170,10 @@ test "someone who's alone has no clock" with scenarios {
   })
 }
 
+fn sail_alone(name: Str) -> Text { way_back_in(send(name, "join dory {name}\nstart\n")) }
+
 // Returns the line that the server told the player to come back with.
-fn sail_alone(name: Str) -> Text {
-  reply = send(name, "join dory {name}\nstart\n")
+fn way_back_in(reply: Str) -> Text {
   rest = reply.cut_text("come back with: ").1 else panic("no ticket was given")
   "{rest.lines()[0]}\n"
 }
@@ -202,6 +203,34 @@ test "a ticket replaces a connection that's still open, even if two use it at on
     expect receive("Ann") == "You have come back on another connection.\n"
     answers = ["again-0", "again-1"].map(each => send(each, "say here\n"))
     expect answers.count(answer => answer.contains("Ann says: here")) == 1
+  })
+}
+
+test "what a player asks to see, or is refused, goes to them alone" with scenarios {
+  with_server(() => {
+    set_sail(["Ann", "Bob"])
+    for line in ["hand", "try 3 7", "boat", "laws", "try 99", "propose 3 4", "help", "rules"] {
+      expect send("Ann", "{line}\n") != ""
+      expect receive("Bob") == ""
+    }
+  })
+}
+
+test "the boat hears that someone has come or come back, but not their ticket or ambition"
+    with scenarios {
+  with_server(() => {
+    board("dory", ["Ann"])
+    way_back = way_back_in(send("Bob", "join dory Bob\n"))
+    expect receive("Ann") == "Bob climbs into the boat dory. Aboard: Ann, Bob.\n"
+
+    _ = send("Ann", "start\n")
+    close("Bob")
+    expect receive("Ann") == "Bob stares out to sea. A bot takes over.\n"
+    expect send("again", way_back).contains("You are secretly the ")
+    expect receive("Ann") == "Bob is back.\n> (120s on the clock)\n"
+
+    _ = send("Ann", "repeal 1\n")
+    expect send("again", "abstain\n").contains("ABSTAIN: Bob\n")
   })
 }
 

@@ -4,7 +4,7 @@ import sha256
 import ./command { Name, Request }
 import ./crew { Id, crew_size }
 import ./refusal { Refusal }
-import ./voyage { Voyage }
+import ./voyage { Post, Voyage }
 
 pub type SessionId = Int
 
@@ -50,19 +50,34 @@ pub fn Room.is_empty(self) -> Bool { @members.is_empty() }
 pub fn Room.take_mail(edit self) -> List<Letter> { replace(edit @mail, []) }
 
 pub fn Room.join(edit self, session: SessionId, name: Name) fails Refusal {
+  // The others only hear who's aboard, so they aren't sent the ticket.
+  claim every letter in @mail {
+    (old @mail).has(letter) or letter.to == session or letter.text == @arrival(name)
+  }
+
   if @voyage is not none { fail Refusal.already_sailed }
   if @members.size >= crew_size { fail Refusal.boat_full }
   if @members.any(member => member.name.equals_no_case_ascii(name)) { fail Refusal.name_taken }
 
   ticket = codec.hex(Random.bytes(16))
   @members.push(Member { name, ticket, session })
-  @tell_everyone("{name} climbs into the boat {@name}. Aboard: {@names().join(", ")}.\n")
+  @tell_everyone(@arrival(name))
   @tell(session, "If you're cut off at sea, come back with: rejoin {@name} {ticket}\n")
   @tell(session, "> Type \"start\" when everyone is here. Bots take the empty seats.\n")
 }
 
+fn Room.arrival(self, name: Name) -> Text {
+  "{name} climbs into the boat {@name}. Aboard: {@names().join(", ")}.\n"
+}
+
 // Returns the session that had this place until now, whose connection may have died unnoticed.
 pub fn Room.rejoin(edit self, session: SessionId, ticket: Str) -> SessionId? fails Refusal {
+  // A place goes only to whoever has its ticket.
+  claim succeeds == (old @members).any(member => member.ticket == ticket)
+  claim before Voyage.welcome_back(_, id) {
+    id < (old @members).size and (old @members)[id].ticket == ticket
+  }
+
   id: Id = @members.find_where(member => sha256.constant_time_eq(member.ticket, ticket))
     else fail Refusal.bad_ticket
   replaced = replace(edit @members[id].session, session)
@@ -101,6 +116,15 @@ pub fn Room.request(edit self, session: SessionId, request: Request) fails Refus
 
   claim if succeeds and request is :play(_) | :offer(_, _) { Voyage.play returned _ }
 
+  // Someone who asks to look is shown their own view, and nobody else is sent anything.
+  claim before Voyage.show(_, viewer, _) { (old self).is_session_of(viewer, session) }
+  claim request is :show(_) or Voyage.show never called
+  claim if request is :show(_) {
+    @mail.size <= (old @mail).size + 1
+      and identical(self, Room { ..old self, mail: @mail })
+      and every letter in @mail { letter.to == session or (old @mail).has(letter) }
+  }
+
   id = @id_of(session)
   match request {
     :say(words) => @tell_everyone("{@members[id].name} says: {words}\n")
@@ -108,7 +132,10 @@ pub fn Room.request(edit self, session: SessionId, request: Request) fails Refus
       if @voyage is not none { fail Refusal.already_sailed }
       @voyage = Voyage(@names(), @house_rules.seed else Random.below(Int.max_value()))
     }
-    :show(view) => @tell(session, @under_way().show(id, view))
+    :show(view) => {
+      @tell(session, @under_way().show(id, view))
+      return
+    }
     :play(move) => @under_way().play(id, move)
     :offer(name, price) => {
       to = @under_way().citizen_named(name) else fail Refusal.no_such_citizen
@@ -135,9 +162,7 @@ fn Room.under_way(self) -> edit Voyage fails Refusal { @voyage else fail Refusal
 fn Room.relay(edit self) {
   edit under_way = @voyage else return
   is_over = under_way.is_over()
-  for post in under_way.take_posts() {
-    if @members[post.to].session is some(session) { @tell(session, post.text) }
-  }
+  @forward(under_way.take_posts())
 
   if is_over {
     @voyage = none
@@ -146,6 +171,18 @@ fn Room.relay(edit self) {
   }
 
   @set_clock()
+}
+
+fn Room.forward(edit self, posts: [Post]) {
+  // A post goes to the member whom it's for, and to nobody else.
+  claim every letter in @mail {
+    (old @mail).has(letter)
+      or posts.any(post => post.text == letter.text and @is_session_of(post.to, letter.to))
+  }
+
+  for post in posts {
+    if @members[post.to].session is some(session) { @tell(session, post.text) }
+  }
 }
 
 // Someone who plays alone keeps nobody waiting, and so has no deadline.
