@@ -41,7 +41,16 @@ pub type Room {
 
   claim @voyage is not none or every member in @members { member.session is not none }
 
-pub fn Room.new(name: Name, house_rules: HouseRules) -> Room { Room { name, house_rules } }
+  // Whatever happens, nobody is left waiting with no deadline.
+  claim every method except [under_way] {
+    if (old self).is_on_the_clock() { @is_on_the_clock() }
+  }
+
+pub fn Room.new(name: Name, house_rules: HouseRules) -> Room {
+  claim result.is_on_the_clock()
+
+  Room { name, house_rules }
+}
 
 // Nobody is here, and nobody has a voyage to come back to.
 pub fn Room.is_empty(self) -> Bool { @members.is_empty() }
@@ -187,6 +196,16 @@ fn Room.forward(edit self, posts: [Post]) {
 
 // Someone who plays alone keeps nobody waiting, and so has no deadline.
 fn Room.set_clock(edit self) {
+  // A phase that has its deadline keeps it, and a new one gets the house's phase time from now.
+  claim @is_on_the_clock()
+  claim if @deadline is some(due) {
+    if (old @deadline)?.phases_ended == due.phases_ended {
+      @deadline == old @deadline
+    } else {
+      any Clock.monotonic returned now { due.at == now + @house_rules.phase_time }
+    }
+  }
+
   has_company = @members.count(member => member.session is not none) >= 2
   if @voyage?.phases_ended is some(phases_ended) and has_company {
     if @deadline?.phases_ended == phases_ended { return }
@@ -194,6 +213,15 @@ fn Room.set_clock(edit self) {
     @tell_everyone("> ({@house_rules.phase_time} on the clock)\n")
   } else {
     @deadline = none
+  }
+}
+
+// The present phase has a deadline if two or more people are connected, and none otherwise.
+spec fn Room.is_on_the_clock(self) -> Bool {
+  if @voyage is some(under_way) and @members.count(member => member.session is not none) >= 2 {
+    @deadline?.phases_ended == under_way.phases_ended
+  } else {
+    @deadline is none
   }
 }
 

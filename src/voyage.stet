@@ -27,6 +27,7 @@ pub type Voyage {
   pub readonly phases_ended: Size = 0,
 }
   claim every method except [hand_to_bot, welcome_back] { @is_person == old @is_person }
+  claim every method { @phases_ended >= old @phases_ended }
 
 // The people get the first ids, in this order.
 pub fn Voyage.new(people: [Text], seed: i128) -> Voyage {
@@ -79,6 +80,7 @@ pub fn Voyage.play(edit self, id: Id, move: Move) fails Refusal {
 // Ends the phase without those who haven't acted.
 pub fn Voyage.call_time(edit self) {
   claim Game.close_phase called
+  claim @phases_ended > old @phases_ended
   claim @waits_only_for_people()
 
   @tell_everyone("Time is up for {@awaited()}.\n")

@@ -96,3 +96,28 @@ test "the bot stops playing for someone who's back" {
   voyage.play(0, :repeal(1))
   expect voyage.awaited() == "Bob"
 }
+
+// The clock restarts when this count changes, so it has to follow the phases exactly.
+test "phases are counted as they end" (seed: Int, steps: List<(Id, Move?)>) {
+  var voyage = Voyage(["Ann", "Bob", "Cy", "Di", "Ed"], seed)
+  for (id, step) in steps {
+    if voyage.is_over() { return }
+    (phase, count) = (voyage.game.republic.phase, voyage.phases_ended)
+    if step is some(move) {
+      voyage.play(id, move) catch _ { continue }
+    } else {
+      voyage.call_time()
+    }
+
+    expect voyage.phases_ended == count + if voyage.game.republic.phase == phase { 0 } else { 1 }
+  }
+}
+
+test "a swap or a snack doesn't end a phase" {
+  var voyage = Voyage(["Ann", "Bob", "Cy", "Di", "Ed"], 1)
+  for _ in 0..3 { voyage.call_time() }
+  voyage.play(0, :offer(4, 0))
+  voyage.play(4, :accept(1))
+  voyage.play(4, :eat)
+  expect voyage.phases_ended == 3
+}
