@@ -1,4 +1,5 @@
 import ./ambition { Ambition }
+import ./game { Secret }
 
 fn Voyage.heard_by(edit self, id: Id) -> Text {
   @take_posts().filter(post => post.to == id).map(post => post.text).join("")
@@ -43,6 +44,49 @@ test "each person hears their own ambition and no other, until the finale" {
   }
 
   expect voyage.heard_by(2).contains(voyage.game.secret(0).ambition.title)
+}
+
+// Returns all that the others have been sent, and all that they could ask to see.
+fn Voyage.seen_by_all_but(edit self, owner: Id) -> List<Post> {
+  var seen = @take_posts()
+  for id in [0, 1, 2] {
+    for view in [View.boat, :laws, :hand, :trial([3, 7]), :trial([1, 4, 13])] {
+      seen.push(Post { to: id, text: @show(id, view) catch refusal { refusal.message } })
+    }
+  }
+
+  seen.filter(post => post.to != owner)
+}
+
+// Like `play_along`, but `owner` also rejoins and makes offers. They never play their cards or
+// leave their moves to a bot, since either would rightly show.
+fn Voyage.play_discreetly(edit self, owner: Id) {
+  @welcome_back(owner)
+  if @game.republic.phase is :proposing and @game.is_waiting_for(owner) {
+    return @play(owner, :pass)
+  }
+
+  if @game.republic.phase is :bargaining and @game.is_waiting_for(0) {
+    @play(owner, :offer((owner + 1) % 3, 0))
+  }
+
+  @play_along()
+}
+
+test "until the finale, the others see the same voyage whatever my secret is" {
+  owner: Id = each(0, 1, 2)
+  var one = Voyage(["Ann", "Bob", "Cy"], each(1, 2))
+  ambition = Ambition.all.first_where(each => each != one.game.secret(owner).ambition)
+    else panic("there are several")
+  secret = Secret { ambition, hand: one.game.secret(4).hand, glory: 7 }
+  var other = Voyage { ..one, game: one.game.with_secret(owner, secret) }
+  while not one.is_over() {
+    expect one.seen_by_all_but(owner) == other.seen_by_all_but(owner)
+    one.play_discreetly(owner)
+    other.play_discreetly(owner)
+  }
+
+  expect one.seen_by_all_but(owner) != other.seen_by_all_but(owner)
 }
 
 test "a bot moves for someone who leaves, and an empty boat stands still" {
