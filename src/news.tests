@@ -1,5 +1,7 @@
 import ./assembly { Ballots }
-import ./phrase { Phrase }
+import ./court { judge }
+import ./crew { everyone, for_each_citizen }
+import ./phrase { Phrase, Power, Where, Who }
 
 fn founded() -> Republic { Republic { names: ["Ann", "Bob", "Cy", "Di", "Ed"] } }
 
@@ -38,6 +40,49 @@ test "a count cites the voting laws that governed it, and not the one that it pa
         Ann           #4 act: the citizen in the bow votes twice
       FAILED, though the vote was 3 to 2. Repealing an act takes 4 hands.
       """
+}
+
+test "a count shows an overruled voting law, and the law that beat it" {
+  var republic = founded()
+  _ = republic.hold_vote(:enact(Phrase { who: :front_two, what: :power(:veto) }), [:aye; 5])
+  _ = republic.hold_vote(:enact(Phrase { who: :bow, what: :power(:no_vote) }), [:aye; 5])
+  expect republic.hold_vote(:repeal(republic.book.laws[0]), [:nay, :aye, :aye, :aye, :nay]) == """
+    AYE: Bob, Cy, Di
+    NAY: Ann, Ed
+      Ann           #5 charter: the citizen in the bow has no vote
+      overruled     #4 charter: anyone in the front two seats holds a veto
+                    beaten by #5, which is narrower: it covers 1, not 2
+      Bob           #4 charter: anyone in the front two seats holds a veto
+    CARRIED, 3 to 1. Law #1 goes overboard.
+    """
+}
+
+// The number is how many hands the law had beyond three, which sets its rank.
+type VotingLaw = (Where?, Who, Power, Extra)
+type Extra = Int where 0 <= it <= 2
+
+test "a count prints every voting law once for each citizen it covers" (drafts: List<VotingLaw>) {
+  var republic = founded()
+  republic.boat.swap_seats(0, 3, 1)
+  for (place, who, power, extra) in drafts {
+    ballots: Ballots = for_each_citizen(id => if id < 3 + extra { Ballot.aye } else { :abstain })
+    _ = republic.hold_vote(:enact(Phrase { place, who, what: :power(power) }), ballots)
+  }
+
+  (laws, crew) = (republic.book.laws, republic.boat.crew)
+  text = republic.hold_vote(:repeal(laws[0]), [:aye; 5])
+  for law in laws[3..] {
+    expect text.count(gazette.cite(law)) == law.phrase.reach(crew)
+  }
+
+  for id in everyone {
+    for ruling in judge(laws, crew, id).overruled.filter(each => each.loser.law.number > 3) {
+      expect text.contains(gazette.entry(republic.names[id], gazette.cite(ruling.winner.law)))
+      expect text.contains(
+        "{gazette.cite(ruling.loser.law)}\n{" ".repeat(16)}beaten by #{ruling.winner.law.number},"
+      )
+    }
+  }
 }
 
 test "an offer states its terms" {

@@ -194,6 +194,15 @@ fn Voyage.next_bot_move(self) -> (Id, Move)? {
 }
 
 fn Voyage.announce(edit self, event: Event) {
+  // Every person is sent each count and each decree.
+  claim if event is :counted(_, _) | :lived(_) {
+    every id: Id {
+      if @is_person[id] {
+        @posts.has(Post { to: id, text: news.report(@game.republic, event) })
+      }
+    }
+  }
+
   // Bots never keep anyone waiting, so it's no news that one has finished.
   if event is :voted(id) | :readied(id) and not @is_person[id] { return }
 
@@ -222,6 +231,12 @@ fn Voyage.announce_morning(edit self) {
 }
 
 fn Voyage.tell_everyone(edit self, text: Str) {
+  claim identical(self, Voyage { ..old self, posts: @posts })
+  claim every post in old @posts { @posts.has(post) }
+  claim every id: Id {
+    if @is_person[id] { @posts.has(Post { to: id, text }) }
+  }
+
   for id in everyone { @tell(id, text) }
 }
 
