@@ -1,3 +1,7 @@
+import ./crew { Id }
+import ./game { Move }
+import ./voyage { View, Voyage }
+
 fn new_harbor() -> Harbor {
   Harbor { house_rules: HouseRules { seed: 1, phase_time: 2m } }
 }
@@ -26,4 +30,143 @@ test "an outbox that isn't read stops growing" {
   outbox = harbor.take_output(session)
   expect outbox.is_last and outbox.text.ends_with("aYou fell too far behind.\n")
   expect outbox.text.size < max_outbox_size + 100
+}
+
+const people: List<Text> = ["Ann", "Bob", "Cy"]
+
+type Person = Id where it < 3
+type Seconds = Int where 0 <= it <= 120
+type Step = look(View) | move(Move) | play_along | leave | rejoin | wait(Seconds)
+
+// The boat "dory" in a harbor, beside a bare voyage with the same deal and a plain clock.
+type Trial {
+  harbor: Harbor,
+  tx: Tx,
+  sessions: List<SessionId?>,
+  tickets: List<Text>,
+  stranger: SessionId,  // who's at sea in another boat
+  model: Voyage,
+  clock: (Size, Int)? = none,  // the phase that's being timed, and its seconds left
+}
+
+fn Trial.new() -> Trial {
+  var harbor = new_harbor(), tx = Tx.for_test()
+  stranger = harbor.connect()
+  harbor.join(edit tx, stranger, "skiff", "Ann")
+  harbor.request(edit tx, stranger, :start)
+  _ = harbor.take_output(stranger)
+
+  // Flo leaves before the start, so the others aren't numbered as they were when they joined.
+  flo = harbor.connect()
+  harbor.join(edit tx, flo, "dory", "Flo")
+  var sessions = List<SessionId?>(), tickets = List<Text>()
+  for name in people {
+    session = harbor.connect()
+    harbor.join(edit tx, session, "dory", name)
+    rest =
+      harbor.take_output(session).text.cut_text("rejoin dory ").1 else panic("no ticket was given")
+    tickets.push(rest.lines()[0])
+    sessions.push(session)
+  }
+
+  harbor.disconnect(edit tx, flo)
+  for session in sessions { _ = harbor.take_output(session else continue) }
+  harbor.request(edit tx, sessions[1] else panic("Bob has joined"), :start)
+  Trial { harbor, tx, sessions, tickets, stranger, model: Voyage(people, 1) }
+}
+
+// Expects each connection to have been sent the notice, its own posts and the clock, and no more.
+fn Trial.expect_mail(edit self, notice: Str = "") {
+  var last_line = ""
+  if @model.is_over() {
+    last_line = "> Type \"start\" to found another republic.\n"
+  } else if @sessions.count(session => session is not none) < 2 {
+    @clock = none
+  } else if not (@clock is some((phase, _)) and phase == @model.phases_ended) {
+    @clock = (@model.phases_ended, 120)
+    last_line = "> (120s on the clock)\n"
+  }
+
+  posts = @model.take_posts()
+  for id, session in @sessions {
+    own = posts.filter(post => post.to == id).map(post => post.text).join("")
+    expect @harbor.take_output(session else continue).text == "{notice}{own}{last_line}"
+  }
+
+  expect not @harbor.has_output(@stranger)
+}
+
+fn refusal_of(attempt: fn() fails Refusal) -> Refusal? {
+  attempt() catch refusal { return refusal }
+  none
+}
+
+fn Trial.play(edit self, id: Id, move: Move) {
+  session = @sessions[id] else return
+  if @model.is_over() { return }
+  expect refusal_of(() => @harbor.request(edit @tx, session, :play(move)))
+    == refusal_of(() => @model.play(id, move))
+  @expect_mail()
+}
+
+fn Trial.take_step(edit self, id: Id, step: Step) {
+  match step {
+    :look(view) => {
+      session = @sessions[id] else return
+      text = @model.show(id, view) catch _ { return }
+      @harbor.request(edit @tx, session, :show(view))
+      expect @harbor.take_output(session).text == text
+      @expect_mail()
+    }
+    :move(move) => @play(id, move)
+    :play_along => for move in [Move.propose([3, 7]), :vote(:aye), :ready] { @play(id, move) }
+    :leave => {
+      @harbor.disconnect(edit @tx, @sessions[id].take() else return)
+      @model.hand_to_bot(id)
+      @expect_mail("{people[id]} stares out to sea. A bot takes over.\n")
+    }
+    :rejoin => {
+      session = @harbor.connect()
+      @harbor.rejoin(edit @tx, session, "dory", @tickets[id])
+      if replace(edit @sessions[id], session) is some(replaced) {
+        expect @harbor.request(edit @tx, replaced, :show(:hand)) fails :not_aboard
+        @harbor.disconnect(edit @tx, replaced)
+      }
+
+      @model.welcome_back(id)
+      @expect_mail("{people[id]} is back.\n")
+    }
+    :wait(seconds) => {
+      _ = tasks.sleep(Duration.from_seconds(seconds))
+      @harbor.call_time(edit @tx, "dory", Clock.monotonic())
+      if edit @clock is some(running) {
+        running.1 -= seconds
+        if running.1 <= 0 { @model.call_time() }
+      }
+
+      @expect_mail()
+    }
+  }
+}
+
+test "each connection plays and hears its own citizen, and the clock keeps time" (
+  steps: List<(Person, Step)>,
+) {
+  var trial = Trial()
+  trial.expect_mail()
+  for (id, step) in steps {
+    if trial.model.is_over() { return }
+    trial.take_step(id, step)
+  }
+}
+
+test "a voyage of silent people ends by the clock alone" {
+  var trial = Trial()
+  trial.expect_mail()
+  for _ in 0..2 * 3 * 15 {
+    if trial.model.is_over() { break }
+    trial.take_step(0, :wait(60))
+  }
+
+  expect trial.model.is_over()
 }
