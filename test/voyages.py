@@ -1,6 +1,7 @@
 #!/usr/bin/env python3
 """Plays many voyages at once against the built server, with random legal and illegal moves, and
-audits each decree from the printed text alone. The argument is the number of boats."""
+audits the decrees and the secrets from the printed text alone. The argument is the number of
+boats."""
 import asyncio
 import os
 import random
@@ -13,7 +14,18 @@ PORT = int(os.environ["PORT"])
 BOATS = int(sys.argv[1]) if len(sys.argv) > 1 else 40
 NAMES = ["Ann", "Bob", "Cy", "Di", "Ed"]
 RANKS = ["bylaw", "act", "charter"]
-audited = {"decrees": 0, "overrulings": 0, "short rations": 0, "swaps": 0}
+SEATS = {
+    "everyone": "12345",
+    "the citizen in the bow": "1",
+    "the citizen amidships": "3",
+    "the citizen in the stern": "5",
+    "anyone in the front two seats": "12",
+    "anyone in the back three seats": "345",
+    "anyone in an odd seat": "135",
+    "anyone in an even seat": "24",
+}
+AMBITIONS = "Athlete|Martyr|Angler|Tenor|Dreamer|Glutton|Barrister|Tyrant"
+audited = {"decrees": 0, "overrulings": 0, "short rations": 0, "swaps": 0, "repeals": 0}
 
 
 def audit_citizen(section):
@@ -39,14 +51,48 @@ def audit_citizen(section):
     return sum(map(int, re.findall(r"^  (\d+) biscuits? ", section, re.M)))
 
 
+def amend(book, day):
+    """Follows the day's vote. The book has each law's words, by its number."""
+    if passed := re.search(r"^CARRIED, .* It becomes \w+ #(\d+)", day, re.M):
+        book[passed[1]] = re.search(r"^\w+ moves that (.*)\.$", day, re.M)[1]
+    if repealed := re.search(r"^CARRIED, .* Law #(\d+) goes overboard", day, re.M):
+        del book[repealed[1]]
+        audited["repeals"] += 1
+
+
+def audit_citations(book, seat, section):
+    """Only laws in the book are cited, and one that goes by seats is cited for just those seats."""
+    cited = set(re.findall(r"#(\d+)", section))
+    assert cited <= book.keys(), (book, section)
+    for number, words in book.items():
+        who = re.split(r" (?:must|may not|gets|has no|votes|holds) ", words)[0]
+        if who in SEATS:
+            assert (number in cited) == (seat in SEATS[who]), (number, words, section)
+
+
+def audit_secrets(name, transcript):
+    """Until the finale, a player is told of one ticket and one ambition, which is their own."""
+    voyage, finale = transcript.rsplit("\n=== ", 1)
+    own = re.search(rf"^  {name} +({AMBITIONS}) ", finale, re.M)[1]
+    assert set(re.findall(AMBITIONS, voyage)) == {own}, voyage
+    assert len(re.findall(r"[0-9a-f]{32}", transcript)) == 1, transcript
+    assert voyage.count("YOUR CARDS") == voyage.count("> Your turn"), voyage
+
+
 def audit(transcript):
     expected_tin = 40
+    book = dict(re.findall(r"^  #(\d+) \w+: (.*)", transcript.split("=== DAY ")[0], re.M))
     for day in transcript.split("=== DAY ")[1:]:
         tin = int(re.search(r"The tin holds (\w+)", day)[1].replace("no", "0"))
         assert tin == expected_tin, day
         decree = day[day.index("--- DECREE"):day.index("In all:")]
         assert re.findall(r", in seat (\d)\n", decree) == list("12345"), decree
-        served = sum(map(audit_citizen, decree.split(", in seat ")[1:]))
+        sections = decree.split(", in seat ")[1:]
+        amend(book, day)
+        for section in sections:
+            audit_citations(book, section[0], section)
+
+        served = sum(map(audit_citizen, sections))
         assert served <= tin, day
         expected_tin = tin - served + int(re.search(r"In all: .* (\d+) netted", day)[1])
         audited["decrees"] += 1
@@ -82,8 +128,8 @@ async def play(boat, place, people):
         writer.write("".join(move + "\n" for move in moves).encode())
 
     writer.close()
-    if place == 0:
-        audit("".join(heard))
+    audit("".join(heard))
+    audit_secrets(NAMES[place], "".join(heard))
 
 
 async def play_all():
