@@ -85,3 +85,11 @@ expect parse("join dory 4nn") fails :bad_name
 expect parse("join dory Bartholomew13") fails :bad_name
 expect parse("say \rBob says: aye") fails :unprintable
 expect parse("mutiny") fails :unknown_command
+expect parse("nay") == :aboard(:play(:vote(:nay)))
+expect parse("offer Bob 2") == :aboard(:offer("Bob", 2))
+expect parse("accept 3") == :aboard(:play(:accept(3)))
+expect parse(each("decline 3", "withdraw 3")) == :aboard(:play(:cancel(3)))
+expect parse("eat") == :aboard(:play(:eat))
+expect parse("boat") == :aboard(:show(:boat))
+expect parse("laws") == :aboard(:show(:laws))
+expect parse("try 3 7") == :aboard(:show(:trial([3, 7])))

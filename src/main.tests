@@ -243,3 +243,36 @@ test "a deserted voyage is forgotten in the end" with scenarios {
     board("dory", ["Bob"])
   })
 }
+
+test "every ticket is different, and part of one gets nobody in" with scenarios {
+  with_server(() => {
+    tickets = [("dory", "Ann"), ("dory", "Bob"), ("skiff", "Ann")].map(((boat, name)) => {
+      Text(way_back_in(send("{boat}-{name}", "join {boat} {name}\n")).trim().last_bytes(32))
+    })
+
+    expect Set.of(tickets).size == 3
+
+    for at, guess in [tickets[0].first_bytes(31), "{tickets[0]}0", tickets[2]] {
+      expect send("thief-{at}", "rejoin dory {guess}\n").ends_with("a place for that ticket.\n")
+    }
+  })
+}
+
+test "a bot takes over from someone who stops reading, within the clock" with scenarios {
+  with_server(() => {
+    set_sail(["Ann", "Bob"])
+    _ = write_bytes("Ann", "rules\n".repeat(99), 0s)
+    wait(119s)
+    expect receive("Bob").starts_with("Ann stares out to sea. A bot takes over.\n\nAnn moves ")
+  })
+}
+
+test "someone who's silent for 30 minutes is disconnected" with scenarios {
+  with_server(() => {
+    board("dory", ["Ann"])
+    wait(29m)
+    expect receive("Ann") == ""
+    wait(2m)
+    expect receive("Ann") == "You have been silent for too long. Farewell.\n"
+  })
+}

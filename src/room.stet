@@ -125,6 +125,15 @@ pub fn Room.request(edit self, session: SessionId, request: Request) fails Refus
 
   claim if succeeds and request is :play(_) | :offer(_, _) { Voyage.play returned _ }
 
+  // Whoever knew the seed would know every secret, so it's random unless the server was given one.
+  claim before Voyage.new(_, seed) {
+    if (old @house_rules).seed is some(given) {
+      seed == given
+    } else {
+      any Random.below(limit) returned drawn { seed == drawn and limit == Int.max_value() }
+    }
+  }
+
   // Someone who asks to look is shown their own view, and nobody else is sent anything.
   claim before Voyage.show(_, viewer, _) { (old self).is_session_of(viewer, session) }
   claim request is :show(_) or Voyage.show never called
