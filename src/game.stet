@@ -119,6 +119,10 @@ pub fn Game.act(edit self, id: Id, move: Move) -> Event fails Refusal {
       and @republic.market.offers.has(offer)
   }
 
+  claim if move is :offer(to, price) {
+    succeeds == (was.phase is :bargaining and to != id and price <= was.boat.crew[id].pocket)
+  }
+
   // The citizen whom an offer was made to can accept it, and nobody else can.
   claim if move is :accept(number) {
     succeeds
@@ -134,7 +138,7 @@ pub fn Game.act(edit self, id: Id, move: Move) -> Event fails Refusal {
       and is_swap(offer, was.boat.crew, @republic.boat.crew)
   }
 
-  // Either party can call an offer off, and then it's gone.
+  // Only its two parties can call an offer off, and then it's gone.
   claim if succeeds and move is :cancel(number) {
     was.market.offers.any(offer => offer.number == number and (offer.to == id or offer.from == id))
       and every offer in @republic.market.offers { offer.number != number }

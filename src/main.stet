@@ -13,8 +13,10 @@ import ./room { HouseRules, Room }
 import ./talk
 import ./voyage { Voyage }
 
-// Every move is a person's own, or is made by a bot in `carry_on`. The claims there say for whom.
+// Every move is a person's own, or is made by a bot in `carry_on`. A phase ends there too, unless
+// time is called. The claims on those functions say for whom, and when.
 claim never uses Game.act except [Voyage.play, Voyage.carry_on]
+claim never uses Game.close_phase except [Voyage.call_time, Voyage.carry_on]
 claim never uses Voyage.play except [Room.request]
 
 // Only these read a secret. The first three claim whose it is, and the finale waits for the end.
