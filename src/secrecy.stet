@@ -30,10 +30,10 @@ pub fn a_move_keeps_secrets(game: Game, id: Id, move: Move, owner: Id, secret: S
   var one = copy game, other = game.with_secret(owner, secret)
   first = attempt(edit one, id, move)
   second = attempt(edit other, id, move)
-  prove first == second by { cases move }
-  prove one.republic == other.republic by { cases move }
-  prove one.ballots == other.ballots by { cases move }
-  prove one.is_ready == other.is_ready by { cases move }
+  prove first == second
+  prove one.republic == other.republic
+  prove one.ballots == other.ballots
+  prove one.is_ready == other.is_ready
   first == second and one.looks_like(other)
 }
 
@@ -45,14 +45,11 @@ pub fn a_phase_end_keeps_secrets(game: Game, owner: Id, secret: Secret) -> Bool 
   var one = copy game, other = game.with_secret(owner, secret)
   first = one.close_phase()
   second = other.close_phase()
-  prove identical(one.rng, other.rng) by { cases game.republic.phase }
-  prove first == second by { cases game.republic.phase }
-  prove one.ballots == other.ballots by { cases game.republic.phase }
-  prove one.is_ready == other.is_ready by { cases game.republic.phase }
-  prove one.republic.book == other.republic.book by { cases game.republic.phase }
-  prove one.republic.boat == other.republic.boat by { cases game.republic.phase }
-  prove one.republic.phase == other.republic.phase by { cases game.republic.phase }
-  prove one.republic == other.republic by { cases game.republic.phase }
+  prove first == second
+  prove one.is_ready == other.is_ready
+  prove one.republic.book == other.republic.book
+  prove one.republic.boat == other.republic.boat
+  prove one.republic.phase == other.republic.phase
   first == second and one.looks_like(other)
 }
 
