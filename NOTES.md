@@ -6,6 +6,7 @@
 - **What is narrowness?** The number of citizens that a law covers today, so it can change with the seats.
 - **What if the laws promise more biscuits than there are?** They stay in force, and the decree hands out what there is and shows who went short. "The boat holds" is taken to mean the common tin: no law reaches into a pocket.
 - **Must all five castaways be people?** No. Bots take the empty seats, so one person can play.
+- **Does it break rule 6 if play hints at a secret?** Not here. A proposal shows the cards that it uses, no two citizens share an ambition, and the bot that plays for someone who's away uses their cards and pursues their ambition.
 
 ## Rules that must always hold
 1. I am never given two duties that can't be done together, or a duty that a standing law forbids me.

@@ -33,23 +33,54 @@ Friends who join the same boat before `start` sail together. `rules` explains th
 `--phase-time 45s` changes how long people may keep each other waiting, from 2 minutes. `--seed 7` gives every voyage the same deal, so anyone who knows the seed can learn the secrets. Games are kept in memory, and connections aren't encrypted.
 
 ## What's proved
-These hold for every set of laws and every seating.
+These hold for every set of laws and every seating. The numbers are those of the rules in NOTES.md. A proof is about the calls that return, so none rules out a panic, which would undo that line's change and end its connection.
+
+**Duties and laws (1, 2)**
 - Nobody gets two duties, except singing with rowing or bailing, and nobody gets a duty that a standing law forbids them.
-- Every law that covers a citizen either stands or is recorded with a law that beat it. The winner stands, contradicts it, and isn't behind it by rank, then narrowness, then age. Whom a phrase covers, and which orders contradict each other beyond the line above, are only tested.
-- A vote is counted under the laws as they were before it, and the same ballots would give the same result for any other new law. Five ayes carry any motion. The arithmetic of other counts is only tested.
-- A decree serves no more biscuits than the tin held that morning, and nobody more than their ration. Nobody goes short while a biscuit is left. Who goes short first is only tested.
-- The biscuits in the tin, in pockets and eaten always add up to those that came aboard.
-- Nobody shares a seat. Seats change only when an open offer is accepted for the citizen it was made to, and then its two parties get its stated seats and price.
+- Each night's decree applies the whole law book to the crew as they then sit. Each phrase covers the citizens that its cards name, with a tie going to the bow.
+- Every law that covers a citizen either stands or is recorded with a law that beat it. The winner stands, can't be obeyed along with it, and isn't behind it by rank, then narrowness, then age.
+- Each count's report and each decree is posted to every person aboard. Their wording, and their delivery, are only tested.
+
+**Votes (3)**
+- A vote is counted under the laws and seats as they were before it, and the same ballots would give the same result for any other new law.
+- Each citizen casts only their own ballot. The totals, vetoes, ties and ranks are as `rules` says, and five ayes carry any motion.
+- A carried bill adds its law to the book, and a carried repeal removes just the law that it names. No move, decree or lost vote changes the laws.
+
+**Biscuits (4)**
+- A decree serves no more biscuits than the tin held that morning, and nobody more than their standing ration. Nobody goes short while a biscuit is left. Who goes short first is only tested.
+- The biscuits in the tin, in pockets and eaten always add up to those that came aboard. Each one that's served is eaten or pocketed by that citizen. Otherwise a pocket changes only by a bargain or its owner's snack.
+- The tin gains only the day's catch, and there's none unless someone fishes. Its size is only tested.
+
+**Seats (5)**
+- Nobody shares a seat. Seats change only when an open offer is accepted by the citizen it was made to, and then its two parties get its stated seats and price.
+- An offer is made only in its maker's name, and its number is never used again in that voyage. During bargaining, an affordable offer to someone else is never refused, and nor is its recipient's acceptance while it's open.
+- A room plays each move for the member who sent it. A bot moves only for a citizen who has no connection, and rejoining takes a member's ticket.
+
+**Secrets (6)**
+- No move, refusal, count, decree or weather depends on anyone's ambition, cards or glory, except that a proposal uses its mover's cards. Casting a ballot doesn't show which way it went.
+- Outside the game's own module, `Game.secret` is read in just four places: for a view that its owner asked for, for a post to its owner, for the bot that's playing that citizen, and for the finale, once the voyage is over. That there's no other way to a secret is only tested.
+- A room addresses a view to the connection that asked, and a post to the member whom it's for. When someone joins, the others get only the notice of arrival. That no notice has a ticket in it is only tested.
+- A voyage's seed is random, unless the server has `--seed`.
+
+**Waiting (7)**
+- With a person aboard, a voyage that isn't over is always waiting for a person, and never for a bot. A phase that's waiting for someone ends only when time is called, and calling time always ends it.
+- A voyage with two or more people connected always has a deadline, set `--phase-time` ahead, and it stays put while they have company and the phase lasts. That time is called at the deadline, and that the phases are counted rightly, are only tested.
+
+The proofs stop at the room. They take on trust that the harbor passes it the right connection, and delivers each letter as it's addressed.
 
 ## What's only tested
-- The printed text. test/voyages.py plays whole voyages on the built server, and audits each decree from its text alone. With 2,000 boats and 6,000 players at once, the server used about 210 MB.
-- That ambitions and cards stay private, and that each line acts for the player who sent it.
-- Rowing, bailing, hunger, scoring and the bots.
-- The clock, leaving and rejoining, and players who act at the same moment.
+- The printed text. test/voyages.py plays whole voyages on the built server. From each player's text alone, it audits the decrees against the laws that were voted in, and looks for other people's secrets. With 2,000 boats and 6,000 players at once, the server used about 210 MB.
+- That the right text reaches each connection. src/harbor.tests compares a boat with a bare voyage and a plain clock, through generated moves, departures, returns and waits.
+- That two whole voyages which differ in one secret look the same to everyone else until the finale.
+- Reading commands, and that each ticket is different.
+- Rowing, bailing, hunger, scoring and the bots' choices.
+- Timeouts, and players who act at the same moment.
+
+Nothing checks what a player could deduce from a bot's choices, from timing, or by working out the random generator from their own cards and the weather. It isn't a cryptographic one.
 
 ## The code
 From the rules outward, in src/:
 - `crew`, `phrase`, `court`, `decree`, `boat`, `assembly` and `market` are the laws and their effects.
-- `hand`, `ambition` and `game` make a game of them, and `bot` plays it.
+- `hand`, `ambition` and `game` make a game of them, and `bot` plays it. `secrecy` proves that the game's public side shows no secret.
 - `gazette` and `news` print what's public, and `briefing` what's private.
-- `voyage`, `room`, `harbor`, `command` and `talk` connect the players to it.
+- `voyage`, `room`, `harbor`, `command` and `talk` connect the players to it. The claims at the top of `main` list the only functions that may make a move or read a secret.
