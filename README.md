@@ -39,7 +39,7 @@ These hold for every set of laws and every seating. The numbers are those of the
 - Nobody gets two duties, except singing with rowing or bailing, and nobody gets a duty that a standing law forbids them.
 - Each night's decree applies the whole law book to the crew as they then sit. Each phrase covers the citizens that its cards name, with a tie going to the bow.
 - Every law that covers a citizen either stands or is recorded with a law that beat it. The winner stands, can't be obeyed along with it, and isn't behind it by rank, then narrowness, then age.
-- Each count's report and each decree is posted to every person aboard. Their wording, and their delivery, are only tested.
+- Announcing a count or a decree posts its report to every person aboard. That each is announced, its wording and its delivery are only tested.
 
 **Votes (3)**
 - A vote is counted under the laws and seats as they were before it, and the same ballots would give the same result for any other new law.
@@ -57,9 +57,9 @@ These hold for every set of laws and every seating. The numbers are those of the
 - A room plays each move for the member who sent it. A bot moves only for a citizen who has no connection, and rejoining takes a member's ticket.
 
 **Secrets (6)**
-- No move, refusal, count, decree or weather depends on anyone's ambition, cards or glory, except that a proposal uses its mover's cards. Casting a ballot doesn't show which way it went.
+- What a move does in public, and why it's refused, don't depend on anyone's ambition, cards or glory, except that a proposal uses its mover's cards. Nor does a count, a decree or the weather. Casting a ballot doesn't show which way it went.
 - Outside the game's own module, `Game.secret` is read in just four places: for a view that its owner asked for, for a post to its owner, for the bot that's playing that citizen, and for the finale, once the voyage is over. That there's no other way to a secret is only tested.
-- A room addresses a view to the connection that asked, and a post to the member whom it's for. When someone joins, the others get only the notice of arrival. That no notice has a ticket in it is only tested.
+- A room addresses a view to the connection that asked, and forwards a post to the member whom it's for. When someone joins, the others get only the notice of arrival. That the room's own notices have no ticket or secret in them is only tested.
 - A voyage's seed is random, unless the server has `--seed`.
 
 **Waiting (7)**

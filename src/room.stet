@@ -46,6 +46,11 @@ pub type Room {
     if (old self).is_on_the_clock() { @is_on_the_clock() }
   }
 
+  // A running clock is never put back within its phase.
+  claim every method except [under_way] {
+    if (old @deadline)?.phases_ended == @deadline?.phases_ended { @deadline == old @deadline }
+  }
+
 pub fn Room.new(name: Name, house_rules: HouseRules) -> Room {
   claim result.is_on_the_clock()
 
