@@ -196,6 +196,22 @@ test "a ticket gets a player's place back, and nothing else does" with scenarios
   })
 }
 
+test "the clock stops while someone is alone, and goes on from there" with scenarios {
+  with_server(() => {
+    board("dory", ["Ann"])
+    way_back = way_back_in(send("Bob", "join dory Bob\n"))
+    _ = send("Ann", "start\n")
+    wait(100s)
+    close("Bob")
+    wait(10m)
+    _ = send("again", way_back)
+    wait(15s)
+    expect receive("again") == ""
+    wait(10s)
+    expect receive("again").starts_with("Time is up for Ann.\n")
+  })
+}
+
 test "a ticket replaces a connection that's still open, even if two use it at once" with scenarios {
   with_server(() => {
     way_back = sail_alone("Ann")
