@@ -46,7 +46,9 @@ type Trial {
   tickets: List<Text>,
   stranger: SessionId,  // who's at sea in another boat
   model: Voyage,
-  clock: (Size, Int)? = none,  // the phase that's being timed, and its seconds left
+  phase: Size = 0,        // the one that's being timed
+  seconds_used: Int = 0,  // for how long that phase has had two or more people connected
+  is_ticking: Bool = false,
 }
 
 fn Trial.new() -> Trial {
@@ -77,14 +79,19 @@ fn Trial.new() -> Trial {
 
 // Expects each connection to have been sent the notice, its own posts and the clock, and no more.
 fn Trial.expect_mail(edit self, notice: Str = "") {
-  var last_line = ""
-  if @model.is_over() {
-    last_line = "> Type \"start\" to found another republic.\n"
-  } else if @sessions.count(session => session is not none) < 2 {
-    @clock = none
-  } else if not (@clock is some((phase, _)) and phase == @model.phases_ended) {
-    @clock = (@model.phases_ended, 120)
-    last_line = "> (120s on the clock)\n"
+  if @phase != @model.phases_ended {
+    @phase = @model.phases_ended
+    @seconds_used = 0
+    @is_ticking = false
+  }
+
+  was_ticking = replace(edit @is_ticking, @sessions.count(session => session is not none) >= 2)
+  last_line = if @model.is_over() {
+    "> Type \"start\" to found another republic.\n"
+  } else if @is_ticking and not was_ticking {
+    "> ({120 - @seconds_used}s on the clock)\n"
+  } else {
+    ""
   }
 
   posts = @model.take_posts()
@@ -139,11 +146,8 @@ fn Trial.take_step(edit self, id: Id, step: Step) {
     :wait(seconds) => {
       _ = tasks.sleep(Duration.from_seconds(seconds))
       @harbor.call_time(edit @tx, "dory", Clock.monotonic())
-      if edit @clock is some(running) {
-        running.1 -= seconds
-        if running.1 <= 0 { @model.call_time() }
-      }
-
+      if @is_ticking { @seconds_used += seconds }
+      if @seconds_used >= 120 { @model.call_time() }
       @expect_mail()
     }
   }
