@@ -25,7 +25,7 @@ The game's own `rules` command, in src/manual.stet, gives the numbers for work, 
 - A proposer's vote starts as aye. Any vote can be changed until the count, and is sealed until then.
 - Each citizen has one open offer at most. It lapses when either party moves, when its price is spent, or at the decree.
 - After a swap or a snack, everyone has to say `ready` again. The clock doesn't restart.
-- The clock runs only while two or more people are connected. When it runs out, the silent pass, abstain or stay put.
+- The clock runs only while two or more people are connected, and goes on from where it stopped. When it runs out, the silent pass, abstain or stay put.
 - A boat that reaches land on the day it fills has landed. Equal best scores share the win.
 - A bot plays for someone who disconnects, and may spend their pocket. Their ticket gets the place back, and closes any older connection. A wrong ticket closes the connection.
 - Nobody new can join a voyage that's under way.

@@ -64,7 +64,7 @@ These hold for every set of laws and every seating. The numbers are those of the
 
 **Waiting (7)**
 - With a person aboard, a voyage that isn't over is always waiting for a person, and never for a bot. A phase that's waiting for someone ends only when time is called, and calling time always ends it.
-- A voyage with two or more people connected always has a deadline, set `--phase-time` ahead, and it stays put while they have company and the phase lasts. That time is called at the deadline, and that the phases are counted rightly, are only tested.
+- A voyage with two or more people connected always has a deadline, and one with fewer has its clock stopped. Each phase starts with `--phase-time` on the clock, and no move, departure or return changes the time that's left. That time is called at the deadline, and that the phases are counted rightly, are only tested.
 
 The proofs stop at the room. They take on trust that the harbor passes it the right connection, and delivers each letter as it's addressed.
 

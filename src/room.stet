@@ -17,8 +17,10 @@ pub data HouseRules { seed: Int?, phase_time: Duration }
 // their ticket.
 data Member { name: Name, ticket: Text, session: SessionId? }
 
-// When the phase that follows `phases_ended` others has to end.
-data Deadline { phases_ended: Size, at: MonotonicTime }
+type Countdown = running(until: MonotonicTime) | stopped(left: Duration)
+
+// The clock on the phase that follows `phases_ended` others.
+data Timer { phases_ended: Size, countdown: Countdown }
 
 // During a voyage, a member's position in `members` is their citizen's Id.
 pub type Room {
@@ -26,7 +28,7 @@ pub type Room {
   house_rules: HouseRules,
   members: List<Member> = [],
   voyage: Voyage? = none,
-  deadline: Deadline? = none,
+  timer: Timer? = none,
   pub readonly deserted_at: MonotonicTime? = none,  // when the last person left a voyage
   mail: List<Letter> = [],
 }
@@ -46,9 +48,16 @@ pub type Room {
     if (old self).is_on_the_clock() { @is_on_the_clock() }
   }
 
-  // A running clock is never put back within its phase.
+  // Within a phase, the clock may stop or start, but that never changes the time that's left.
   claim every method except [under_way] {
-    if (old @deadline)?.phases_ended == @deadline?.phases_ended { @deadline == old @deadline }
+    if old @timer is some(was)
+        and @timer is some(timer)
+        and was.phases_ended == timer.phases_ended {
+      timer == was
+        or any Clock.monotonic returned now {
+          timer.countdown.is_set_to(was.countdown.time_left(now), now)
+        }
+    }
   }
 
 pub fn Room.new(name: Name, house_rules: HouseRules) -> Room {
@@ -170,7 +179,7 @@ pub fn Room.request(edit self, session: SessionId, request: Request) fails Refus
 }
 
 pub fn Room.is_overdue(self, now: MonotonicTime) -> Bool {
-  @deadline is some(due) and due.at <= now
+  @timer?.countdown is some(:running(until)) and until <= now
 }
 
 pub fn Room.call_time(edit self) {
@@ -208,35 +217,57 @@ fn Room.forward(edit self, posts: [Post]) {
   }
 }
 
-// Someone who plays alone keeps nobody waiting, and so has no deadline.
+// Someone who plays alone keeps nobody waiting, so the clock stops until they have company.
 fn Room.set_clock(edit self) {
-  // A phase that has its deadline keeps it, and a new one gets the house's phase time from now.
+  // A new phase gets the house's phase time.
   claim @is_on_the_clock()
-  claim if @deadline is some(due) {
-    if (old @deadline)?.phases_ended == due.phases_ended {
-      @deadline == old @deadline
-    } else {
-      any Clock.monotonic returned now { due.at == now + @house_rules.phase_time }
-    }
+  claim if @timer is some(timer) and (old @timer)?.phases_ended != timer.phases_ended {
+    any Clock.monotonic returned now { timer.countdown.is_set_to(@house_rules.phase_time, now) }
   }
 
-  has_company = @members.count(member => member.session is not none) >= 2
-  if @voyage?.phases_ended is some(phases_ended) and has_company {
-    if @deadline?.phases_ended == phases_ended { return }
-    @deadline = Deadline { phases_ended, at: Clock.monotonic() + @house_rules.phase_time }
-    @tell_everyone("> ({@house_rules.phase_time} on the clock)\n")
+  phases_ended = @voyage?.phases_ended else {
+    @timer = none
+    return
+  }
+
+  was: Countdown = if @timer is some(timer) and timer.phases_ended == phases_ended {
+    timer.countdown
   } else {
-    @deadline = none
+    :stopped(@house_rules.phase_time)
+  }
+
+  now = Clock.monotonic()
+  has_company = @members.count(member => member.session is not none) >= 2
+  countdown: Countdown = match was {
+    :running(until) if not has_company => :stopped(max(until - now, 0s))
+    :stopped(left) if has_company => {
+      @tell_everyone("> ({left.round_up(1s)} on the clock)\n")
+      :running(now + left)
+    }
+    else => was
+  }
+
+  @timer = Timer { phases_ended, countdown }
+}
+
+spec fn Countdown.time_left(self, now: MonotonicTime) -> Duration {
+  match self {
+    :running(until) => if until > now { until - now } else { 0s }
+    :stopped(left) => left
   }
 }
 
-// The present phase has a deadline if two or more people are connected, and none otherwise.
+spec fn Countdown.is_set_to(self, left: Duration, now: MonotonicTime) -> Bool {
+  self == :running(now + left) or self == :stopped(left)
+}
+
+// A voyage's present phase has a clock, which runs exactly while two or more people are connected.
 spec fn Room.is_on_the_clock(self) -> Bool {
-  if @voyage is some(under_way) and @members.count(member => member.session is not none) >= 2 {
-    @deadline?.phases_ended == under_way.phases_ended
-  } else {
-    @deadline is none
-  }
+  under_way = @voyage else return @timer is none
+  @timer is some(timer)
+    and timer.phases_ended == under_way.phases_ended
+    and (timer.countdown is :running(_))
+      == (@members.count(member => member.session is not none) >= 2)
 }
 
 fn Room.names(self) -> List<Text> { @members.map(member => Text(member.name)) }
