@@ -222,6 +222,30 @@ test "a ticket replaces a connection that's still open, even if two use it at on
   })
 }
 
+test "coming back on a new connection doesn't buy another burst of chat" with scenarios {
+  with_server(() => {
+    board("dory", ["Ann"])
+    way_back = way_back_in(send("Bob", "join dory Bob\n"))
+    _ = send("Ann", "start\n")
+    since = checkpoint()
+    for i in 0..5 { _ = send("again-{i}", way_back + "say spam\n".repeat(90)) }
+    heard = receive("Ann").count("Bob says: spam")
+    expect 90 <= heard <= lines_allowed(checkpoint().at - since.at)
+  })
+}
+
+// A burst of 100, and 10 a second after that.
+fn lines_allowed(elapsed_ms: Int) -> Int { 100 + elapsed_ms / 100 }
+
+test "lines that are too long are slowed down like any others" with scenarios {
+  with_server(() => {
+    board("dory", ["Ann"])
+    since = checkpoint()
+    refused = send("Ann", "{"a".repeat(401)}\n".repeat(150)).count("too long")
+    expect 100 <= refused <= lines_allowed(checkpoint().at - since.at)
+  })
+}
+
 test "what a player asks to see, or is refused, goes to them alone" with scenarios {
   with_server(() => {
     set_sail(["Ann", "Bob"])
