@@ -237,6 +237,41 @@ test "coming back on a new connection doesn't buy another burst of chat" with sc
 // A burst of 100, and 10 a second after that.
 fn lines_allowed(elapsed_ms: Int) -> Int { 100 + elapsed_ms / 100 }
 
+// Each kind of line that the others hear about, and the words that they hear it by.
+table Noise | line: Str   | notice: Str {
+  chat      | "say spam"  | " says: spam"
+  offer     | "offer Ann" | "Offer "
+  ready     | "ready"     | " is ready."
+  arrival   | ""          | " climbs into"
+  comeback  | ""          | " is back."
+}
+
+test "however many connections a pest opens, each of their places keeps to the pace" (
+  is_at_sea: Bool,
+  noises: (Noise, Noise),
+  hangs_up: Bool,
+) with scenarios {
+  with_server(() => {
+    board("dory", ["Ann"])
+    way_back = way_back_in(send("Bob", "join dory Bob\n"))
+    _ = send("Ann", if is_at_sea { "start\npass\n" } else { "" })
+    visit = "{noises.0.line}\n{noises.1.line}\n{if hangs_up { "quit\n" } else { "" }}"
+
+    since = checkpoint()
+    _ = tasks.map_index(200, i => {
+      send(
+        "pest-{i}",
+        (if is_at_sea or i % 8 == 0 { way_back } else { "join dory P{i}\n" }) + visit,
+      )
+    })
+
+    text = receive("Ann")
+    heard = Noise.all.sum(noise => text.count(noise.notice))
+    places = if is_at_sea { 1 } else { 4 }
+    expect 0 < heard <= places * lines_allowed(checkpoint().at - since.at)
+  })
+}
+
 test "lines that are too long are slowed down like any others" with scenarios {
   with_server(() => {
     board("dory", ["Ann"])
