@@ -31,4 +31,5 @@ The game's own `rules` command, in src/manual.stet, gives the numbers for work, 
 - Nobody new can join a voyage that's under way.
 - A voyage with nobody connected stands still, and is kept for 15 minutes. Once there are 2,000 boats, a new one displaces the longest deserted.
 - A name has 1 to 12 ASCII letters or digits, and its case doesn't tell it from another. A line has 400 bytes at most, and a mistyped one doesn't close the connection.
-- After a burst of 100 lines, a client is slowed to 10 a second. One that's silent for 30 minutes, blocks the server's sending for a minute, or falls 256 KB behind, is disconnected.
+- After a burst of 100 lines, a client is slowed to 10 a second. So is each place in a boat, however many connections use it.
+- A client that's silent for 30 minutes, blocks the server's sending for a minute, or falls 256 KB behind, is disconnected.

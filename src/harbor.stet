@@ -1,10 +1,11 @@
 // The state that all connections share: each boat's room, and each connection's outbox. A change
 // runs on a draft, so if it's refused or panics, the state stays as it was.
+import rate_limit { Decision }
 import shared_state { SharedState, Table, Tx, Visitor }
 import tasks
-import ./command { Name, Request }
+import ./command { Command, Name, Request }
 import ./refusal { Refusal }
-import ./room { HouseRules, Room, SessionId }
+import ./room { HouseRules, Room, Sender, SessionId }
 
 const patience = 15m               // how long a deserted voyage is kept
 const crowded_at = 2000            // With this many boats, a new one displaces one that's deserted.
@@ -51,6 +52,19 @@ pub fn Harbor.disconnect(edit self, edit tx: Tx, session: SessionId) {
   @rooms.at_to_edit(name).leave(session)
   @deliver(edit tx, name)
   if @rooms.at(name).is_empty() { @rooms.remove(name) }
+}
+
+// Says whether the boat that this command would reach is ready to hear it.
+pub fn Harbor.count_line(edit self, session: SessionId, parsed: Command) -> Decision {
+  (boat, sender): (Name, Sender) = match parsed {
+    :join(boat, _) => (boat, :newcomer)
+    :rejoin(boat, ticket) => (boat, :ticket_holder(ticket))
+    :aboard(_) => (@sessions.at(session).boat else return :allowed, :member(session))
+    :nothing | :help | :rules | :quit => return :allowed
+  }
+
+  edit found = @rooms.get_to_edit(boat) else return :allowed
+  found.count_line(sender)
 }
 
 pub fn Harbor.join(edit self, edit tx: Tx, session: SessionId, boat: Name, name: Name)

@@ -1,10 +1,14 @@
 // The people in one boat, before, during and between their voyages.
 import codec
+import rate_limit { Bucket, BucketLimit, Decision }
 import sha256
 import ./command { Name, Request }
 import ./crew { Id, crew_size }
 import ./refusal { Refusal }
 import ./voyage { Post, Voyage }
+
+// How fast lines are taken from one connection, and from one place in a boat.
+pub const pace: BucketLimit = BucketLimit { n: 10, per: 1s, burst: 100 }
 
 pub type SessionId = Int
 
@@ -27,6 +31,7 @@ pub type Room {
   name: Name,
   house_rules: HouseRules,
   members: List<Member> = [],
+  allowances: [Bucket; crew_size],  // for each position in `members`, whoever has it
   voyage: Voyage? = none,
   timer: Timer? = none,
   pub readonly deserted_at: MonotonicTime? = none,  // when the last person left a voyage
@@ -63,7 +68,7 @@ pub type Room {
 pub fn Room.new(name: Name, house_rules: HouseRules) -> Room {
   claim result.is_on_the_clock()
 
-  Room { name, house_rules }
+  Room { name, house_rules, allowances: [Bucket.full(pace, Clock.monotonic()); crew_size] }
 }
 
 // Nobody is here, and nobody has a voyage to come back to.
@@ -71,6 +76,23 @@ pub fn Room.is_empty(self) -> Bool { @members.is_empty() }
 
 // Returns what the members have yet to be sent, oldest first.
 pub fn Room.take_mail(edit self) -> List<Letter> { replace(edit @mail, []) }
+
+// Whom a line is from.
+pub type Sender = newcomer | ticket_holder(Text) | member(SessionId)
+
+// Counts a line against the place that its sender has, or is asking for. The allowance stays with
+// the place, so a new connection doesn't let anyone flood the others off the boat.
+pub fn Room.count_line(edit self, sender: Sender) -> Decision {
+  place = match sender {
+    :newcomer => Id.of(@members.size)
+    :ticket_holder(ticket) => @id_for_ticket(ticket)
+    :member(session) => @id_of(session)
+  }
+
+  // Someone who can't have a place is about to be refused, and only they will hear of it.
+  id = place else return :allowed
+  @allowances[id].try_take(pace, Clock.monotonic())
+}
 
 pub fn Room.join(edit self, session: SessionId, name: Name) fails Refusal {
   // The others only hear who's aboard, so they aren't sent the ticket.
@@ -101,8 +123,7 @@ pub fn Room.rejoin(edit self, session: SessionId, ticket: Str) -> SessionId? fai
     id < (old @members).size and (old @members)[id].ticket == ticket
   }
 
-  id: Id = @members.find_where(member => sha256.constant_time_eq(member.ticket, ticket))
-    else fail Refusal.bad_ticket
+  id = @id_for_ticket(ticket) else fail Refusal.bad_ticket
   replaced = replace(edit @members[id].session, session)
   @deserted_at = none
   if edit @voyage is some(under_way) { under_way.welcome_back(id) }
@@ -279,6 +300,10 @@ spec fn Room.is_session_of(self, id: Id, session: SessionId) -> Bool {
 fn Room.id_of(self, session: SessionId) -> Id {
   @members.find_where(member => member.session == session)
     else panic("the harbor only passes on the sessions of this room's members")
+}
+
+fn Room.id_for_ticket(self, ticket: Str) -> Id? {
+  try @members.find_where(member => sha256.constant_time_eq(member.ticket, ticket))
 }
 
 fn Room.tell_everyone(edit self, text: Str) {

@@ -1,6 +1,6 @@
 // Handles one connection: it passes each line to the harbor, and sends what's in its outbox.
 import net
-import rate_limit { Bucket, BucketLimit }
+import rate_limit { Bucket, Decision }
 import shared_state { Tx }
 import tasks
 import server/listener
@@ -8,12 +8,11 @@ import ./command { Command }
 import ./harbor { Harbor, Shared }
 import ./manual
 import ./refusal { Refusal }
-import ./room { SessionId }
+import ./room { SessionId, pace }
 
 const max_line_size = 400
 
-// Faster lines are delayed, so that nobody can flood the others off the boat.
-const pace: BucketLimit = BucketLimit { n: 10, per: 1s, burst: 100 }
+type Line = whole(List<u8>) | too_long
 
 pub const options: listener.Options = listener.Options {
   idle_timeout: 30m,
@@ -40,35 +39,52 @@ pub fn handle_connection(edit connection: listener.Connection) {
     if outbox.is_last { return }
 
     line = next_line(edit connection, visit.session) else continue
-    while allowance.try_take(pace, Clock.monotonic()) is :wait(delay) {
-      connection.flush()
-      if tasks.sleep(delay) is not :woke { return }
+    if not when_allowed(edit connection, () => allowance.try_take(pace, Clock.monotonic())) {
+      return
     }
 
-    answer(visit.session, line)
+    if not when_allowed(edit connection, () => answer(visit.session, line)) { return }
   }
 }
 
+// Tries again after each wait that it's told of. Returns false if the server is stopping.
+fn when_allowed(edit connection: listener.Connection, attempt: fn() -> Decision) -> Bool {
+  while attempt() is :wait(delay) {
+    connection.flush()
+    if tasks.sleep(delay) is not :woke { return false }
+  }
+
+  true
+}
+
 // Returns none if there's something to send first.
-fn next_line(edit connection: listener.Connection, session: SessionId) -> List<u8>? {
+fn next_line(edit connection: listener.Connection, session: SessionId) -> Line? {
   connection.mark_idle()  // A shutdown doesn't wait for a connection that is between lines.
-  connection.read_line_or(
+  bytes = connection.read_line_or(
     max_line_size,
     harbor.output_signal(session),
     () => shared_state.read(Shared, state => state.has_output(session)),
   ) catch :too_long {
     connection.skip_line()
-    refuse(session, :too_long)
-    none
+    return :too_long
   }
+
+  :whole(try bytes)
 }
 
-fn answer(session: SessionId, line: [u8]) {
+// Obeys the line or refuses it, unless its boat wants it to wait.
+fn answer(session: SessionId, line: Line) -> Decision {
   {
-    parsed = command.parse(line)
-    shared_state.change(Shared, (state, tx) => obey(edit state, edit tx, session, parsed))
+    :whole(bytes) = line else fail Refusal.too_long
+    parsed = command.parse(bytes)
+    shared_state.change(Shared, (state, tx) => {
+      decision = state.count_line(session, parsed)
+      if decision is :allowed { obey(edit state, edit tx, session, parsed) }
+      decision
+    })
   } catch refusal {
     refuse(session, refusal)
+    :allowed
   }
 }
 
