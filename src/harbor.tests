@@ -1,5 +1,6 @@
 import ./crew { Id }
 import ./game { Move }
+import ./talk
 import ./voyage { View, Voyage }
 
 fn new_harbor() -> Harbor {
@@ -30,6 +31,18 @@ test "an outbox that isn't read stops growing" {
   outbox = harbor.take_output(session)
   expect outbox.is_last and outbox.text.ends_with("aYou fell too far behind.\n")
   expect outbox.text.size < max_outbox_size + 100
+}
+
+// While one outbox is being sent, the next can fill up behind it.
+test "the listener allows for two full outboxes on each connection" {
+  var harbor = new_harbor(), tx = Tx.for_test(), held = 0
+  session = harbor.connect()
+  for _ in 0..2 {
+    for _ in 0..1000 { harbor.tell(edit tx, session, "a".repeat(1000)) }
+    held += harbor.take_output(session).text.size
+  }
+
+  expect held <= talk.options.memory_per_connection
 }
 
 const people: List<Text> = ["Ann", "Bob", "Cy"]
