@@ -30,7 +30,7 @@ Each player connects with a client such as `nc 127.0.0.1 9000`, and types lines 
 
 Friends who join the same boat before `start` sail together. `rules` explains the game, and `help` lists the commands. A line from the server that begins with `>` says what you can do next, and one that begins with `!` is a refusal.
 
-`--phase-time 45s` changes how long people may keep each other waiting, from 2 minutes. `--seed 7` gives every voyage the same deal, so anyone who knows the seed can learn the secrets. Games are kept in memory, and connections aren't encrypted.
+`--phase-time 45s` changes how long people may keep each other waiting, from 2 minutes. `--seed 7` gives every voyage the same deal, so anyone who knows the seed can learn the secrets. Games are kept in memory, and connections aren't encrypted. The server lets in one connection for each 1.5 MB of the machine's memory, or of `STET_MEMORY` if that's set, so that it has room for clients that stop reading.
 
 ## What's proved
 These hold for every set of laws and every seating. The numbers are those of the rules in NOTES.md. A proof is about the calls that return, so none rules out a panic, which would undo that line's change and end its connection.
@@ -74,7 +74,8 @@ The proofs stop at the room. They take on trust that the harbor passes it the ri
 - That two whole voyages which differ in one secret look the same to everyone else until the finale.
 - Reading commands, and that each ticket is different.
 - Rowing, bailing, hunger, scoring and the bots' choices.
-- Timeouts, and players who act at the same moment.
+- Timeouts, the limits on a client's pace, and players who act at the same moment.
+- That clients who stop reading can't use up the server's memory. test/full_house.py fills every connection.
 
 Nothing checks what a player could deduce from a bot's choices, from timing, or by working out the random generator from their own cards and the weather. It isn't a cryptographic one.
 

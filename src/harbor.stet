@@ -7,10 +7,12 @@ import ./command { Command, Name, Request }
 import ./refusal { Refusal }
 import ./room { HouseRules, Room, Sender, SessionId }
 
-const patience = 15m               // how long a deserted voyage is kept
-const crowded_at = 2000            // With this many boats, a new one displaces one that's deserted.
-const max_outbox_size = 256 << 10  // A client that falls further behind than this is disconnected.
+const patience = 15m     // how long a deserted voyage is kept
+const crowded_at = 2000  // With this many boats, a new one displaces one that's deserted.
 const output_added = tasks.Notify.new()
+
+// A client that falls further behind than this is disconnected.
+pub const max_outbox_size = 256 << 10
 
 // What a client has yet to be sent. If `is_last` is set, its connection ends after that.
 pub data Outbox { text: Text = "", is_last: Bool = false }

@@ -18,7 +18,8 @@ pub const options: listener.Options = listener.Options {
   idle_timeout: 30m,
   shutdown_timeout: 4s,
   files_per_connection: 0,
-  memory_per_connection: 64 << 10,
+  // One outbox is being sent, the next is filling, and the connection has buffers of its own.
+  memory_per_connection: 3 * harbor.max_outbox_size,
   limits: tasks.Limits { cpu: :per_slice(10s), memory: 4 << 20 },
 }
 
