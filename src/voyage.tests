@@ -141,6 +141,17 @@ test "the bot stops playing for someone who's back" {
   expect voyage.awaited() == "Bob"
 }
 
+test "someone who's back is told of the offer that their bot left open" {
+  var voyage = Voyage(["Ann", "Bob"], 1)
+  voyage.play(0, :propose([3, 7]))
+  voyage.hand_to_bot(1)
+  expect voyage.heard_by(0).contains("Offer 1: Bob offers seat 2 and 1 biscuit for Ann's seat 1.")
+
+  voyage.welcome_back(1)
+  expect voyage.heard_by(1)
+    .contains("> \"withdraw 1\" to take back your offer of 1 biscuit and your seat for Ann's.\n")
+}
+
 // The clock restarts when this count changes, so it has to follow the phases exactly.
 test "phases are counted as they end" (seed: Int, steps: List<(Id, Move?)>) {
   var voyage = Voyage(["Ann", "Bob", "Cy", "Di", "Ed"], seed)
