@@ -108,23 +108,47 @@ test "a bot answers an offer at once" {
 
 type Step = move(Move) | show(View) | leave | come_back | play_along
 
+fn Voyage.take_step(edit self, id: Id, step: Step) {
+  match step {
+    :move(move) => if @is_person[id] {
+      @play(id, move) catch _ {}
+    }
+    :show(view) => _ = @show(id, view) catch _ { return }
+    :leave => @hand_to_bot(id)
+    :come_back => @welcome_back(id)
+    :play_along => if @is_person.has(true) { @play_along() }
+  }
+}
+
 test "whatever people do, the game waits only for a person" (seed: Int, steps: List<(Id, Step)>) {
   var voyage = Voyage(["Ann", "Bob", "Cy", "Di", "Ed"], seed)
   for (id, step) in steps {
-    match step {
-      :move(move) => if voyage.is_person[id] {
-        voyage.play(id, move) catch _ {}
-      }
-      :show(view) => _ = voyage.show(id, view) catch _ { continue }
-      :leave => voyage.hand_to_bot(id)
-      :come_back => voyage.welcome_back(id)
-      :play_along => if voyage.is_person.has(true) { voyage.play_along() }
-    }
-
+    voyage.take_step(id, step)
     if voyage.is_over() { return }
     awaited = everyone.filter(each => voyage.game.is_waiting_for(each))
     expect not awaited.is_empty()
     expect awaited.all(each => voyage.is_person[each]) or not voyage.is_person.has(true)
+  }
+}
+
+test "a person has heard of every open offer that could move them, since they last connected" (
+  seed: Int,
+  steps: List<(Id, Step)>,
+) {
+  var voyage = Voyage(["Ann", "Bob", "Cy", "Di", "Ed"], seed), heard = List.filled(5, Text(""))
+  voyage.play(0, :pass)
+  _ = voyage.take_posts()
+  for (id, step) in steps {
+    if step is :come_back { heard[id].clear() }
+    voyage.take_step(id, step)
+    if voyage.is_over() { return }
+    for post in voyage.take_posts() { heard[post.to].add(post.text) }
+    for offer in voyage.game.republic.market.offers {
+      mentions = ["Offer {offer.number}:", "accept {offer.number}\"", "withdraw {offer.number}\""]
+      for party in [offer.from, offer.to].filter(each => voyage.is_person[each]) {
+        expect mentions.any(mention => heard[party].contains(mention))
+      }
+    }
   }
 }
 
