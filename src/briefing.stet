@@ -53,6 +53,7 @@ pub fn prompt(republic: Republic, secret: Secret, id: Id) -> Text {
     :voting(_) => "> Vote \"aye\", \"nay\" or \"abstain\".\n"
     :bargaining => {
       "\n{seat_choices(republic, secret, id)}{gazette.outlook(republic)}{open_offers(republic, secret, id)}"
+        + own_offer(republic, id)
         + "> Bargain with \"offer NAME [BISCUITS]\", \"eat\" from your pocket, or say \"ready\".\n"
     }
     :over(_) => ""
@@ -84,6 +85,13 @@ fn open_offers(republic: Republic, secret: Secret, id: Id) -> Text {
   }
 
   text
+}
+
+// The player may never have seen it, if their bot made it while they were away.
+fn own_offer(republic: Republic, id: Id) -> Text {
+  offer = republic.market.offers.first_where(each => each.from == id) else return ""
+  price = if offer.price == 0 { "" } else { "{biscuits(offer.price)} and " }
+  "> \"withdraw {offer.number}\" to take back your offer of {price}your seat for {republic.names[offer.to]}'s.\n"
 }
 
 fn prospects(boat: Boat, republic: Republic, secret: Secret, id: Id) -> Text {
