@@ -54,6 +54,7 @@ These hold for every set of laws and every seating. The numbers are those of the
 **Seats (5)**
 - Nobody shares a seat. Seats change only when an open offer is accepted by the citizen it was made to, and then its two parties get its stated seats and price.
 - An offer is made only in its maker's name, and its number is never used again in that voyage. During bargaining, an affordable offer to someone else is never refused, and nor is its recipient's acceptance while it's open.
+- After a swap or a snack, the bargaining waits for everyone again.
 - A room plays each move for the member who sent it. A bot moves only for a citizen who has no connection, and rejoining takes a member's ticket.
 
 **Secrets (6)**
@@ -63,7 +64,7 @@ These hold for every set of laws and every seating. The numbers are those of the
 - A voyage's seed is random, unless the server has `--seed`.
 
 **Waiting (7)**
-- With a person aboard, a voyage that isn't over is always waiting for a person, and never for a bot. A phase that's waiting for someone ends only when time is called, and calling time always ends it.
+- With a person aboard, a voyage that isn't over is always waiting for a person, and never for a bot. Only the day's proposer can end the proposing. Any other phase that's waiting for someone ends only when time is called, and calling time always ends it.
 - A voyage with two or more people connected always has a deadline, and one with fewer has its clock stopped. Each phase starts with `--phase-time` on the clock, and no move, departure or return changes the time that's left. That time is called at the deadline, and that the phases are counted rightly, are only tested.
 
 The proofs stop at the room. They take on trust that the harbor passes it the right connection, and delivers each letter as it's addressed.

@@ -178,6 +178,25 @@ pub fn Game.act(edit self, id: Id, move: Move) -> Event fails Refusal {
       }
   }
 
+  // The only phase that a move can end is the proposing, and only the speaker can end it.
+  claim if was.phase is :proposing {
+    if succeeds {
+      id == was.speaker() and move is :propose(_) | :repeal(_) | :pass
+    }
+  } else {
+    @republic.phase == was.phase
+  }
+
+  // Nor can any other phase be passed, which would be taken for its end.
+  claim if move is :pass {
+    succeeds == (was.phase is :proposing and id == was.speaker())
+  }
+
+  // A swap or a snack may change whom the laws cover, so everyone gets another say.
+  claim if succeeds and move is :accept(_) | :eat | :pass {
+    every each: Id { @is_waiting_for(each) }
+  }
+
   // Nobody can say "ready" for someone else.
   claim every other: Id {
     other == id or (old @is_ready)[other] or not @is_ready[other]

@@ -38,6 +38,14 @@ test "a swap changes which laws apply, and gives everyone another say" {
     and not day.decree.judgments[4].has_duty(:bail)
 }
 
+test "a snack gives everyone another say" {
+  var game = new_game()
+  for _ in 0..3 { _ = game.close_phase() }
+  _ = game.act(2, :ready)
+  _ = game.act(4, :eat)
+  expect game.awaited() == [0, 1, 2, 3, 4]
+}
+
 test "eating a promised biscuit ends the offer, and so does nightfall" {
   var game = new_game()
   for _ in 0..3 { _ = game.close_phase() }
