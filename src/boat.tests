@@ -23,6 +23,20 @@ test "the anthem speeds every rower, until they're faint" {
   for miles in [6, 6, 6, 2] { expect boat.live_day(laws, :calm).miles == miles }
 }
 
+test "each weather does what it announces, on its own day" {
+  laws = [law(1, :bylaw, :bow, :must(:row)), law(2, :bylaw, :even, :must(:fish))]
+  (weather, expected) = each(
+    (Weather.calm, (2, 3, 8)),
+    (Weather.squall, (2, 6, 8)),
+    (Weather.breeze, (4, 3, 8)),
+    (Weather.flotsam, (2, 3, 14)),
+  )
+  var boat = Boat()
+  _ = boat.live_day([], weather)
+  day = boat.live_day(laws, :calm)
+  expect (day.miles, day.leaked, day.caught) == expected
+}
+
 test "bailing stops at a dry boat" {
   var boat = Boat()
   expect boat.live_day([law(1, :bylaw, :everyone, :must(:bail))], :calm).bailed == 3

@@ -1,3 +1,4 @@
+import ./briefing
 import ./phrase { Phrase }
 
 fn new_game(seed: Int = 1) -> Game { Game(["Ann", "Bob", "Cy", "Di", "Ed"], seed) }
@@ -65,6 +66,28 @@ test "under the founding laws alone, the boat never lands" (seed: Int) {
   expect game.republic.phase == :over(:sunk)
 }
 
+test "each night adds to everyone's glory, and deals a new hand to that day's speaker alone" (
+  seed: Int,
+) {
+  var game = new_game(seed)
+  while game.republic.phase is not :over(_) {
+    before = game
+    :lived(day) = game.close_phase() else continue
+    for id in everyone {
+      (was, secret) = (before.secret(id), game.secret(id))
+      expect secret.ambition == was.ambition
+      expect secret.glory == was.glory + was.ambition.glory(day.decree, id)
+      expect secret.hand
+        == if id == before.republic.speaker() {
+          var rng = copy before.rng
+          Hand.deal(edit rng, was.ambition.favorite)
+        } else {
+          was.hand
+        }
+    }
+  }
+}
+
 test "no move panics, and a refused one changes nothing" (seed: Int, steps: List<(Id, Move?)>) {
   var game = new_game(seed)
   for (id, step) in steps {
@@ -129,4 +152,23 @@ test "a ballot isn't carried over to the next vote" {
   _ = game.act(1, :repeal(1))
   expect game.close_phase() is :counted(_, tally)
     and tally.ballots == [:abstain, :aye, :abstain, :abstain, :abstain]
+}
+
+test "at landfall, the best of glory plus pocket less hunger wins, and equal scores share" {
+  var game = new_game()
+  _ = game.act(0, :pass)
+  _ = game.act(0, :offer(1, 2))
+  _ = game.act(1, :accept(1))
+  _ = game.close_phase()
+  game.republic.phase = :over(:landfall)
+
+  // Bob has 4 in his pocket and Ann none. The others have 2, and 1 hunger.
+  (glories, winners) = each(
+    ([0, 0, 0, 0, 0], "Bob"),
+    ([5, 0, 0, 0, 0], "Ann"),
+    ([0, 0, 2, 3, 0], "Bob and Di"),
+    ([0, 0, 0, 0, 4], "Ed"),
+  )
+  for id in everyone { game.secrets[id].glory = glories[id] }
+  expect briefing.finale(game).ends_with("President for life: {winners}.\n")
 }

@@ -23,6 +23,17 @@ test "the first morning" {
   expect law_book(republic).ends_with("must bail\n       a founding law; covers Ed\n")
 }
 
+test "the outlook warns of the night when the boat would sink, and no other" {
+  var republic = Republic { names }
+  while republic.boat.fate() is none {
+    is_warned = outlook(republic).contains("THE BOAT SINKS TONIGHT")
+    _ = republic.boat.live_day(republic.book.laws, :calm)
+    expect is_warned == (republic.boat.fate() is :sunk)
+  }
+
+  expect republic.boat.fate() is :sunk
+}
+
 test "orders cite their laws, each ground for overruling, and a short ration" {
   laws = [
     law(1, :bylaw, :everyone, :must(:fish)),
