@@ -44,7 +44,7 @@ These hold for every set of laws and every seating. The numbers are those of the
 **Votes (3)**
 - A vote is counted under the laws and seats as they were before it, and the same ballots would give the same result for any other new law.
 - Each citizen casts only their own ballot. The totals, vetoes, ties and ranks are as `rules` says, and five ayes carry any motion.
-- A carried bill adds its law to the book, and a carried repeal removes just the law that it names. No move, decree or lost vote changes the laws.
+- A bill is made of just the cards that its proposer played. A carried bill adds its law to the book, and a carried repeal removes just the law that it names. No move, decree or lost vote changes the laws.
 
 **Biscuits (4)**
 - A decree serves no more biscuits than the tin held that morning, and nobody more than their standing ration. Nobody goes short while a biscuit is left. Who goes short first is only tested.

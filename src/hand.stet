@@ -36,6 +36,14 @@ fn draw(edit rng: Rng) -> (List<Card>, List<What>) {
 
 // Makes a sentence from the cards with these numbers, which may come in any order.
 pub fn Hand.compose(self, numbers: [Int]) -> Phrase fails Refusal {
+  // The sentence has every card that was played, and no other.
+  claim if succeeds {
+    numbers.size == (if result.place is none { 2 } else { 3 })
+      and @is_played(numbers, :who(result.who))
+      and @is_played(numbers, :what(result.what))
+      and if result.place is some(place) { @is_played(numbers, :place(place)) }
+  }
+
   if numbers.any(number => not (1 <= number <= @cards.size)) { fail Refusal.no_such_card }
 
   match numbers.sorted().map(number => @cards[number - 1])[..] {
@@ -43,6 +51,10 @@ pub fn Hand.compose(self, numbers: [Int]) -> Phrase fails Refusal {
     [:place(place), :who(who), :what(what)] => Phrase { place, who, what }
     else => fail Refusal.not_a_sentence
   }
+}
+
+spec fn Hand.is_played(self, numbers: [Int], card: Card) -> Bool {
+  any number in numbers { 1 <= number <= @cards.size and @cards[number - 1] == card }
 }
 
 // Returns the card numbers of every sentence that the hand can make.
