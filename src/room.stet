@@ -53,6 +53,14 @@ pub type Room {
     if (old self).is_on_the_clock() { @is_on_the_clock() }
   }
 
+  // A new phase gets the house's phase time.
+  claim every method except [under_way] {
+    @house_rules == old @house_rules
+      and if @timer is some(timer) and (old @timer)?.phases_ended != timer.phases_ended {
+        any Clock.monotonic returned now { timer.countdown.is_set_to(@house_rules.phase_time, now) }
+      }
+  }
+
   // Within a phase, the clock may stop or start, but that never changes the time that's left.
   claim every method except [under_way] {
     if old @timer is some(was)
@@ -240,11 +248,7 @@ fn Room.forward(edit self, posts: [Post]) {
 
 // Someone who plays alone keeps nobody waiting, so the clock stops until they have company.
 fn Room.set_clock(edit self) {
-  // A new phase gets the house's phase time.
   claim @is_on_the_clock()
-  claim if @timer is some(timer) and (old @timer)?.phases_ended != timer.phases_ended {
-    any Clock.monotonic returned now { timer.countdown.is_set_to(@house_rules.phase_time, now) }
-  }
 
   phases_ended = @voyage?.phases_ended else {
     @timer = none
