@@ -6,7 +6,9 @@
 - **What is narrowness?** The number of citizens that a law covers today, so it can change with the seats.
 - **What if the laws promise more biscuits than there are?** They stay in force, and the decree hands out what there is and shows who went short. "The boat holds" is taken to mean the common tin: no law reaches into a pocket.
 - **Must all five castaways be people?** No. Bots take the empty seats, so one person can play.
-- **Does it break rule 6 if play hints at a secret?** Not here. A proposal shows the cards that it uses, no two citizens share an ambition, and the bot that plays for someone who's away uses their cards and pursues their ambition.
+- **Does it break rule 6 if play hints at a secret?** Not here. A proposal shows the cards that it uses, no two citizens share an ambition, and the bot that plays for someone who's away uses their cards and pursues their ambition. That hint is strong: about 7 in 10 of its first motions use the card that suits that ambition. The alternative is a stand-in that only passes, abstains and stays put.
+- **Should a stranger be able to displace a deserted voyage?** They can: one client can start and abandon 2,000 boats in under a second. The alternative is to refuse new boats when there are that many, which lets the same client keep everyone out.
+- **Should waiting count as silence?** It does, so with a `--phase-time` over 10 minutes, someone who's only waiting for the others may be disconnected. The alternative is no limit on silence at sea.
 
 ## Rules that must always hold
 1. I am never given two duties that can't be done together, or a duty that a standing law forbids me.
@@ -23,7 +25,7 @@ The game's own `rules` command, in src/manual.stet, gives the numbers for work, 
 - People take the seats from the bow in the order they joined, and propose in that order wherever they sit later.
 - A proposer gets a new hand after their day. Every hand has a card that suits its owner's ambition.
 - A proposer's vote starts as aye. Any vote can be changed until the count, and is sealed until then.
-- Each citizen has one open offer at most. It lapses when either party moves, when its price is spent, or at the decree.
+- Each citizen has one open offer at most, which their bargaining prompt shows. One that their bot made stays open when they come back. It lapses when either party moves, when its price is spent, or at the decree.
 - After a swap or a snack, everyone has to say `ready` again. The clock doesn't restart.
 - The clock runs only while two or more people are connected, and goes on from where it stopped. When it runs out, the silent pass, abstain or stay put.
 - A boat that reaches land on the day it fills has landed. Equal best scores share the win.

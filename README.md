@@ -44,7 +44,8 @@ These hold for every set of laws and every seating. The numbers are those of the
 **Votes (3)**
 - A vote is counted under the laws and seats as they were before it, and the same ballots would give the same result for any other new law.
 - Each citizen casts only their own ballot. The totals, vetoes, ties and ranks are as `rules` says, and five ayes carry any motion.
-- A bill is made of just the cards that its proposer played. A carried bill adds its law to the book, and a carried repeal removes just the law that it names. No move, decree or lost vote changes the laws.
+- A bill is made of just the cards that its proposer played. That a proper sentence is never refused is only tested.
+- A carried bill adds its law to the book, and a carried repeal removes just the law that it names. No move, decree or lost vote changes the laws.
 
 **Biscuits (4)**
 - A decree serves no more biscuits than the tin held that morning, and nobody more than their standing ration. Nobody goes short while a biscuit is left. Who goes short first is only tested.
@@ -64,7 +65,7 @@ These hold for every set of laws and every seating. The numbers are those of the
 - A voyage's seed is random, unless the server has `--seed`.
 
 **Waiting (7)**
-- With a person aboard, a voyage that isn't over is always waiting for a person, and never for a bot. Only the day's proposer can end the proposing. Any other phase that's waiting for someone ends only when time is called, and calling time always ends it.
+- With a person aboard, a voyage that isn't over is always waiting for a person, and never for a bot. A phase that's waiting for someone ends only when time is called, or when the day's proposer proposes or passes. Calling time always ends it.
 - A voyage with two or more people connected always has a deadline, and one with fewer has its clock stopped. Each phase starts with `--phase-time` on the clock, and no move, departure or return changes the time that's left. That time is called at the deadline, and that the phases are counted rightly, are only tested.
 
 The proofs stop at the room. They take on trust that the harbor passes it the right connection, and delivers each letter as it's addressed.
@@ -78,7 +79,7 @@ The proofs stop at the room. They take on trust that the harbor passes it the ri
 - Timeouts, the limits on a client's pace, and players who act at the same moment.
 - That clients who stop reading can't use up the server's memory. test/full_house.py fills every connection.
 
-Nothing checks what a player could deduce from a bot's choices, from timing, or by working out the random generator from their own cards and the weather. It isn't a cryptographic one.
+A bot's choices do hint at its secrets, as NOTES.md says. Nothing checks what a player could deduce from timing, or by working out the random generator from their own cards and the weather. It isn't a cryptographic one.
 
 ## The code
 From the rules outward, in src/:
