@@ -1,13 +1,7 @@
 # Notes
 
 ## Open questions about the spec
-- **Does age favor the older law or the newer?** The newer wins here, as in most real legal systems. Otherwise the first laws could never be amended.
-- **What gives a law its rank?** Its support: five ayes make a charter, four an act, and fewer a bylaw.
-- **What is narrowness?** The number of citizens that a law covers today, so it can change with the seats.
-- **What if the laws promise more biscuits than there are?** They stay in force, and the decree hands out what there is and shows who went short. "The boat holds" is taken to mean the common tin: no law reaches into a pocket.
-- **Must all five castaways be people?** No. Bots take the empty seats, so one person can play.
-- **Does it break rule 6 if play hints at a secret?** Not here. A proposal shows the cards that it uses, no two citizens share an ambition, and the bot that plays for someone who's away uses their cards and pursues their ambition. That hint is strong: about 7 in 10 of its first motions use the card that suits that ambition. The alternative is a stand-in that only passes, abstains and stays put.
-- **Should a stranger be able to displace a deserted voyage?** They can: one client can start and abandon 2,000 boats in under a second. The alternative is to refuse new boats when there are that many, which lets the same client keep everyone out.
+- **Should the bot that plays for someone who's away use their secrets?** It does, and its motions give their ambition away.
 - **Should waiting count as silence?** It does, so with a `--phase-time` over 10 minutes, someone who's only waiting for the others may be disconnected. The alternative is no limit on silence at sea.
 
 ## Rules that must always hold
@@ -21,6 +15,13 @@
 
 ## Other rules
 The game's own `rules` command, in src/manual.stet, gives the numbers for work, hunger and voting.
+- A law's rank comes from hands: five make a charter, four an act, and fewer a bylaw.
+- Narrowness is the number of citizens that a law covers today, so it can change with the seats.
+- Of two laws with the same rank and narrowness, the newer wins.
+- A short tin is shared out. The laws stay in force, and the decree hands out what there is and shows who went short. No law reaches into a pocket.
+- Bots fill the empty seats, so one person can play.
+- A person's own play may hint at their secret, and so may an ordinary bot's. No two citizens share an ambition. None of that breaks rule 6.
+- The deal and the weather come from a generator that isn't cryptographic.
 - A law that's overruled for a citizen beats no other law for them. Laws that agree all stand, and rations don't add up.
 - People take the seats from the bow in the order they joined, and propose in that order wherever they sit later.
 - A proposer gets a new hand after their day. Every hand has a card that suits its owner's ambition.
@@ -31,7 +32,7 @@ The game's own `rules` command, in src/manual.stet, gives the numbers for work, 
 - A boat that reaches land on the day it fills has landed. Equal best scores share the win.
 - A bot plays for someone who disconnects, and may spend their pocket. Their ticket gets the place back, and closes any older connection. A wrong ticket closes the connection.
 - Nobody new can join a voyage that's under way.
-- A voyage with nobody connected stands still, and is kept for 15 minutes. Once there are 2,000 boats, a new one displaces the longest deserted.
+- A voyage with nobody connected stands still, and is kept for 15 minutes. Once there are 2,000 boats, a new one displaces the longest deserted, whoever starts it.
 - A name has 1 to 12 ASCII letters or digits, and its case doesn't tell it from another. A line has 400 bytes at most, and a mistyped one doesn't close the connection.
 - After a burst of 100 lines, a client is slowed to 10 a second. So is each place in a boat, however many connections use it.
 - A client that's silent for 30 minutes, blocks the server's sending for a minute, or falls 256 KB behind, is disconnected.

@@ -32,6 +32,8 @@ Friends who join the same boat before `start` sail together. `rules` explains th
 
 `--phase-time 45s` changes how long people may keep each other waiting, from 2 minutes. `--seed 7` gives every voyage the same deal, so anyone who knows the seed can learn the secrets. Games are kept in memory, and connections aren't encrypted. The server lets in one connection for each 1.5 MB of the machine's memory, or of `STET_MEMORY` if that's set, so that it has room for clients that stop reading.
 
+A voyage that everyone has left is kept for 15 minutes, but a stranger who can reach the port can displace it sooner. Once there are 2,000 boats, each new one displaces the longest deserted, and one client can start and abandon that many in under a second.
+
 ## What's proved
 These hold for every set of laws and every seating. The numbers are those of the rules in NOTES.md. A proof is about the calls that return, so none rules out a panic, which would undo that line's change and end its connection.
 
