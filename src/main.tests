@@ -3,8 +3,10 @@
 import tasks
 import server/scenarios { checkpoint, close, send_sigterm, wait, write_bytes }
 
-fn with_server(scenario: fn()) {
-  scenarios.run(main, settings: ["--listen", "127.0.0.1:8090", "--seed", "1"], scenario)
+fn with_server(scenario: fn()) { with_options(["--seed", "1"], scenario) }
+
+fn with_options(options: List<Text>, scenario: fn()) {
+  scenarios.run(main, settings: ["--listen", "127.0.0.1:8090"] + options, scenario)
 }
 
 // Sends text on the named connection, which stays open, and returns what arrives within a second.
@@ -349,5 +351,19 @@ test "someone who's silent for 30 minutes is disconnected" with scenarios {
     expect receive("Ann") == ""
     wait(2m)
     expect receive("Ann") == "You have been silent for too long. Farewell.\n"
+  })
+}
+
+// With this seed, Bob is the Angler.
+test "losing my connection doesn't give away my ambition" with scenarios {
+  with_options(["--seed", "7"], () => {
+    set_sail(["Ann", "Bob"])
+    _ = send("Ann", "pass\nready\n")
+    expect send("Bob", "ready\n").contains("You are secretly the Angler")
+    _ = receive("Ann")
+    close("Bob")
+    motion = receive("Ann").lines().first_where(line => line.starts_with("Bob moves "))
+      else panic("Bob's stand-in passed")
+    expect not motion.contains("must fish")
   })
 }
