@@ -39,6 +39,9 @@ pub type Room {
 }
   claim @members.size <= crew_size
 
+  // The voyage knows whose secrets are people's.
+  claim if @voyage is some(under_way) { under_way.headcount == @members.size }
+
   // A bot plays for a member exactly while they have no connection.
   claim if @voyage is some(under_way) {
     every id: Id {

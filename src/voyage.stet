@@ -20,6 +20,7 @@ type Brief = ambition | prompt | catch_up
 
 pub type Voyage {
   game: Game,
+  pub readonly headcount: Size,  // how many people set sail, whether or not they're still here
   pub readonly is_person: [Bool; crew_size],
   has_offered: [Bool; crew_size] = [false; crew_size],  // today
   needs_prompt: [Bool; crew_size] = [true; crew_size],
@@ -27,11 +28,13 @@ pub type Voyage {
   pub readonly phases_ended: Size = 0,
 }
   claim every method except [hand_to_bot, welcome_back] { @is_person == old @is_person }
+  claim every method { @headcount == old @headcount }
   claim every method { @phases_ended >= old @phases_ended }
 
 // The people get the first ids, in this order.
 pub fn Voyage.new(people: [Text], seed: i128) -> Voyage {
   require 1 <= people.size <= crew_size
+  claim result.headcount == people.size
   claim every id: Id { result.is_person[id] == (id < people.size) }
   claim result.waits_only_for_people()
 
@@ -44,6 +47,7 @@ pub fn Voyage.new(people: [Text], seed: i128) -> Voyage {
 
   var voyage = Voyage {
     game: Game(names, seed),
+    headcount: people.size,
     is_person: for_each_citizen(id => id < people.size),
   }
 
@@ -181,6 +185,9 @@ spec fn Voyage.waits_only_for_people(self) -> Bool {
 }
 
 fn Voyage.next_bot_move(self) -> (Id, Move)? {
+  // No bot ever sees a person's secret, even while they're away.
+  claim before Game.secret(_, whose) { whose >= @headcount }
+
   // A bot sees only the secret of the citizen it's playing.
   claim every Game.secret(_, whose) returned _ { result is some((mover, _)) and mover == whose }
 

@@ -1,5 +1,7 @@
+import random
 import ./ambition { Ambition }
 import ./game { Secret }
+import ./hand { Hand }
 
 fn Voyage.heard_by(edit self, id: Id) -> Text {
   @take_posts().filter(post => post.to == id).map(post => post.text).join("")
@@ -128,6 +130,38 @@ test "whatever people do, the game waits only for a person" (seed: Int, steps: L
     awaited = everyone.filter(each => voyage.game.is_waiting_for(each))
     expect not awaited.is_empty()
     expect awaited.all(each => voyage.is_person[each]) or not voyage.is_person.has(true)
+  }
+}
+
+// Returns the same voyage, but with another secret for this citizen.
+fn Voyage.redealt(self, id: Id, ambition: Ambition, glory: Size, seed: Int) -> Voyage {
+  var rng = random.new(seed)
+  secret = Secret { ambition, hand: Hand.deal(edit rng, ambition.favorite), glory }
+  Voyage { ..self, game: @game.with_secret(id, secret) }
+}
+
+type Person = Id where it < 3
+
+test "nothing that my stand-in does depends on my secret, whoever comes and goes" (
+  seeds: (Int, Int),
+  owner: Person,
+  ambition: Ambition,
+  glory: u8,
+  steps: List<(Person, Step)>,
+) {
+  var one = Voyage(["Ann", "Bob", "Cy"], seeds.0)
+  var other = one.redealt(owner, ambition, glory, seeds.1)
+  for (id, step) in [(owner, Step.leave)] + steps {
+    // The owner's own proposal would rightly show their cards.
+    is_owners_turn = one.game.republic.phase is :proposing and one.game.is_waiting_for(owner)
+    if is_owners_turn and step is :play_along | :move(:propose(_)) { continue }
+
+    one.take_step(id, step)
+    other.take_step(id, step)
+    expect one.game.republic == other.game.republic
+    if one.is_over() { return }
+    expect one.take_posts().filter(post => post.to != owner)
+      == other.take_posts().filter(post => post.to != owner)
   }
 }
 
