@@ -1,7 +1,6 @@
 # Notes
 
 ## Open questions about the spec
-- **Should the bot that plays for someone who's away use their secrets?** It does, and its motions give their ambition away.
 - **Should waiting count as silence?** It does, so with a `--phase-time` over 10 minutes, someone who's only waiting for the others may be disconnected. The alternative is no limit on silence at sea.
 
 ## Rules that must always hold
@@ -12,6 +11,7 @@
 5. I only change seats by a bargain that I (or my bot, while I'm away) made or accepted, on its stated terms, and nobody shares a seat.
 6. Nobody else sees my ambition or my cards until the voyage is over.
 7. A player who goes quiet or leaves can't hold up the rest of us for longer than the clock allows.
+8. Nothing that my stand-in does depends on my ambition, my cards or my glory.
 
 ## Other rules
 The game's own `rules` command, in src/manual.stet, gives the numbers for work, hunger and voting.
@@ -30,7 +30,8 @@ The game's own `rules` command, in src/manual.stet, gives the numbers for work, 
 - After a swap or a snack, everyone has to say `ready` again. The clock doesn't restart.
 - The clock runs only while two or more people are connected, and goes on from where it stopped. When it runs out, the silent pass, abstain or stay put.
 - A boat that reaches land on the day it fills has landed. Equal best scores share the win.
-- A bot plays for someone who disconnects, and may spend their pocket. Their ticket gets the place back, and closes any older connection. A wrong ticket closes the connection.
+- A bot stands in for someone who disconnects. It has no ambition: it votes, bargains and proposes for the boat, and for that citizen's pocket, hunger and say, and it may spend their pocket. It proposes from a spare hand, which is dealt from the day and the boat's public state.
+- Someone who's away still earns glory, keeps their cards, and gets a new hand after their day. Their ticket gets the place back, and closes any older connection. A wrong ticket closes the connection.
 - Nobody new can join a voyage that's under way.
 - A voyage with nobody connected stands still, and is kept for 15 minutes. Once there are 2,000 boats, a new one displaces the longest deserted, whoever starts it.
 - A name has 1 to 12 ASCII letters or digits, and its case doesn't tell it from another. A line has 400 bytes at most, and a mistyped one doesn't close the connection.

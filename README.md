@@ -46,7 +46,7 @@ These hold for every set of laws and every seating. The numbers are those of the
 **Votes (3)**
 - A vote is counted under the laws and seats as they were before it, and the same ballots would give the same result for any other new law.
 - Each citizen casts only their own ballot. The totals, vetoes, ties and ranks are as `rules` says, and five ayes carry any motion.
-- A bill is made of just the cards that its proposer played. That a proper sentence is never refused is only tested.
+- A bill is made of just the cards that its proposer played, and no line that a person types plays from the stand-ins' spare hand. That a proper sentence is never refused is only tested.
 - A carried bill adds its law to the book, and a carried repeal removes just the law that it names. No move, decree or lost vote changes the laws.
 
 **Biscuits (4)**
@@ -60,9 +60,10 @@ These hold for every set of laws and every seating. The numbers are those of the
 - After a swap or a snack, the bargaining waits for everyone again.
 - A room plays each move for the member who sent it. A bot moves only for a citizen who has no connection, and rejoining takes a member's ticket.
 
-**Secrets (6)**
-- What a move does in public, and why it's refused, don't depend on anyone's ambition, cards or glory, except that a proposal uses its mover's cards. Nor does a count, a decree or the weather. Casting a ballot doesn't show which way it went.
-- Outside the game's own module, `Game.secret` is read in just four places: for a view that its owner asked for, for a post to its owner, for the bot that's playing that citizen, and for the finale, once the voyage is over. That there's no other way to a secret is only tested.
+**Secrets (6, 8)**
+- What a move does in public, and why it's refused, don't depend on anyone's ambition, cards or glory, except that a proposal from one's own hand uses those cards. Nor does a count, a decree or the weather. Casting a ballot doesn't show which way it went.
+- Outside the game's own module, `Game.secret` is read in just four places: for a view that its owner asked for, for a post to its owner, for the bot in a seat that no person took, and for the finale, once the voyage is over. That there's no other way to a secret is only tested.
+- No secret is read to choose a stand-in's move, and its proposals from the spare hand don't depend on one. That it plays from that hand, and plays sensibly, is only tested.
 - A room addresses a view to the connection that asked, and forwards a post to the member whom it's for. When someone joins, the others get only the notice of arrival. That the room's own notices have no ticket or secret in them is only tested.
 - A voyage's seed is random, unless the server has `--seed`.
 
@@ -75,13 +76,13 @@ The proofs stop at the room. They take on trust that the harbor passes it the ri
 ## What's only tested
 - The printed text. test/voyages.py plays whole voyages on the built server. From each player's text alone, it audits the decrees against the laws that were voted in, and looks for other people's secrets. With 2,000 boats and 6,000 players at once, the server used about 210 MB.
 - That the right text reaches each connection. src/harbor.tests compares a boat with a bare voyage and a plain clock, through generated moves, departures, returns and waits.
-- That two whole voyages which differ in one secret look the same to everyone else until the finale.
+- That two whole voyages which differ in one secret look the same to everyone else until the finale, whether its owner stays or leaves.
 - Reading commands, and that each ticket is different.
 - Rowing, bailing, hunger, scoring and the bots' choices.
 - Timeouts, the limits on a client's pace, and players who act at the same moment.
 - That clients who stop reading can't use up the server's memory. test/full_house.py fills every connection.
 
-A bot's choices do hint at its secrets, as NOTES.md says. Nothing checks what a player could deduce from timing, or by working out the random generator from their own cards and the weather. It isn't a cryptographic one.
+A person's own play may hint at their secret, and so may an ordinary bot's. Nothing checks what a player could deduce from timing, or by working out the random generator from their own cards and the weather. It isn't a cryptographic one.
 
 ## The code
 From the rules outward, in src/:

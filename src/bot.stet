@@ -1,4 +1,6 @@
 // Plays a citizen whom no person is playing. A bot sees just what a person in its place would.
+// One that's standing in for a person is given no secret, so it has no ambition, and it proposes
+// from the spare hand.
 import ./ambition { Ambition, score }
 import ./assembly { Ballot, Motion, votes }
 import ./boat { Boat, sinks_at }
@@ -13,21 +15,21 @@ const point = 10  // what a bot thinks one point of its own score is worth
 const max_bribe = 2
 
 // Returns what the bot does when the game is waiting for it. It makes one offer a day at most.
-pub fn move(republic: Republic, secret: Secret, id: Id, has_offered: Bool) -> Move {
+pub fn move(republic: Republic, secret: Secret?, id: Id, has_offered: Bool) -> Move {
   match republic.phase {
     :proposing => best_motion(republic, secret, id)
-    :voting(motion) => :vote(ballot(republic, secret.ambition, id, motion))
+    :voting(motion) => :vote(ballot(republic, secret?.ambition, id, motion))
     :bargaining => if has_offered {
       :ready
     } else {
-      best_offer(republic, secret.ambition, id) else :ready
+      best_offer(republic, secret?.ambition, id) else :ready
     }
     :over(_) => panic("the game waits for nobody once it's over")
   }
 }
 
 // The bot's own hand may raise the law's rank, so it weighs the motion at every rank.
-fn ballot(republic: Republic, ambition: Ambition, id: Id, motion: Motion) -> Ballot {
+fn ballot(republic: Republic, ambition: Ambition?, id: Id, motion: Motion) -> Ballot {
   speaker = republic.speaker()
   total = Rank.all.sum(
     rank => worth(republic.boat, republic.book.amended(motion, rank, speaker), ambition, id)
@@ -45,16 +47,18 @@ table grudge(turns_until_speaker: Int) -> Int {
   else => 5 * point
 }
 
-pub fn answer(republic: Republic, secret: Secret, offer: Offer) -> Move {
-  gain = gain_from_swap(republic, secret.ambition, offer.to, offer.from, offer.to, offer.price)
+pub fn answer(republic: Republic, secret: Secret?, offer: Offer) -> Move {
+  gain = gain_from_swap(republic, secret?.ambition, offer.to, offer.from, offer.to, offer.price)
   if gain > 0 { :accept(offer.number) } else { :cancel(offer.number) }
 }
 
-fn best_motion(republic: Republic, secret: Secret, id: Id) -> Move {
+fn best_motion(republic: Republic, secret: Secret?, id: Id) -> Move {
   var options: List<(Move, List<Law>)> = [(:pass, republic.book.laws)]
-  for cards in secret.hand.sentences() {
-    phrase = secret.hand.compose(cards) catch _ { panic("a hand can compose its own sentences") }
-    options.push((:propose(cards), republic.book.amended(:enact(phrase), :bylaw, id)))
+  hand = secret?.hand else republic.spare_hand()
+  for cards in hand.sentences() {
+    phrase = hand.compose(cards) catch _ { panic("a hand can compose its own sentences") }
+    proposal: Move = if secret is none { :propose_spare(cards) } else { :propose(cards) }
+    options.push((proposal, republic.book.amended(:enact(phrase), :bylaw, id)))
   }
 
   // A charter is too hard to repeal to spend a turn on.
@@ -62,13 +66,13 @@ fn best_motion(republic: Republic, secret: Secret, id: Id) -> Move {
     options.push((:repeal(law.number), republic.book.amended(:repeal(law), law.rank, id)))
   }
 
-  best = options.max_by(((_, laws)) => worth(republic.boat, laws, secret.ambition, id))
+  best = options.max_by(((_, laws)) => worth(republic.boat, laws, secret?.ambition, id))
     else panic("passing is always an option")
   best.0
 }
 
 // Offers up to half of what the best seat is worth to the bot.
-fn best_offer(republic: Republic, ambition: Ambition, id: Id) -> Move? {
+fn best_offer(republic: Republic, ambition: Ambition?, id: Id) -> Move? {
   others = everyone.filter(other => other != id)
   gains = others.map(other => (other, gain_from_swap(republic, ambition, id, id, other, 0)))
   (partner, gain) = try gains.max_by(((_, each)) => each)
@@ -78,7 +82,7 @@ fn best_offer(republic: Republic, ambition: Ambition, id: Id) -> Move? {
 
 fn gain_from_swap(
   republic: Republic,
-  ambition: Ambition,
+  ambition: Ambition?,
   id: Id,
   payer: Id,
   payee: Id,
@@ -91,11 +95,11 @@ fn gain_from_swap(
 }
 
 // Judges a boat and its laws by where they lead in a few calm days.
-fn worth(boat: Boat, laws: [Law], ambition: Ambition, id: Id) -> Int {
+fn worth(boat: Boat, laws: [Law], ambition: Ambition?, id: Id) -> Int {
   var later = copy boat, glory: Size = 0, power = 0
   for _ in 0..days_foreseen {
     decree = later.live_day(laws, :calm).decree
-    glory += ambition.glory(decree, id)
+    if ambition is some(own) { glory += own.glory(decree, id) }
     power += clout(decree, id)
     if later.fate() is :landfall { break }
   }

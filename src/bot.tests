@@ -53,3 +53,12 @@ test "a bot opposes a law that's harmless as a bylaw, but would sink the boat as
   motion: Motion = :enact(Phrase { who: :everyone, what: :must(:nap) })
   expect ballot(republic, :athlete, each(2, 3), motion) == :nay
 }
+
+test "a stand-in gives up its seat for its pocket and its hunger" {
+  republic = Republic { names: ["Ann", "Bob", "Cy", "Di", "Ed"] }
+  to_bail = Offer { number: 1, from: 4, to: 0, from_seat: 5, to_seat: 1, price: 0 }
+  to_rest = Offer { number: 1, from: 0, to: 4, from_seat: 1, to_seat: 5, price: 0 }
+  to_earn = Offer { number: 1, from: 0, to: 1, from_seat: 1, to_seat: 2, price: 1 }
+  expect answer(republic, none, to_bail) == :cancel(1)
+  expect answer(republic, none, each(to_rest, to_earn)) == :accept(1)
+}

@@ -25,6 +25,9 @@ pub type Command =
 pub type Request = say(Text) | start | show(View) | play(Move) | offer(to: Name, price: Size)
 
 pub fn parse(line: [u8]) -> Command fails Refusal {
+  // A person can only propose from their own cards.
+  claim if succeeds { result is not :aboard(:play(:propose_spare(_))) }
+
   text = (line.utf8() else fail Refusal.unprintable).replace("\t", " ")
   for char in text.chars {
     if char.is_unsafe_to_print() { fail Refusal.unprintable }

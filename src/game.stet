@@ -30,6 +30,7 @@ pub data Secret { ambition: Ambition, hand: Hand, glory: Size = 0 }
 
 pub type Move =
   | propose(cards: List<Int>)
+  | propose_spare(cards: List<Int>)  // from the spare hand, which is for stand-ins
   | repeal(number: Int)
   | pass
   | vote(Ballot)
@@ -88,6 +89,13 @@ pub fn Game.secret(self, id: Id) -> read Secret { @secrets[id] }
 // The right to propose goes round the citizens, wherever they sit.
 pub fn Republic.speaker(self) -> Id { (@boat.day - 1).floor_mod(crew_size) }
 
+// The cards that a stand-in proposes from. They come from what everyone knows, and not from the
+// game's generator, so they show nothing of any hand that it has dealt or will deal.
+pub fn Republic.spare_hand(self) -> Hand {
+  var rng = random.stream(@boat.tin + @boat.water + @boat.miles_left, @boat.day)
+  Hand.deal_plain(edit rng)
+}
+
 pub fn Game.is_waiting_for(self, id: Id) -> Bool {
   match @republic.phase {
     :proposing => id == @republic.speaker()
@@ -144,7 +152,7 @@ pub fn Game.act(edit self, id: Id, move: Move) -> Event fails Refusal {
       and every offer in @republic.market.offers { offer.number != number }
   }
 
-  // Only the speaker can open a vote, on their own cards or on the law that they name.
+  // Only the speaker can open a vote, on the cards that they play or the law that they name.
   claim if succeeds and result is :proposed(motion) {
     was.phase is :proposing
       and id == was.speaker()
@@ -154,6 +162,7 @@ pub fn Game.act(edit self, id: Id, move: Move) -> Event fails Refusal {
       }
       and match (move, motion) {
         (:propose(cards), :enact(phrase)) => phrase == (old @secrets)[id].hand.compose(cards)
+        (:propose_spare(cards), :enact(phrase)) => phrase == was.spare_hand().compose(cards)
         (:repeal(number), :repeal(law)) => law.number == number and was.book.laws.has(law)
         else => false
       }
@@ -181,7 +190,7 @@ pub fn Game.act(edit self, id: Id, move: Move) -> Event fails Refusal {
   // The only phase that a move can end is the proposing, and only the speaker can end it.
   claim if was.phase is :proposing {
     if succeeds {
-      id == was.speaker() and move is :propose(_) | :repeal(_) | :pass
+      id == was.speaker() and move is :propose(_) | :propose_spare(_) | :repeal(_) | :pass
     }
   } else {
     @republic.phase == was.phase
@@ -206,6 +215,7 @@ pub fn Game.act(edit self, id: Id, move: Move) -> Event fails Refusal {
 
   match move {
     :propose(cards) => @open_vote(:enact(@secrets[id].hand.compose(cards)))
+    :propose_spare(cards) => @open_vote(:enact(@republic.spare_hand().compose(cards)))
     :repeal(number) => {
       law = @republic.book.laws.first_where(each => each.number == number)
         else fail Refusal.no_such_law
@@ -247,7 +257,7 @@ spec fn is_swap(offer: Offer, before: Crew, after: Crew) -> Bool {
 fn Game.refusal(self, id: Id, move: Move) -> Refusal? {
   phase = @republic.phase
   match move {
-    :propose(_) | :repeal(_) | :pass => {
+    :propose(_) | :propose_spare(_) | :repeal(_) | :pass => {
       if phase is :proposing and id == @republic.speaker() { none } else { :not_speaker }
     }
     :vote(_) => if phase is :voting(_) { none } else { :no_vote_open }

@@ -16,6 +16,12 @@ pub fn Hand.deal(edit rng: Rng, favorite: What) -> Hand {
   Hand { cards: subjects + whats.map(what => Card.what(what)) }
 }
 
+// Deals a hand that suits no ambition in particular.
+pub fn Hand.deal_plain(edit rng: Rng) -> Hand {
+  (subjects, whats) = draw(edit rng)
+  Hand { cards: subjects + whats.map(what => Card.what(what)) }
+}
+
 fn after_drawing(rng: Rng) -> Rng {
   var later = copy rng
   _ = draw(edit later)

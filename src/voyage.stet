@@ -3,7 +3,7 @@ import ./assembly { Motion }
 import ./bot
 import ./briefing
 import ./crew { Id, crew_size, everyone, for_each_citizen }
-import ./game { Event, Game, Move }
+import ./game { Event, Game, Move, Secret }
 import ./gazette
 import ./news
 import ./refusal { Refusal }
@@ -191,13 +191,20 @@ fn Voyage.next_bot_move(self) -> (Id, Move)? {
   // A bot sees only the secret of the citizen it's playing.
   claim every Game.secret(_, whose) returned _ { result is some((mover, _)) and mover == whose }
 
+  // One in a seat of its own does see it.
+  claim (result is some((mover, _)) and mover >= @headcount) == Game.secret called
+
   republic = @game.republic
   if republic.market.offers.first_where(each => not @is_person[each.to]) is some(offer) {
-    return (offer.to, bot.answer(republic, @game.secret(offer.to), offer))
+    return (offer.to, bot.answer(republic, @secret_for_bot(offer.to), offer))
   }
 
   id = try everyone.first_where(each => not @is_person[each] and @game.is_waiting_for(each))
-  (id, bot.move(republic, @game.secret(id), id, @has_offered[id]))
+  (id, bot.move(republic, @secret_for_bot(id), id, @has_offered[id]))
+}
+
+fn Voyage.secret_for_bot(self, id: Id) -> Secret? {
+  if id < @headcount { none } else { @game.secret(id) }
 }
 
 fn Voyage.announce(edit self, event: Event) {

@@ -60,8 +60,8 @@ fn Voyage.seen_by_all_but(edit self, owner: Id) -> List<Post> {
   seen.filter(post => post.to != owner)
 }
 
-// Like `play_along`, but `owner` also rejoins and makes offers. They never play their cards or
-// leave their moves to a bot, since either would rightly show.
+// Like `play_along`, but `owner` also rejoins and makes offers. They never play their cards, since
+// that would rightly show.
 fn Voyage.play_discreetly(edit self, owner: Id) {
   @welcome_back(owner)
   if @game.republic.phase is :proposing and @game.is_waiting_for(owner) {
@@ -163,6 +163,76 @@ test "nothing that my stand-in does depends on my secret, whoever comes and goes
     expect one.take_posts().filter(post => post.to != owner)
       == other.take_posts().filter(post => post.to != owner)
   }
+}
+
+test "someone who's away for the whole voyage shows nothing, and still earns their glory" {
+  seed = each(1, 7)
+  var one = Voyage(["Ann", "Bob"], seed).redealt(1, :martyr, 0, 1)
+  var other = one.redealt(1, :barrister, 0, 2)
+  one.hand_to_bot(1)
+  other.hand_to_bot(1)
+  while not one.is_over() {
+    one.play_along()
+    other.play_along()
+  }
+
+  heard = (one.heard_by(0), other.heard_by(0))
+  expect heard.0.strip_suffix(briefing.finale(one.game)) is some(voyage)
+    and heard.1 == "{voyage}{briefing.finale(other.game)}"
+
+  // A Barrister earns 1 for each law that a decree overrules in their case.
+  glory = heard.1.split_text("Bob, in seat ").list()[1..].sum(rest => {
+    below = rest.lines()[1..]
+    below[
+      ..below.find_where(line => not line.starts_with(" ")) else panic("a decree has totals")
+    ].count(line => line.starts_with("  overruled"))
+  })
+
+  expect glory > 0
+  expect heard.1.lines()
+    .any(line => line.words().list().first_items(3) == ["Bob", "Barrister", "{glory}"])
+}
+
+test "a stand-in moves a law on most of its turns, votes, and keeps nobody waiting" {
+  var laws_moved = 0, ballots = Set<Text>()
+  for seed in 0..30 {
+    var voyage = Voyage(["Ann", "Bob"], seed)
+    while voyage.game.republic.boat.day < 2 { voyage.play_along() }
+    _ = voyage.take_posts()
+    voyage.hand_to_bot(1)
+    while voyage.game.republic.boat.day < 5 and not voyage.is_over() {
+      expect voyage.awaited() == "Ann"
+      voyage.play_along()
+    }
+
+    heard = voyage.heard_by(0)
+    if heard.contains("Bob moves that ") { laws_moved += 1 }
+    others_days = heard.cut_text("=== DAY 3 ").1 else panic("no boat sinks in two days")
+    for line in others_days.lines() {
+      (word, voters) = line.cut(':')
+      if word is "AYE" | "NAY" | "ABSTAIN" and (voters else "").contains("Bob") {
+        ballots.add(word)
+      }
+    }
+  }
+
+  expect laws_moved > 20
+  expect ballots == Set.of([Text("AYE"), "NAY"])
+}
+
+test "someone who's back has their own ambition and cards, and proposes from those" {
+  var voyage = Voyage(["Ann", "Bob"], 7)
+  voyage.play(0, :propose([3, 7]))
+  voyage.play(1, :vote(:aye))
+  before = voyage.show(1, :hand)
+  phrase = voyage.game.secret(1).hand.compose([3, 7])
+  voyage.hand_to_bot(1)
+  voyage.welcome_back(1)
+  expect before.contains("Angler") and voyage.show(1, :hand) == before
+
+  while voyage.game.republic.boat.day < 2 { voyage.play_along() }
+  voyage.play(1, :propose([3, 7]))
+  expect voyage.game.republic.phase == :voting(:enact(phrase))
 }
 
 test "a person has heard of every open offer that could move them, since they last connected" (
