@@ -344,13 +344,15 @@ test "a bot takes over from someone who stops reading, within the clock" with sc
   })
 }
 
+const farewell = "You have been silent for too long. Farewell.\n"
+
 test "someone who's silent for 30 minutes is disconnected" with scenarios {
   with_server(() => {
     board("dory", ["Ann"])
     wait(29m)
     expect receive("Ann") == ""
     wait(2m)
-    expect receive("Ann") == "You have been silent for too long. Farewell.\n"
+    expect receive("Ann") == farewell
   })
 }
 
@@ -365,5 +367,48 @@ test "losing my connection doesn't give away my ambition" with scenarios {
     motion = receive("Ann").lines().first_where(line => line.starts_with("Bob moves "))
       else panic("Bob's stand-in passed")
     expect not motion.contains("must fish")
+  })
+}
+
+test "with a long phase time, the limit on silence is four of them" with scenarios {
+  with_options(["--phase-time", "45m"], () => {
+    _ = receive("idler")
+    wait(179m)
+    expect receive("idler") == ""
+    wait(2m)
+    expect receive("idler") == farewell
+  })
+}
+
+test "someone who waits out three long phases can still vote" with scenarios {
+  with_options(["--seed", "1", "--phase-time", "45m"], () => {
+    four: [Str; 4] = ["Ann", "Bob", "Cat", "Dan"]
+    set_sail(four)
+    for speaker in ["Ann", "Bob"] {
+      _ = send(speaker, "pass\n")
+      for name in four { _ = send(name, "ready\n") }
+    }
+
+    expect send("Cat", "pass\n").contains("=== DAY 3 OF 15 ===")
+    _ = send("Bob", "ready\n")
+    wait(44m)
+    for name in ["Ann", "Cat", "Dan"] { _ = send(name, "ready\n") }
+    wait(44m)
+    expect send("Dan", "propose 3 7\n").contains("Dan moves that ")
+    for name in ["Ann", "Cat"] { _ = send(name, "aye\n") }
+    wait(44m)
+    expect send("Bob", "abstain\n").contains("Bob has voted.\n\nAYE: ")
+  })
+}
+
+test "a long wait at the dock doesn't get me thrown out before I'm asked to act" with scenarios {
+  with_server(() => {
+    board("dory", ["Ann", "Bob"])
+    wait(29m)
+    _ = send("Ann", "start\n")
+    wait(110s)
+    _ = send("Ann", "propose 3 7\n")
+    wait(110s)
+    expect send("Bob", "aye\n").contains("Bob has voted.")
   })
 }
