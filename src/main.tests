@@ -412,3 +412,62 @@ test "a long wait at the dock doesn't get me thrown out before I'm asked to act"
     expect send("Bob", "aye\n").contains("Bob has voted.")
   })
 }
+
+// What Ann does, before a tenth of a phase goes by.
+type Whim = dawdle | play | drop_out
+
+type Tenths = Int where 0 <= it <= 8
+
+// Bob only speaks when he's asked to act, and then after some tenths of a phase. Before the start,
+// and whenever Ann drops out, he waits alone for as long as the limit on silence lets him.
+test "someone who always acts within the clock is never thrown out of a voyage with others" (
+  has_long_phases: Bool,
+  waits_at_dock: Bool,
+  delay: Tenths,
+  whims: [(Whim, Tenths); 8],
+) with scenarios {
+  (phase, limit) = if has_long_phases { (20m, 80m) } else { (2m, 30m) }
+  with_options(["--seed", "1", "--phase-time", "{phase}"], () => {
+    way_back = way_back_in(send("Ann", "join dory Ann\n"))
+    var spoke_at = checkpoint().at, asked_for: Int? = none
+    _ = send("Bob", "join dory Bob\n")
+    if waits_at_dock { wait_until_nearly(spoke_at + limit.ms()) }
+    _ = send("Ann", "start\n")
+
+    for (whim, tenths) in whims {
+      if whim is :drop_out {
+        close("Ann")
+        wait_until_nearly(spoke_at + limit.ms())
+        _ = send("Ann", way_back)
+      }
+
+      for _ in 0..=tenths {
+        _ = send("Ann", if whim is :play { "propose 3 7\naye\nready\n" } else { "\n" })
+        heard = receive("Bob")
+        expect not heard.contains(farewell)
+
+        // A late swap can reopen the bargaining with less time left than he takes.
+        if heard.lines().any(line => line.starts_with("Time is up") and line.contains("Bob")) {
+          return
+        }
+
+        if heard.contains("another republic") { return }
+
+        is_asked = ["> Your turn", "> Vote", "> Bargain"].any(prompt => heard.contains(prompt))
+        asked_for = asked_for.map(ticks => ticks + 1) else if is_asked { 0 } else { none }
+        if asked_for == delay {
+          spoke_at = checkpoint().at
+          asked_for = none
+          _ = write_bytes("Bob", "pass\naye\nready\n", 0s)
+        }
+
+        wait(phase / 10)
+      }
+    }
+  })
+}
+
+// Waits until 20 seconds before this time, if that's still to come.
+fn wait_until_nearly(at_ms: Int) {
+  wait(max(Duration.from_ms(at_ms - checkpoint().at) - 20s, 0s))
+}
