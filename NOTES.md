@@ -1,7 +1,7 @@
 # Notes
 
 ## Open questions about the spec
-- **Should waiting count as silence?** It does, so with a `--phase-time` over 10 minutes, someone who's only waiting for the others may be disconnected. The alternative is no limit on silence at sea.
+None.
 
 ## Rules that must always hold
 1. I am never given two duties that can't be done together, or a duty that a standing law forbids me.
@@ -36,4 +36,5 @@ The game's own `rules` command, in src/manual.stet, gives the numbers for work, 
 - A voyage with nobody connected stands still, and is kept for 15 minutes. Once there are 2,000 boats, a new one displaces the longest deserted, whoever starts it.
 - A name has 1 to 12 ASCII letters or digits, and its case doesn't tell it from another. A line has 400 bytes at most, and a mistyped one doesn't close the connection.
 - After a burst of 100 lines, a client is slowed to 10 a second. So is each place in a boat, however many connections use it.
-- A client that's silent for 30 minutes, blocks the server's sending for a minute, or falls 256 KB behind, is disconnected.
+- A client that blocks the server's sending for a minute, or falls 256 KB behind, is disconnected.
+- So is one that's silent for 30 minutes or four phase times, whichever is longer.

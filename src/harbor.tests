@@ -42,7 +42,7 @@ test "the listener allows for two full outboxes on each connection" {
     held += harbor.take_output(session).text.size
   }
 
-  expect held <= talk.options.memory_per_connection
+  expect held <= talk.options(2m).memory_per_connection
 }
 
 const people: List<Text> = ["Ann", "Bob", "Cy"]

@@ -14,13 +14,16 @@ const max_line_size = 400
 
 type Line = whole(List<u8>) | too_long
 
-pub const options: listener.Options = listener.Options {
-  idle_timeout: 30m,
-  shutdown_timeout: 4s,
-  files_per_connection: 0,
-  // One outbox is being sent, the next is filling, and the connection has buffers of its own.
-  memory_per_connection: 3 * harbor.max_outbox_size,
-  limits: tasks.Limits { cpu: :per_slice(10s), memory: 4 << 20 },
+pub fn options(phase_time: Duration) -> listener.Options {
+  listener.Options {
+    // A player can have three phases between one move and the end of their next chance to act.
+    idle_timeout: max(30m, phase_time * 4),
+    shutdown_timeout: 4s,
+    files_per_connection: 0,
+    // One outbox is being sent, the next is filling, and the connection has buffers of its own.
+    memory_per_connection: 3 * harbor.max_outbox_size,
+    limits: tasks.Limits { cpu: :per_slice(10s), memory: 4 << 20 },
+  }
 }
 
 // However the connection ends, even in a panic, this is dropped, and that runs the cleanup.
