@@ -1,7 +1,7 @@
 # Notes
 
 ## Open questions about the spec
-None.
+- **Is a voyage "with others" (rule 9) while they're all away?** Not here. Someone who's alone has no clock, so the limit on silence applies as usual. The alternative lets a dead connection keep its boat for ever.
 
 ## Rules that must always hold
 1. I am never given two duties that can't be done together, or a duty that a standing law forbids me.
@@ -12,6 +12,7 @@ None.
 6. Nobody else sees my ambition or my cards until the voyage is over.
 7. A player who goes quiet or leaves can't hold up the rest of us for longer than the clock allows.
 8. Nothing that my stand-in does depends on my ambition, my cards or my glory.
+9. If I act within the clock each time I'm asked to, I'm never disconnected for silence during a voyage with others.
 
 ## Other rules
 The game's own `rules` command, in src/manual.stet, gives the numbers for work, hunger and voting.
@@ -37,4 +38,4 @@ The game's own `rules` command, in src/manual.stet, gives the numbers for work, 
 - A name has 1 to 12 ASCII letters or digits, and its case doesn't tell it from another. A line has 400 bytes at most, and a mistyped one doesn't close the connection.
 - After a burst of 100 lines, a client is slowed to 10 a second. So is each place in a boat, however many connections use it.
 - A client that blocks the server's sending for a minute, or falls 256 KB behind, is disconnected.
-- So is one that's silent for 30 minutes or four phase times, whichever is longer.
+- So is one that's silent for 30 minutes or four phase times, whichever is longer. A wait at the dock or with the clock stopped can use that up, so for rule 9 a player also has until a minute past each deadline, unless time has been called on them since their last move.

@@ -30,7 +30,7 @@ Each player connects with a client such as `nc 127.0.0.1 9000`, and types lines 
 
 Friends who join the same boat before `start` sail together. `rules` explains the game, and `help` lists the commands. A line from the server that begins with `>` says what you can do next, and one that begins with `!` is a refusal.
 
-`--phase-time 45s` changes how long people may keep each other waiting, from 2 minutes. `--seed 7` gives every voyage the same deal, so anyone who knows the seed can learn the secrets. Games are kept in memory, and connections aren't encrypted. The server lets in one connection for each 1.5 MB of the machine's memory, or of `STET_MEMORY` if that's set, so that it has room for clients that stop reading.
+`--phase-time 45s` changes how long people may keep each other waiting, from 2 minutes. A client that's silent for 30 minutes or four phase times, whichever is longer, is disconnected, unless it's keeping to the clock in a voyage with others. `--seed 7` gives every voyage the same deal, so anyone who knows the seed can learn the secrets. Games are kept in memory, and connections aren't encrypted. The server lets in one connection for each 1.5 MB of the machine's memory, or of `STET_MEMORY` if that's set, so that it has room for clients that stop reading.
 
 A voyage that everyone has left is kept for 15 minutes, but a stranger who can reach the port can displace it sooner. Once there are 2,000 boats, each new one displaces the longest deserted, and one client can start and abandon that many in under a second.
 
@@ -79,6 +79,7 @@ The proofs stop at the room. They take on trust that the harbor passes it the ri
 - That two whole voyages which differ in one secret look the same to everyone else until the finale, whether its owner stays or leaves.
 - Reading commands, and that each ticket is different.
 - Rowing, bailing, hunger, scoring and the bots' choices.
+- That someone who acts within the clock is never disconnected for silence (9).
 - Timeouts, the limits on a client's pace, and players who act at the same moment.
 - That clients who stop reading can't use up the server's memory. test/full_house.py fills every connection.
 

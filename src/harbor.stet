@@ -137,6 +137,10 @@ fn Harbor.call_time(edit self, edit tx: Tx, boat: Str, now: MonotonicTime) {
   @deliver(edit tx, boat)
 }
 
+pub fn Harbor.deadline_if_punctual(self, session: SessionId) -> MonotonicTime? {
+  @rooms.at(try @sessions.at(session).boat).deadline_if_punctual(session)
+}
+
 pub fn Harbor.has_output(self, session: SessionId) -> Bool {
   not @sessions.at(session).outbox.text.is_empty()
 }

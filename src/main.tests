@@ -413,6 +413,19 @@ test "a long wait at the dock doesn't get me thrown out before I'm asked to act"
   })
 }
 
+test "someone who lets the clock run out is disconnected at the limit, even at sea" with scenarios {
+  with_server(() => {
+    joined_at = checkpoint().at
+    board("dory", ["Ann", "Bob"])
+    wait(each(0m, 20m))
+    _ = send("Ann", "start\n")
+    wait_until_nearly(joined_at + 30m.ms())
+    expect not receive("Bob").contains(farewell)
+    wait(1m)
+    expect receive("Bob").ends_with(farewell)
+  })
+}
+
 // What Ann does, before a tenth of a phase goes by.
 type Whim = dawdle | play | drop_out
 

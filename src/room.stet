@@ -214,6 +214,12 @@ pub fn Room.is_overdue(self, now: MonotonicTime) -> Bool {
   @timer?.countdown is some(:running(until)) and until <= now
 }
 
+// Returns when the clock runs out, if it's running and this member has been keeping to it.
+pub fn Room.deadline_if_punctual(self, session: SessionId) -> MonotonicTime? {
+  :running(until) = try @timer?.countdown else return none
+  if (try @voyage).is_late[@id_of(session)] { none } else { until }
+}
+
 pub fn Room.call_time(edit self) {
   edit under_way = @voyage else panic("only a voyage has a deadline")
   under_way.call_time()

@@ -11,6 +11,7 @@ import ./refusal { Refusal }
 import ./room { SessionId, pace }
 
 const max_line_size = 400
+const grace = 1m  // how long after a deadline its players are still safe from the limit on silence
 
 type Line = whole(List<u8>) | too_long
 
@@ -36,13 +37,26 @@ fn disconnect(session: SessionId) {
 pub fn handle_connection(edit connection: listener.Connection) {
   visit = Visit { session: shared_state.change(Shared, (state, _) => state.connect()) }
   var allowance = Bucket.full(pace, Clock.monotonic())
+  silence_limit = connection.idle_timeout
+  var silent_since = Clock.monotonic()
   connection.send(manual.welcome)
   loop {
-    outbox = shared_state.change(Shared, (state, _) => state.take_output(visit.session))
+    (outbox, deadline) = shared_state.change(Shared, (state, _) => {
+      (state.take_output(visit.session), state.deadline_if_punctual(visit.session))
+    })
+
     connection.send(outbox.text)
     if outbox.is_last { return }
 
+    // A wait at the dock, or with the clock stopped, may have used up most of the limit. Every new
+    // deadline is announced, so it's seen here.
+    if deadline is some(until) {
+      connection.idle_timeout = max(connection.idle_timeout, until + grace - silent_since)
+    }
+
     line = next_line(edit connection, visit.session) else continue
+    silent_since = Clock.monotonic()
+    connection.idle_timeout = silence_limit
     if not when_allowed(edit connection, () => allowance.try_take(pace, Clock.monotonic())) {
       return
     }

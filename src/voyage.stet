@@ -23,6 +23,8 @@ pub type Voyage {
   pub readonly headcount: Size,  // how many people set sail, whether or not they're still here
   pub readonly is_person: [Bool; crew_size],
   has_offered: [Bool; crew_size] = [false; crew_size],  // today
+  // Time was called on them, and they haven't moved since.
+  pub readonly is_late: [Bool; crew_size] = [false; crew_size],
   needs_prompt: [Bool; crew_size] = [true; crew_size],
   posts: List<Post> = [],
   pub readonly phases_ended: Size = 0,
@@ -78,6 +80,7 @@ pub fn Voyage.play(edit self, id: Id, move: Move) fails Refusal {
   claim if succeeds { @waits_only_for_people() }
 
   @announce(@game.act(id, move))
+  @is_late[id] = false
   @carry_on()
 }
 
@@ -86,6 +89,10 @@ pub fn Voyage.call_time(edit self) {
   claim Game.close_phase called
   claim @phases_ended > old @phases_ended
   claim @waits_only_for_people()
+
+  for id in everyone {
+    if @game.is_waiting_for(id) { @is_late[id] = true }
+  }
 
   @tell_everyone("Time is up for {@awaited()}.\n")
   @announce(@game.close_phase())

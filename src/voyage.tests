@@ -304,3 +304,12 @@ test "a swap or a snack doesn't end a phase" {
   voyage.play(4, :eat)
   expect voyage.phases_ended == 3
 }
+
+test "someone is late from when time is called on them until their next move" {
+  var voyage = Voyage(["Ann", "Bob"], 1)
+  voyage.call_time()
+  expect voyage.is_late == [true, false, false, false, false]
+  voyage.play(0, :ready)
+  voyage.call_time()
+  expect voyage.is_late == [false, true, false, false, false]
+}
