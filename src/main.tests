@@ -51,6 +51,16 @@ test "a bad line is refused, and the connection carries on" with scenarios {
   })
 }
 
+test "a player can't be named nobody or overruled, but a boat can" with scenarios {
+  with_server(() => {
+    _ = receive("Ann")
+    expect send("Ann", "join dory Nobody\n") == "! That name is reserved.\n"
+    expect send("Ann", "join dory OVERRULED\n") == "! That name is reserved.\n"
+    expect send("Ann", "join nobody Nobody2\n").starts_with("Nobody2 climbs into the boat nobody.")
+    board("overruled", ["Bob"])
+  })
+}
+
 test "of six who join at once, five get in" with scenarios {
   with_server(() => {
     replies = simulate(only: [], () => tasks.map_index(6, i => send("c{i}", "join dory P{i}\n")))
