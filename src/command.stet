@@ -6,6 +6,9 @@ import ./voyage { View }
 // Everyone sees a name, so it mustn't be able to pass for a number or for the server's words.
 pub type Name = Text where is_name(it)
 
+// Reports put these words where a player's name could be.
+pub type PlayerName = Name where it.lower_ascii()[..] is not "nobody" | "overruled"
+
 fn is_name(word: Str) -> Bool {
   1 <= word.size <= 12
     and word[0].is_letter()
@@ -17,7 +20,7 @@ pub type Command =
   | help
   | rules
   | quit
-  | join(boat: Name, name: Name)
+  | join(boat: Name, name: PlayerName)
   | rejoin(boat: Name, ticket: Text)
   | aboard(Request)
 
@@ -96,3 +99,13 @@ expect parse("eat") == :aboard(:play(:eat))
 expect parse("boat") == :aboard(:show(:boat))
 expect parse("laws") == :aboard(:show(:laws))
 expect parse("try 3 7") == :aboard(:show(:trial([3, 7])))
+
+test "no mix of capitals gets a player a reserved name" (is_capital: [Bool; 9]) {
+  var name = ""
+  for at, byte in each("nobody", "overruled").bytes {
+    name.push_char(Char(if is_capital[at] { byte.upper_ascii() } else { byte }))
+  }
+
+  expect parse("join dory {name}") fails _
+  expect parse("join {name} {name}2") == :join(name.lower_ascii(), "{name}2")
+}

@@ -3,7 +3,7 @@
 import rate_limit { Decision }
 import shared_state { SharedState, Table, Tx, Visitor }
 import tasks
-import ./command { Command, Name, Request }
+import ./command { Command, Name, PlayerName, Request }
 import ./refusal { Refusal }
 import ./room { HouseRules, Room, Sender, SessionId }
 
@@ -69,7 +69,7 @@ pub fn Harbor.count_line(edit self, session: SessionId, parsed: Command) -> Deci
   found.count_line(sender)
 }
 
-pub fn Harbor.join(edit self, edit tx: Tx, session: SessionId, boat: Name, name: Name)
+pub fn Harbor.join(edit self, edit tx: Tx, session: SessionId, boat: Name, name: PlayerName)
     fails Refusal {
   if @sessions.at(session).boat is not none { fail Refusal.already_aboard }
   if @rooms.size() >= crowded_at and not @rooms.has(boat) { @drop_longest_deserted() }

@@ -2,7 +2,7 @@
 import codec
 import rate_limit { Bucket, BucketLimit, Decision }
 import sha256
-import ./command { Name, Request }
+import ./command { Name, PlayerName, Request }
 import ./crew { Id, crew_size }
 import ./refusal { Refusal }
 import ./voyage { Post, Voyage }
@@ -19,7 +19,7 @@ pub data HouseRules { seed: Int?, phase_time: Duration }
 
 // A member who leaves during a voyage keeps their place, with no session, and can reclaim it with
 // their ticket.
-data Member { name: Name, ticket: Text, session: SessionId? }
+data Member { name: PlayerName, ticket: Text, session: SessionId? }
 
 type Countdown = running(until: MonotonicTime) | stopped(left: Duration)
 
@@ -105,7 +105,7 @@ pub fn Room.count_line(edit self, sender: Sender) -> Decision {
   @allowances[id].try_take(pace, Clock.monotonic())
 }
 
-pub fn Room.join(edit self, session: SessionId, name: Name) fails Refusal {
+pub fn Room.join(edit self, session: SessionId, name: PlayerName) fails Refusal {
   // The others only hear who's aboard, so they aren't sent the ticket.
   claim every letter in @mail {
     (old @mail).has(letter) or letter.to == session or letter.text == @arrival(name)
