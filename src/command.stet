@@ -43,7 +43,7 @@ pub fn parse(line: [u8]) -> Command fails Refusal {
     ("help", []) => :help
     ("rules", []) => :rules
     ("quit", []) => :quit
-    ("join", [boat, name]) => :join(parse_name(boat.lower_ascii()), parse_name(name))
+    ("join", [boat, name]) => :join(parse_name(boat.lower_ascii()), parse_player_name(name))
     ("rejoin", [boat, ticket]) => :rejoin(parse_name(boat.lower_ascii()), ticket)
     ("say", [_, ..]) => :aboard(:say(tail))
     (other, words) => :aboard(parse_request(other, words))
@@ -80,6 +80,10 @@ fn parse_number(word: Str) -> Size {
 
 fn parse_name(word: Str) -> Name { Name.of(word) else fail Refusal.bad_name }
 
+fn parse_player_name(word: Str) -> PlayerName {
+  PlayerName.of(parse_name(word)) else fail Refusal.reserved_name
+}
+
 expect parse("  JOIN  Dory\tAnn ") == :join("dory", "Ann")
 expect parse("say  two  words ") == :aboard(:say("two  words"))
 expect parse("propose 1 3 7") == :aboard(:play(:propose([1, 3, 7])))
@@ -106,6 +110,6 @@ test "no mix of capitals gets a player a reserved name" (is_capital: [Bool; 9]) 
     name.push_char(Char(if is_capital[at] { byte.upper_ascii() } else { byte }))
   }
 
-  expect parse("join dory {name}") fails _
+  expect parse("join dory {name}") fails :reserved_name
   expect parse("join {name} {name}2") == :join(name.lower_ascii(), "{name}2")
 }

@@ -5,6 +5,7 @@ pub table Refusal | message: Str {
   unprintable     | "Please send plain text, with no control characters."
   too_long        | "That line is too long."
   bad_name        | "A name is 1 to 12 letters or digits, and begins with a letter."
+  reserved_name   | "That name is reserved."
   not_aboard      | "You aren't in a boat yet. Try: join BOAT NAME"
   already_aboard  | "You're already in a boat."
   name_taken      | "Someone in that boat already has that name."
