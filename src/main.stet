@@ -39,6 +39,11 @@ data Options is cli.Cli {
 
 // The exit code is 2 for a bad option, and 1 for any other failure.
 fn main() {
+  // The harbor has a seed only if the command line gave it one.
+  claim before harbor.new(house_rules) {
+    any cli.read<Options>(_) returned given { house_rules.seed == given.seed }
+  }
+
   Options { listen: address, phase_time, seed } = cli.read<Options>("rowboat")
   with Shared = harbor.new(HouseRules { seed, phase_time }) {
     has_listened = listener.serve(

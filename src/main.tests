@@ -494,3 +494,21 @@ test "someone who always acts within the clock is never thrown out of a voyage w
 fn wait_until_nearly(at_ms: Int) {
   wait(max(Duration.from_ms(at_ms - checkpoint().at) - 20s, 0s))
 }
+
+// Returns the different ambitions and hands that twenty people get, each in a boat of their own.
+fn twenty_deals() -> Set<Text> {
+  Set.of(List.filled_by(20, i => {
+    _ = send("Ann-{i}", "join boat{i} Ann\nstart\n")
+    deal = send("Ann-{i}", "hand\n")
+    expect deal.starts_with("You are secretly the ") and deal.contains("YOUR CARDS")
+    deal
+  }))
+}
+
+test "without a seed, each boat has its own deal" with scenarios {
+  with_options([], () => { expect twenty_deals().size == 20 })
+}
+
+test "with a seed, every boat has the same deal" with scenarios {
+  with_options(["--seed", "7"], () => { expect twenty_deals().size == 1 })
+}
