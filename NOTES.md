@@ -13,6 +13,7 @@
 7. A player who goes quiet or leaves can't hold up the rest of us for longer than the clock allows.
 8. Nothing that my stand-in does depends on my ambition, my cards or my glory.
 9. If I act within the clock each time I'm asked to, I'm never disconnected for silence during a voyage with others.
+10. A voyage that someone is connected to is never taken away.
 
 ## Other rules
 The game's own `rules` command, in src/manual.stet, gives the numbers for work, hunger and voting.

@@ -71,7 +71,10 @@ These hold for every set of laws and every seating. The numbers are those of the
 - With a person aboard, a voyage that isn't over is always waiting for a person, and never for a bot. A phase that's waiting for someone ends only when time is called, or when the day's proposer proposes or passes. Calling time always ends it.
 - A voyage with two or more people connected always has a deadline, and one with fewer has its clock stopped. Each phase starts with `--phase-time` on the clock, and no move, departure or return changes the time that's left. That time is called at the deadline, and that the phases are counted rightly, are only tested.
 
-The proofs stop at the room. They take on trust that the harbor passes it the right connection, and delivers each letter as it's addressed.
+**Keeping a voyage (10)**
+- A room counts as deserted only while nobody is connected to it, and the harbor chooses only deserted ones to forget or displace. That it removes no voyage in any other way is only tested.
+
+Otherwise the proofs stop at the room. They take on trust that the harbor passes it the right connection, and delivers each letter as it's addressed.
 
 ## What's only tested
 - The printed text. test/voyages.py plays whole voyages on the built server. From each player's text alone, it audits the decrees against the laws that were voted in, and looks for other people's secrets. With 2,000 boats and 6,000 players at once, the server used about 210 MB.

@@ -81,6 +81,10 @@ pub fn Harbor.join(edit self, edit tx: Tx, session: SessionId, boat: Name, name:
 
 // This bounds the deserted boats. The listener's limit on connections bounds the others.
 fn Harbor.drop_longest_deserted(edit self) {
+  claim every name: Text {
+    if (old @rooms).get(name) is some(kept) and kept.deserted_at is none { @rooms.has(name) }
+  }
+
   deserted = @rooms.keys_where((_, each) => each.deserted_at is not none)
   boat =
     deserted.min_by(each => @rooms.at(each).deserted_at else panic("it's deserted")) else return
@@ -126,7 +130,11 @@ pub fn keep_time() {
 }
 
 fn Harbor.forget_deserted(edit self, now: MonotonicTime) {
-  @rooms.retain((_, each) => not (each.deserted_at is some(since) and now - since >= patience))
+  @rooms.retain((_, each) => {
+    claim result or each.deserted_at is not none
+
+    not (each.deserted_at is some(since) and now - since >= patience)
+  })
 }
 
 fn Harbor.call_time(edit self, edit tx: Tx, boat: Str, now: MonotonicTime) {

@@ -187,3 +187,21 @@ test "a voyage of silent people ends by the clock alone" {
 
   expect trial.model.is_over()
 }
+
+test "strangers who abandon 2,000 boats don't displace a voyage with someone connected" {
+  var trial = Trial()
+  trial.expect_mail()
+  for id in [1, 2] { trial.take_step(id, :leave) }
+  _ = tasks.sleep(1s)
+
+  for number in 0..crowded_at {
+    stranger = trial.harbor.connect()
+    trial.harbor.join(edit trial.tx, stranger, "boat{number}", "Pest")
+    trial.harbor.request(edit trial.tx, stranger, :start)
+    trial.harbor.disconnect(edit trial.tx, stranger)
+  }
+
+  expect trial.harbor.rooms.size() == crowded_at
+  trial.take_step(0, :play_along)
+  trial.take_step(1, :rejoin)
+}

@@ -331,6 +331,19 @@ test "a deserted voyage is forgotten in the end" with scenarios {
   })
 }
 
+test "a voyage isn't forgotten while anyone is still connected" with scenarios {
+  with_server(() => {
+    board("dory", ["Ann"])
+    way_back = way_back_in(send("Bob", "join dory Bob\n"))
+    _ = send("Ann", "start\n")
+    close("Bob")
+    _ = receive("Ann")
+    wait(16m)
+    expect send("Ann", "boat\n").starts_with("=== DAY 1 OF 15 ===")
+    expect send("again", way_back).contains("You are secretly the ")
+  })
+}
+
 test "every ticket is different, and part of one gets nobody in" with scenarios {
   with_server(() => {
     tickets = [("dory", "Ann"), ("dory", "Bob"), ("skiff", "Ann")].map(((boat, name)) => {

@@ -51,6 +51,9 @@ pub type Room {
 
   claim @voyage is not none or every member in @members { member.session is not none }
 
+  // Only a room with nobody connected counts as deserted.
+  claim @deserted_at is none or every member in @members { member.session is none }
+
   // Whatever happens, nobody is left waiting with no deadline.
   claim every method except [under_way] {
     if (old self).is_on_the_clock() { @is_on_the_clock() }
@@ -117,6 +120,7 @@ pub fn Room.join(edit self, session: SessionId, name: PlayerName) fails Refusal 
 
   ticket = codec.hex(Random.bytes(16))
   @members.push(Member { name, ticket, session })
+  @deserted_at = none
   @tell_everyone(@arrival(name))
   @tell(session, "If you're cut off at sea, come back with: rejoin {@name} {ticket}\n")
   @tell(session, "> Type \"start\" when everyone is here. Bots take the empty seats.\n")
