@@ -449,6 +449,20 @@ test "someone who lets the clock run out is disconnected at the limit, even at s
   })
 }
 
+test "someone who was spared has just the usual limit after their next line" with scenarios {
+  with_server(() => {
+    board("dory", ["Ann", "Bob"])
+    wait(29m)
+    _ = send("Ann", "start\n")
+    spoke_at = checkpoint().at
+    _ = send("Bob", "say ahoy\n")
+    wait_until_nearly(spoke_at + 30m.ms())
+    expect not receive("Bob").contains(farewell)
+    wait(1m)
+    expect receive("Bob").ends_with(farewell)
+  })
+}
+
 // What Ann does, before a tenth of a phase goes by.
 type Whim = dawdle | play | drop_out
 
