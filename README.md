@@ -65,7 +65,7 @@ These hold for every set of laws and every seating. The numbers are those of the
 - Outside the game's own module, `Game.secret` is read in just four places: for a view that its owner asked for, for a post to its owner, for the bot in a seat that no person took, and for the finale, once the voyage is over. That there's no other way to a secret is only tested.
 - No secret is read to choose a stand-in's move, and its proposals from the spare hand don't depend on one. That it plays from that hand, and plays sensibly, is only tested.
 - A room addresses a view to the connection that asked, and forwards a post to the member whom it's for. When someone joins, the others get only the notice of arrival. That the room's own notices have no ticket or secret in them is only tested.
-- A voyage's seed is random, unless its room was given one, and the harbor is given just the one from `--seed`. That it passes that on to each room is only tested.
+- A voyage's seed is random unless its room was given one, and the server has a seed only if `--seed` gave it. That the harbor passes that setting on to each room is only tested.
 
 **Waiting (7)**
 - With a person aboard, a voyage that isn't over is always waiting for a person, and never for a bot. A phase that's waiting for someone ends only when time is called, or when the day's proposer proposes or passes. Calling time always ends it.
