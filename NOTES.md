@@ -1,19 +1,21 @@
 # Notes
 
 ## Open questions about the spec
-- **Is a voyage "with others" (rule 9) while they're all away?** Not here. Someone who's alone has no clock, so the limit on silence applies as usual. The alternative lets a dead connection keep its boat for ever.
+None.
 
 ## Rules that must always hold
 1. I am never given two duties that can't be done together, or a duty that a standing law forbids me.
 2. Every law that covers me either stands, or is shown with the law that beat it. That one stands, contradicts it, and wins by rank, then narrowness, then age.
-3. A law that changes how votes work never governs its own passage.
+3. A law that changes how votes work never governs a vote on its own passage, including those on its amendments.
 4. No decree hands out more biscuits than the boat holds, and no biscuit appears or vanishes unexplained.
 5. I only change seats by a bargain that I (or my bot, while I'm away) made or accepted, on its stated terms, and nobody shares a seat.
-6. Nobody else sees my ambition or my cards until the voyage is over.
+6. Nobody else sees my ambition or my cards until the voyage is over, except the cards that I play. Amending shows the others only the card that I played.
 7. A player who goes quiet or leaves can't hold up the rest of us for longer than the clock allows.
 8. Nothing that my stand-in does depends on my ambition, my cards or my glory.
-9. If I act within the clock each time I'm asked to, I'm never disconnected for silence during a voyage with others.
+9. If I act within the clock each time I'm asked to, I'm never disconnected for silence during a voyage with others, which means that someone else is connected.
 10. A voyage that someone is connected to is never taken away.
+11. My ballot counts only on the wording that I cast it on, and no wording becomes law without a vote of its own as the bill.
+12. Nobody but me can spend my cards.
 
 ## Other rules
 The game's own `rules` command, in src/manual.stet, gives the numbers for work, hunger and voting.
@@ -26,8 +28,16 @@ The game's own `rules` command, in src/manual.stet, gives the numbers for work, 
 - The deal and the weather come from a generator that isn't cryptographic.
 - A law that's overruled for a citizen beats no other law for them. Laws that agree all stand, and rations don't add up.
 - People take the seats from the bow in the order they joined, and propose in that order wherever they sit later.
-- A proposer gets a new hand after their day. Every hand has a card that suits its owner's ambition.
+- A proposer gets a new hand after their day. Every hand is dealt with a card that suits its owner's ambition.
 - A proposer's vote starts as aye. Any vote can be changed until the count, and is sealed until then.
+- During the vote on a bill, anyone but its proposer may amend it with one card, once a day, even after voting. The card replaces the bill's card of its kind, or adds a WHERE. It's spent, win or lose, and the other cards keep their numbers.
+- Amendments are numbered from 1 through the voyage. Each is decided before the bill, by numbered ballots that are counted as a bill's are. Its mover starts as aye. It gives no rank, and uses no law number.
+- A carried amendment replaces the wording for good, and every ballot on the bill is thrown away unseen, the proposer's too. After any other verdict, those ballots stand.
+- A plain `aye`, `nay` or `abstain` is refused while an amendment is open, and otherwise counts on the wording that stands when it arrives.
+- A law is credited to its proposer, and then to the movers of its carried amendments, in order.
+- `amend` and `try amend` get the first refusal that applies, and spend nothing: an amendment is open, there's no bill (a repeal isn't one), it's my own bill, I've moved one today, I don't hold the card, it wouldn't change the bill, or it's my last WHO or WHAT card. Before the start they're refused as any move is.
+- Each amendment's vote, and each return to the bill, starts with a full clock.
+- A bot votes for an amendment only if it likes the new wording better. Bots in seats that no person took move one when it clearly serves them, but only one a day between them. A stand-in never does.
 - Each citizen has one open offer at most, which their bargaining prompt shows. One that their bot made stays open when they come back. It lapses when either party moves, when its price is spent, or at the decree.
 - After a swap or a snack, everyone has to say `ready` again. The clock doesn't restart.
 - The clock runs only while two or more people are connected, and goes on from where it stopped. When it runs out, the silent pass, abstain or stay put.
