@@ -119,7 +119,7 @@ fn obey(edit state: Harbor, edit tx: Tx, session: SessionId, parsed: Command) {
 }
 
 fn refuse(session: SessionId, refusal: Refusal) {
-  text = "! {refusal.message}\n"
+  text = "! {refusal.message()}\n"
   shared_state.change(Shared, (state, tx) => {
     if refusal is :bad_ticket {
       state.dismiss(edit tx, session, text)

@@ -170,7 +170,7 @@ fn Voyage.carry_on(edit self) {
 
   while @is_person.has(true) and not @is_over() {
     if @next_bot_move() is some((id, move)) {
-      @announce(@game.act(id, move) catch refusal { panic("a bot was refused: {refusal.name}") })
+      @announce(@game.act(id, move) catch refusal { panic("a bot was refused: {refusal}") })
     } else if everyone.any(id => @game.is_waiting_for(id)) {
       break
     } else {
