@@ -4,7 +4,7 @@ import ./boat { Boat, Fate }
 import ./crew { Id, bow_to_stern, everyone }
 import ./game { Game, Republic, Secret }
 import ./gazette
-import ./hand { Card }
+import ./hand { Card, Hand }
 import ./phrase { biscuits }
 
 pub fn ambition(secret: Secret) -> Text {
@@ -12,23 +12,18 @@ pub fn ambition(secret: Secret) -> Text {
 }
 
 pub fn hand(secret: Secret) -> Text {
-  var rows = List<List<Text>>()
-  for at, card in secret.hand.cards {
-    is_first_of_kind = at == 0 or kind(card) != kind(secret.hand.cards[at - 1])
+  var rows = List<List<Text>>(), last_kind: Str = ""
+  for at, held in secret.hand.cards {
+    card = held else continue
+    is_first_of_kind = replace(edit last_kind, card.kind()) != card.kind()
     rows.push([
-      if is_first_of_kind { kind(card) } else { "" },
+      if is_first_of_kind { card.kind() } else { "" },
       "{at + 1}".pad_start(2),
       words(card),
     ])
   }
 
   "YOUR CARDS\n{gazette.columns(rows)}"
-}
-
-table kind(card: Card) -> Str {
-  :place(_) => "WHERE"
-  :who(_)   => "WHO"
-  :what(_)  => "WHAT"
 }
 
 fn words(card: Card) -> Text {
@@ -43,11 +38,7 @@ fn words(card: Card) -> Text {
 pub fn prompt(republic: Republic, secret: Secret, id: Id) -> Text {
   speaker = republic.speaker()
   match republic.phase {
-    :proposing if id == speaker => {
-      "\n{ambition(secret)}{hand(secret)}"
-        + "> Your turn: \"propose 3 7\" (WHO WHAT) or \"propose 1 3 7\", \"repeal LAW\" or \"pass\".\n"
-        + "> To see what some cards would do first: \"try 3 7\".\n"
-    }
+    :proposing if id == speaker => "\n{ambition(secret)}{hand(secret)}{how_to_propose(secret.hand)}"
     :proposing => "> {republic.names[speaker]} is drafting a law.\n"
     :voting(_) if id == speaker => "> The others are voting on your motion.\n"
     :voting(_) => "> Vote \"aye\", \"nay\" or \"abstain\".\n"
@@ -58,6 +49,15 @@ pub fn prompt(republic: Republic, secret: Secret, id: Id) -> Text {
     }
     :over(_) => ""
   }
+}
+
+// The examples use only cards that are still in the hand.
+fn how_to_propose(held: Hand) -> Text {
+  examples = held.sentences().first_items(2).map(cards => cards.map(card => "{card}").join(" "))
+  has_place = held.cards.any(card => card is some(:place(_)))
+  with_place = if has_place { " or \"propose {examples[1]}\"" } else { "" }
+  "> Your turn: \"propose {examples[0]}\" (WHO WHAT){with_place}, \"repeal LAW\" or \"pass\".\n"
+    + "> To see what some cards would do first: \"try {examples[0]}\".\n"
 }
 
 fn seat_choices(republic: Republic, secret: Secret, id: Id) -> Text {

@@ -44,3 +44,21 @@ test "the finale reveals every ambition, and a sunk boat has no winner" {
   for id in everyone { expect finale(game).contains(game.secret(id).ambition.title) }
   expect finale(game).ends_with("Nobody wins.\n")
 }
+
+test "a hand and its examples leave out the cards that are spent" {
+  game = new_game()
+  var secret = copy game.secret(0)
+  expect prompt(game.republic, secret, 0).ends_with("""
+    > Your turn: "propose 3 7" (WHO WHAT) or "propose 1 3 7", "repeal LAW" or "pass".
+    > To see what some cards would do first: "try 3 7".
+
+    """)
+
+  for number in [1, 3, 7] { secret.hand.spend(number) }
+  text = prompt(game.republic, secret, 0)
+  for start in ["WHERE   2  ", "WHO     4  ", "WHAT    8  "] { expect text.contains(start) }
+  expect text.contains(`"propose 4 8" (WHO WHAT) or "propose 2 4 8", "repeal LAW"`)
+
+  secret.hand.spend(2)
+  expect prompt(game.republic, secret, 0).contains(`"propose 4 8" (WHO WHAT), "repeal LAW"`)
+}

@@ -5,7 +5,14 @@ import ./refusal { Refusal }
 
 pub type Card = place(Where) | who(Who) | what(What)
 
-pub type Hand { pub readonly cards: List<Card> }
+pub table Card.kind(self) -> Str {
+  :place(_) => "WHERE"
+  :who(_)   => "WHO"
+  :what(_)  => "WHAT"
+}
+
+// A card that's spent leaves a gap, so the others keep their numbers.
+pub type Hand { pub readonly cards: List<Card?> }
 
 pub fn Hand.deal(edit rng: Rng, favorite: What) -> Hand {
   // The weather comes from the same generator, so it mustn't show what the favorite is.
@@ -13,13 +20,17 @@ pub fn Hand.deal(edit rng: Rng, favorite: What) -> Hand {
 
   (subjects, drawn) = draw(edit rng)
   whats = [favorite] + drawn.filter(what => what != favorite)
-  Hand { cards: subjects + whats.map(what => Card.what(what)) }
+  Hand.of(subjects, whats)
 }
 
 // Deals a hand that suits no ambition in particular.
 pub fn Hand.deal_plain(edit rng: Rng) -> Hand {
   (subjects, whats) = draw(edit rng)
-  Hand { cards: subjects + whats.map(what => Card.what(what)) }
+  Hand.of(subjects, whats)
+}
+
+fn Hand.of(subjects: [Card], whats: [What]) -> Hand {
+  Hand { cards: subjects.map(card => some(card)) + whats.map(what => some(Card.what(what))) }
 }
 
 fn after_drawing(rng: Rng) -> Rng {
@@ -40,6 +51,10 @@ fn draw(edit rng: Rng) -> (List<Card>, List<What>) {
   (places + whos, whats)
 }
 
+pub fn Hand.card(self, number: Int) -> Card? {
+  if 1 <= number <= @cards.size { @cards[number - 1] } else { none }
+}
+
 // Makes a sentence from the cards with these numbers, which may come in any order.
 pub fn Hand.compose(self, numbers: [Int]) -> Phrase fails Refusal {
   // The sentence has every card that was played, and no other.
@@ -50,17 +65,40 @@ pub fn Hand.compose(self, numbers: [Int]) -> Phrase fails Refusal {
       and if result.place is some(place) { @is_played(numbers, :place(place)) }
   }
 
-  if numbers.any(number => not (1 <= number <= @cards.size)) { fail Refusal.no_such_card }
+  if numbers.any(number => @card(number) is none) { fail Refusal.no_such_card }
 
   match numbers.sorted().map(number => @cards[number - 1])[..] {
-    [:who(who), :what(what)] => Phrase { who, what }
-    [:place(place), :who(who), :what(what)] => Phrase { place, who, what }
+    [some(:who(who)), some(:what(what))] => Phrase { who, what }
+    [some(:place(place)), some(:who(who)), some(:what(what))] => Phrase { place, who, what }
     else => fail Refusal.not_a_sentence
   }
 }
 
 spec fn Hand.is_played(self, numbers: [Int], card: Card) -> Bool {
   any number in numbers { 1 <= number <= @cards.size and @cards[number - 1] == card }
+}
+
+// Returns the bill with this card in place of its own of that kind, if the card can be spared.
+pub fn Hand.reword(self, bill: Phrase, number: Int) -> Phrase fails Refusal {
+  card = @card(number) else fail Refusal.no_such_card
+  wording = match card {
+    :place(place) => Phrase { ..bill, place }
+    :who(who) => Phrase { ..bill, who }
+    :what(what) => Phrase { ..bill, what }
+  }
+
+  if wording == bill { fail Refusal.same_wording }
+  if card is not :place(_) and @numbers(other => other.kind() == card.kind()).size == 1 {
+    fail Refusal.last_of_kind
+  }
+
+  wording
+}
+
+pub fn Hand.spend(edit self, number: Int) {
+  require @card(number) is not none
+
+  @cards[number - 1] = none
 }
 
 // Returns the card numbers of every sentence that the hand can make.
@@ -77,5 +115,7 @@ pub fn Hand.sentences(self) -> List<List<Int>> {
 }
 
 fn Hand.numbers(self, is_wanted: fn(Card) -> Bool) -> List<Int> {
-  List.filled_by(@cards.size, at => at + 1).filter(number => is_wanted(@cards[number - 1]))
+  List
+    .filled_by(@cards.size, at => at + 1)
+    .filter(number => @card(number) is some(card) and is_wanted(card))
 }

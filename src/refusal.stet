@@ -25,6 +25,8 @@ pub type Refusal =
   | already_sailed
   | not_sailing
   | no_such_citizen
+  | same_wording
+  | last_of_kind
 
 pub table Refusal.message(self) -> Text {
   :unknown_command => "That isn't a command. Try: help"
@@ -51,4 +53,6 @@ pub table Refusal.message(self) -> Text {
   :already_sailed  => "That boat has already set sail."
   :not_sailing     => "The voyage hasn't begun. Try: start"
   :no_such_citizen => "Nobody in the boat has that name."
+  :same_wording    => "That wouldn't change the bill."
+  :last_of_kind    => "You must keep one WHO card and one WHAT card."
 }
