@@ -7,7 +7,7 @@ import ./boat { Boat, sinks_at }
 import ./court { Law, Rank }
 import ./crew { Id, crew_size, everyone }
 import ./decree { Decree }
-import ./game { Move, Republic, Secret }
+import ./game { Amendment, Move, Republic, Secret }
 import ./market { Offer }
 
 const days_foreseen = 3
@@ -19,6 +19,10 @@ pub fn move(republic: Republic, secret: Secret?, id: Id, has_offered: Bool) -> M
   match republic.phase {
     :proposing => best_motion(republic, secret, id)
     :voting(motion) => :vote(ballot(republic, secret?.ambition, id, motion))
+    :amending(amendment) => {
+      gain = gain_from_amendment(republic, secret?.ambition, id, amendment)
+      :vote_on_amendment(amendment.number, if gain > 0 { :aye } else { :nay })
+    }
     :bargaining => if has_offered {
       :ready
     } else {
@@ -28,19 +32,35 @@ pub fn move(republic: Republic, secret: Secret?, id: Id, has_offered: Bool) -> M
   }
 }
 
-// The bot's own hand may raise the law's rank, so it weighs the motion at every rank.
 fn ballot(republic: Republic, ambition: Ambition?, id: Id, motion: Motion) -> Ballot {
+  gain = worth_if_carried(republic, ambition, id, motion)
+    - worth(republic.boat, republic.book.laws, ambition, id)
+  if gain >= grudge((republic.speaker() - id).floor_mod(crew_size)) { :aye } else { :nay }
+}
+
+fn gain_from_amendment(
+  republic: Republic,
+  ambition: Ambition?,
+  id: Id,
+  amendment: Amendment,
+) -> Int {
+  worth_if_carried(republic, ambition, id, :enact(amendment.wording))
+    - worth_if_carried(republic, ambition, id, :enact(amendment.bill))
+}
+
+// The bot's own hand may raise the law's rank, so it weighs the motion at every rank.
+fn worth_if_carried(republic: Republic, ambition: Ambition?, id: Id, motion: Motion) -> Int {
   speaker = republic.speaker()
   total = Rank.all.sum(
     rank => worth(republic.boat, republic.book.amended(motion, rank, speaker), ambition, id)
   )
-  gain = total / Rank.all.size - worth(republic.boat, republic.book.laws, ambition, id)
-  if gain >= grudge((speaker - id).floor_mod(crew_size)) { :aye } else { :nay }
+  total / Rank.all.size
 }
 
 // Returns what a motion has to be worth to win the bot's vote. Each bot indulges the two speakers
 // who follow it and distrusts the other two, so the assembly has factions.
 table grudge(turns_until_speaker: Int) -> Int {
+  0    => 0  // its own bill, once that's been amended
   1    => -3 * point
   2    => -point
   3    => 2 * point

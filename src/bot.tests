@@ -62,3 +62,21 @@ test "a stand-in gives up its seat for its pocket and its hunger" {
   expect answer(republic, none, to_bail) == :cancel(1)
   expect answer(republic, none, each(to_rest, to_earn)) == :accept(1)
 }
+
+test "a bot or a stand-in votes for an amendment only if it likes that wording better" {
+  game = Game(["Ann", "Bob", "Cy", "Di", "Ed"], 1)
+  secret = each(some(Secret { ..game.secret(2), ambition: :glutton }), none)
+  feast = Phrase { who: :middle, what: :ration(3) }
+  fast = Phrase { who: :middle, what: :ration(0) }
+  (bill, wording, expected) =
+    each((fast, feast, Ballot.aye), (feast, fast, Ballot.nay), (feast, feast, Ballot.nay))
+  amendment = Amendment { number: 6, mover: 1, bill, wording }
+  republic = Republic { ..game.republic, phase: :amending(amendment) }
+  expect move(republic, secret, 2, false) == :vote_on_amendment(6, expected)
+}
+
+test "a bot holds no grudge against its own bill, once that's been amended" {
+  republic = Republic { names: ["Ann", "Bob", "Cy", "Di", "Ed"] }
+  expect ballot(republic, none, 0, :enact(Phrase { who: :bow, what: :ration(2) })) == :aye
+  expect ballot(republic, none, 0, :enact(Phrase { who: :bow, what: :ration(0) })) == :nay
+}

@@ -40,8 +40,14 @@ pub fn prompt(republic: Republic, secret: Secret, id: Id) -> Text {
   match republic.phase {
     :proposing if id == speaker => "\n{ambition(secret)}{hand(secret)}{how_to_propose(secret.hand)}"
     :proposing => "> {republic.names[speaker]} is drafting a law.\n"
-    :voting(_) if id == speaker => "> The others are voting on your motion.\n"
+    :voting(_) if id == speaker and republic.amenders.is_empty() =>
+      "> The others are voting on your motion.\n"
     :voting(_) => "> Vote \"aye\", \"nay\" or \"abstain\".\n"
+    :amending(amendment) => {
+      number = amendment.number
+      lead = if id == amendment.mover { "The mover starts as aye, but may vote" } else { "Vote" }
+      "> {lead} \"aye {number}\", \"nay {number}\" or \"abstain {number}\" on the amendment.\n"
+    }
     :bargaining => {
       "\n{seat_choices(republic, secret, id)}{gazette.outlook(republic)}{open_offers(republic, secret, id)}"
         + own_offer(republic, id)

@@ -1,4 +1,5 @@
-// One voyage. Each day has a proposal, a vote, a round of bargaining and a decree.
+// One voyage. Each day has a proposal, a vote, a round of bargaining and a decree. An amendment
+// interrupts the vote on a bill with a vote of its own.
 part secrecy
 
 import random { Rng }
@@ -10,11 +11,15 @@ import ./court { Law }
 import ./decree { Decree }
 import ./hand { Hand }
 import ./market { Market, Offer }
+import ./phrase { Phrase }
 import ./refusal { Refusal }
 
 const climate: List<Weather> = [:calm, :calm, :calm, :squall, :breeze, :flotsam]
 
-pub type Phase = proposing | voting(Motion) | bargaining | over(Fate)
+// `mover` would have the bill say `wording` instead.
+pub data Amendment { number: Size, mover: Id, bill: Phrase, wording: Phrase }
+
+pub type Phase = proposing | voting(Motion) | amending(Amendment) | bargaining | over(Fate)
 
 // What every citizen may know.
 pub data Republic {
@@ -23,6 +28,9 @@ pub data Republic {
   book: Book = Book(),
   market: Market = Market(),
   phase: Phase = :proposing,
+  next_amendment: Size = 1,
+  has_amended: [Bool; crew_size] = [false; crew_size],  // today, win or lose
+  amenders: List<Id> = [],  // whose amendments to today's bill were carried, in order
 }
 
 // What only one citizen may know, until the voyage is over.
@@ -34,6 +42,8 @@ pub type Move =
   | repeal(number: Int)
   | pass
   | vote(Ballot)
+  | amend(card: Int)
+  | vote_on_amendment(number: Int, ballot: Ballot)
   | offer(to: Id, price: Size)
   | accept(number: Int)
   | cancel(number: Int)
@@ -46,6 +56,8 @@ pub type Event =
   | passed
   | voted(Id)
   | counted(Motion, Tally)
+  | amendment_moved(Amendment)
+  | amendment_counted(Amendment, Tally)
   | offered(Offer)
   | swapped(Offer)
   | canceled(by: Id, offer: Offer)
@@ -57,6 +69,7 @@ pub type Game {
   pub readonly republic: Republic,
   secrets: [Secret; crew_size],
   ballots: [Ballot?; crew_size] = [none; crew_size],  // They're sealed until the count.
+  amendment_ballots: [Ballot?; crew_size] = [none; crew_size],
   is_ready: [Bool; crew_size] = [false; crew_size],
   rng: Rng,
 }
@@ -96,10 +109,26 @@ pub fn Republic.spare_hand(self) -> Hand {
   Hand.deal_plain(edit rng)
 }
 
+// Returns the bill, if this citizen may amend it now. That doesn't depend on their cards.
+pub fn Republic.bill_to_amend(self, id: Id) -> Phrase fails Refusal {
+  if @phase is :amending(open) { fail Refusal.amendment_first(open.number) }
+  :voting(:enact(bill)) = @phase else fail Refusal.no_bill
+  if id == @speaker() { fail Refusal.own_bill }
+  if @has_amended[id] { fail Refusal.already_amended }
+  bill
+}
+
+// Returns the amendment that this citizen would move by playing this card.
+pub fn Republic.draft_amendment(self, id: Id, hand: Hand, card: Int) -> Amendment fails Refusal {
+  bill = @bill_to_amend(id)
+  Amendment { number: @next_amendment, mover: id, bill, wording: hand.reword(bill, card) }
+}
+
 pub fn Game.is_waiting_for(self, id: Id) -> Bool {
   match @republic.phase {
     :proposing => id == @republic.speaker()
     :voting(_) => @ballots[id] is none
+    :amending(_) => @amendment_ballots[id] is none
     :bargaining => not @is_ready[id]
     :over(_) => false
   }
@@ -226,6 +255,11 @@ pub fn Game.act(edit self, id: Id, move: Move) -> Event fails Refusal {
       @ballots[id] = ballot
       :voted(id)
     }
+    :amend(card) => @open_amendment(id, card)
+    :vote_on_amendment(_, ballot) => {
+      @amendment_ballots[id] = ballot
+      :voted(id)
+    }
     :offer(to, price) => :offered(@republic.market.offer(@republic.boat, id, to, price))
     :accept(number) => {
       offer = @republic.market.accept(edit @republic.boat, id, number)
@@ -260,7 +294,15 @@ fn Game.refusal(self, id: Id, move: Move) -> Refusal? {
     :propose(_) | :propose_spare(_) | :repeal(_) | :pass => {
       if phase is :proposing and id == @republic.speaker() { none } else { :not_speaker }
     }
-    :vote(_) => if phase is :voting(_) { none } else { :no_vote_open }
+    :vote(_) => match phase {
+      :voting(_) => none
+      :amending(open) => :amendment_first(open.number)
+      :proposing | :bargaining | :over(_) => :no_vote_open
+    }
+    :amend(_) => none  // Drafting it finds any refusal.
+    :vote_on_amendment(number, _) => {
+      if phase is :amending(open) and open.number == number { none } else { :no_such_amendment }
+    }
     :offer(_, _) | :accept(_) | :cancel(_) | :eat | :ready => {
       if phase is :bargaining { none } else { :not_bargaining }
     }
@@ -303,6 +345,7 @@ pub fn Game.close_phase(edit self) -> Event {
   match @republic.phase {
     :proposing => @pass_turn()
     :voting(motion) => @count_ballots(motion)
+    :amending(amendment) => @decide_amendment(amendment)
     :bargaining => @end_day()
     :over(_) => panic("the voyage is over")
   }
@@ -321,7 +364,34 @@ fn Game.open_vote(edit self, motion: Motion) -> Event {
   @ballots = [none; crew_size]
   @ballots[@republic.speaker()] = Ballot.aye
   @republic.phase = :voting(motion)
+  @republic.amenders = []
   :proposed(motion)
+}
+
+fn Game.open_amendment(edit self, id: Id, card: Int) -> Event fails Refusal {
+  amendment = @republic.draft_amendment(id, @secrets[id].hand, card)
+  @secrets[id].hand.spend(card)
+  @amendment_ballots = [none; crew_size]
+  @amendment_ballots[id] = Ballot.aye
+  @republic.phase = :amending(amendment)
+  @republic.next_amendment += 1
+  @republic.has_amended[id] = true
+  :amendment_moved(amendment)
+}
+
+// An amendment is counted as a bill is, but the book is left alone, so its rank means nothing.
+fn Game.decide_amendment(edit self, amendment: Amendment) -> Event {
+  ballots = for_each_citizen(id => @amendment_ballots[id] else Ballot.abstain)
+  tally = count(@republic.book.laws, :enact(amendment.wording), @republic.boat.crew, ballots)
+  if tally.verdict is :carried(_) {
+    @republic.phase = :voting(:enact(amendment.wording))
+    @republic.amenders.push(amendment.mover)
+    @ballots = [none; crew_size]
+  } else {
+    @republic.phase = :voting(:enact(amendment.bill))
+  }
+
+  :amendment_counted(amendment, tally)
 }
 
 fn Game.pass_turn(edit self) -> Event {
@@ -358,6 +428,7 @@ fn Game.end_day(edit self) -> Event {
   spoken.hand = Hand.deal(edit @rng, spoken.ambition.favorite)
 
   @republic.market.close()
+  @republic.has_amended = [false; crew_size]
   day = @republic.boat.live_day(@republic.book.laws, climate[@rng.below(climate.size)])
   for id in everyone {
     @secrets[id].glory += @secrets[id].ambition.glory(day.decree, id)

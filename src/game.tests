@@ -1,5 +1,4 @@
 import ./briefing
-import ./phrase { Phrase }
 
 fn new_game(seed: Int = 1) -> Game { Game(["Ann", "Bob", "Cy", "Di", "Ed"], seed) }
 
@@ -97,6 +96,7 @@ test "no move panics, and a refused one changes nothing" (seed: Int, steps: List
       game.act(id, move) catch _ {
         expect (game.republic, game.secrets, game.ballots, game.is_ready)
           == (before.republic, before.secrets, before.ballots, before.is_ready)
+        expect game.amendment_ballots == before.amendment_ballots
         continue
       }
     } else {
@@ -171,4 +171,59 @@ test "at landfall, the best of glory plus pocket less hunger wins, and equal sco
   )
   for id in everyone { game.secrets[id].glory = glories[id] }
   expect briefing.finale(game).ends_with("President for life: {winners}.\n")
+}
+
+// Bob plays this card, and then the citizens with these ids say aye, and the rest nay.
+fn Game.decide_card(edit self, card: Int, ayes: [Id]) -> Tally {
+  :amendment_moved(amendment) = @act(1, :amend(card)) else panic("that's what a card does")
+  expect @awaited() == [0, 2, 3, 4]
+  for id in everyone {
+    _ = @act(id, :vote_on_amendment(amendment.number, if ayes.has(id) { :aye } else { :nay }))
+  }
+
+  :amendment_counted(_, tally) = @close_phase() else panic("a vote ends in a count")
+  tally
+}
+
+test "a carried amendment throws away every ballot on the bill, and makes no law" {
+  var game = new_game(7)
+  _ = game.act(0, :propose([6, 9]))
+  for id in [1, 2, 3] { _ = game.act(id, :vote(:aye)) }
+  expect game.decide_card(3, everyone).verdict is :carried(_)
+  expect game.republic.phase == :voting(:enact(Phrase { who: :bow, what: :must(:bail) }))
+  expect game.close_phase() is :counted(_, tally) and tally.ballots == [:abstain; crew_size]
+  expect game.republic.book == Book()
+}
+
+test "an amendment that's lost leaves the bill and its ballots as they were" {
+  var game = new_game(7)
+  _ = game.act(0, :propose([6, 9]))
+  _ = game.act(2, :vote(:nay))
+  phase = game.republic.phase
+  expect game.decide_card(3, [1, 2]).verdict == :defeated
+  expect game.republic.phase == phase
+  expect game.close_phase() is :counted(_, tally)
+    and tally.ballots == [:aye, :abstain, :nay, :abstain, :abstain]
+}
+
+test "an amendment is counted under the voting laws, but not under the bill" {
+  var game = new_game(7)
+  _ = game.decide(:enact(Phrase { who: :stern, what: :power(:double_vote) }), everyone)
+  _ = game.open_vote(:enact(Phrase { who: :everyone, what: :power(:veto) }))
+  tally = game.decide_card(3, [1, 4])
+  expect (tally.ayes, tally.nays, tally.verdict) == (3, 3, :defeated)
+}
+
+test "amending changes neither the deal nor the weather" (seed: Int, card: u8) {
+  var plain = new_game(seed)
+  _ = plain.act(0, :propose([3, 7]))
+  var amended = copy plain
+  _ = amended.act(1, :amend(1 + card % 13)) catch _ { return }
+  _ = amended.act(1, :vote_on_amendment(1, :nay))
+  _ = amended.close_phase()
+  while plain.republic.phase is not :over(_) {
+    expect amended.close_phase() == plain.close_phase()
+    expect amended.republic.boat == plain.republic.boat
+    expect (amended.secrets == plain.secrets) == (plain.republic.boat.day > 2)
+  }
 }

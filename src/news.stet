@@ -2,7 +2,7 @@
 import ./assembly { Ballot, Motion, Tally }
 import ./court { Rank }
 import ./crew { Id, bow_to_stern }
-import ./game { Event, Republic }
+import ./game { Amendment, Event, Republic }
 import ./gazette
 import ./market { Offer }
 import ./phrase { biscuits }
@@ -17,6 +17,12 @@ pub fn report(republic: Republic, event: Event) -> Text {
     :passed => "{names[republic.speaker()]} proposes nothing today.\n"
     :voted(id) => "{names[id]} has voted.\n"
     :counted(motion, tally) => "\n{division(republic, tally)}{verdict(republic, motion, tally)}\n"
+    :amendment_moved(amendment) => {
+      "\nAmendment {amendment.number}: {names[amendment.mover]} would make it: {amendment.wording.words()}.\n"
+        + preview(republic, :enact(amendment.wording), republic.speaker())
+    }
+    :amendment_counted(amendment, tally) =>
+      "\n{division(republic, tally)}{back_to_bill(republic, amendment, tally)}"
     :offered(offer) => "{terms(republic, offer)}\n"
     :swapped(offer) => {
       "{names[offer.to]} accepts offer {offer.number}, and moves to seat {offer.from_seat}."
@@ -112,8 +118,24 @@ fn division(republic: Republic, tally: Tally) -> Text {
   text
 }
 
+fn back_to_bill(republic: Republic, amendment: Amendment, tally: Tally) -> Text {
+  :voting(motion) = republic.phase else panic("an amendment's count returns to the bill")
+  sequel = if tally.verdict is :carried(_) {
+    "CARRIED, {margin(tally)}.\nEveryone votes afresh. The bill is now"
+  } else {
+    "{verdict(republic, motion, tally)}\nAny ballots on the bill stand. The bill is still"
+  }
+
+  "Amendment {amendment.number} is {sequel} {wording(motion)}.\n"
+    + preview(republic, motion, republic.speaker())
+}
+
+fn margin(tally: Tally) -> Text {
+  "{tally.ayes} to {tally.nays}{if tally.ayes == tally.nays { ", on a show of hands" } else { "" }}"
+}
+
 fn verdict(republic: Republic, motion: Motion, tally: Tally) -> Text {
-  count = "{tally.ayes} to {tally.nays}{if tally.ayes == tally.nays { ", on a show of hands" } else { "" }}"
+  count = margin(tally)
   match (tally.verdict, motion) {
     (:carried(rank), :enact(_)) =>
       "CARRIED, {count}. It becomes {rank.name} #{republic.book.next_number - 1}."

@@ -228,18 +228,19 @@ fn Voyage.announce(edit self, event: Event) {
   if event is :voted(id) | :readied(id) and not @is_person[id] { return }
 
   @tell_everyone(news.report(@game.republic, event))
-  if event is :proposed(_) | :passed | :counted(_, _) | :lived(_) { @phases_ended += 1 }
   match event {
-    :proposed(_) | :passed | :counted(_, _) | :swapped(_) | :ate(_) =>
+    :proposed(_) | :passed | :counted(_, _) | :amendment_moved(_) | :amendment_counted(_, _) => {
+      @phases_ended += 1
       @needs_prompt = [true; crew_size]
+    }
+    :swapped(_) | :ate(_) => @needs_prompt = [true; crew_size]
     :offered(offer) => {
       @has_offered[offer.from] = true
       @needs_prompt[offer.to] = true
     }
-    :lived(_) => if @is_over() {
-      @tell_everyone(briefing.finale(@game))
-    } else {
-      @announce_morning()
+    :lived(_) => {
+      @phases_ended += 1
+      if @is_over() { @tell_everyone(briefing.finale(@game)) } else { @announce_morning() }
     }
     :voted(_) | :readied(_) | :canceled(_, _) => {}
   }

@@ -14,6 +14,7 @@ fn Voyage.play_along(edit self) {
   move: Move = match @game.republic.phase {
     :proposing => :propose([3, 7])
     :voting(_) => :vote(:aye)
+    :amending(amendment) => :vote_on_amendment(amendment.number, :aye)
     :bargaining | :over(_) => :ready
   }
 
