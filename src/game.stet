@@ -19,6 +19,10 @@ const climate: List<Weather> = [:calm, :calm, :calm, :squall, :breeze, :flotsam]
 // `mover` would have the bill say `wording` instead.
 pub data Amendment { number: Size, mover: Id, bill: Phrase, wording: Phrase }
 
+// A law in the book owes some of its words to this citizen. That's kept out of Law, which the bots
+// copy so often that a list in it would slow them by a seventh.
+pub data Credit { law_number: Size, amender: Id }
+
 pub type Phase = proposing | voting(Motion) | amending(Amendment) | bargaining | over(Fate)
 
 // What every citizen may know.
@@ -31,6 +35,7 @@ pub data Republic {
   next_amendment: Size = 1,
   has_amended: [Bool; crew_size] = [false; crew_size],  // today, win or lose
   amenders: List<Id> = [],  // whose amendments to today's bill were carried, in order
+  credits: List<Credit> = [],
 }
 
 // What only one citizen may know, until the voyage is over.
@@ -401,7 +406,12 @@ fn Game.pass_turn(edit self) -> Event {
 
 fn Game.count_ballots(edit self, motion: Motion) -> Event {
   ballots = for_each_citizen(id => @ballots[id] else Ballot.abstain)
+  law_number = @republic.book.next_number
   tally = @republic.book.put_to_vote(motion, @republic.speaker(), @republic.boat.crew, ballots)
+  if tally.verdict is :carried(_) {
+    @republic.credits.append(@republic.amenders.map(amender => Credit { law_number, amender }))
+  }
+
   @reopen_bargaining()
   :counted(motion, tally)
 }

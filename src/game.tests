@@ -1,4 +1,5 @@
 import ./briefing
+import ./gazette
 
 fn new_game(seed: Int = 1) -> Game { Game(["Ann", "Bob", "Cy", "Di", "Ed"], seed) }
 
@@ -226,4 +227,26 @@ test "amending changes neither the deal nor the weather" (seed: Int, card: u8) {
     expect amended.republic.boat == plain.republic.boat
     expect (amended.secrets == plain.secrets) == (plain.republic.boat.day > 2)
   }
+}
+
+test "a law credits its carried amendments in order, and none from a bill that was lost" {
+  var game = new_game(7)
+  _ = game.act(0, :propose([6, 9]))
+  _ = game.decide_card(3, everyone)
+  for _ in 0..2 { _ = game.close_phase() }
+
+  // Only its mover votes on each amendment.
+  _ = game.act(1, :propose([6, 9]))
+  for (id, card, ballot) in [(4, 12, Ballot.aye), (3, 1, Ballot.nay), (2, 1, Ballot.aye)] {
+    _ = game.act(id, :amend(card))
+    _ = game.act(id, :vote_on_amendment(game.republic.next_amendment - 1, ballot))
+    _ = game.close_phase()
+  }
+
+  _ = game.act(0, :vote(:aye))
+  for _ in 0..2 { _ = game.close_phase() }
+  _ = game.decide(anthem, everyone)
+  credits = gazette.law_book(game.republic).lines().filter(line => line.contains("; covers"))
+  expect credits.map(line => line.trim().cut(';').0)[2..]
+    == ["a founding law", "by Bob, amended by Ed, Cy", "by Cy"]
 }

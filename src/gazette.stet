@@ -74,13 +74,20 @@ pub fn law_book(republic: Republic) -> Text {
     covered =
       bow_to_stern(crew).filter(id => law.phrase.covers(crew, id)).map(id => republic.names[id])
     author = if law.author is some(id) { "by {republic.names[id]}" } else { "a founding law" }
+    amenders =
+      republic.credits.filter(each => each.law_number == law.number).map(each => each.amender)
     text.add("  {cite(law)}\n")
     text.add(
-      "       {author}; covers {if covered.is_empty() { "nobody" } else { covered.join(", ") }}\n"
+      "       {author}{amended_by(republic, amenders)}; covers {if covered.is_empty() { "nobody" } else { covered.join(", ") }}\n"
     )
   }
 
   text
+}
+
+pub fn amended_by(republic: Republic, amenders: [Id]) -> Text {
+  if amenders.is_empty() { return "" }
+  ", amended by {amenders.map(id => republic.names[id]).join(", ")}"
 }
 
 pub fn decree(names: [Text], number: Int, day: Day) -> Text {
