@@ -56,6 +56,8 @@ fn parse_request(verb: Str, words: [Str]) -> Request fails Refusal {
     ("boat", []) => :show(:boat)
     ("laws", []) => :show(:laws)
     ("hand", []) => :show(:hand)
+    ("try", [word, card]) if word.equals_no_case_ascii("amend") =>
+      :show(:trial_amendment(parse_number(card)))
     ("try", _) => :show(:trial(words.map(word => parse_number(word))))
     ("propose", _) => :play(:propose(words.map(word => parse_number(word))))
     ("repeal", [law]) => :play(:repeal(parse_number(law.trim_prefix("#"))))
@@ -63,6 +65,10 @@ fn parse_request(verb: Str, words: [Str]) -> Request fails Refusal {
     ("aye", []) => :play(:vote(:aye))
     ("nay", []) => :play(:vote(:nay))
     ("abstain", []) => :play(:vote(:abstain))
+    ("amend", [card]) => :play(:amend(parse_number(card)))
+    ("aye", [number]) => :play(:vote_on_amendment(parse_number(number), :aye))
+    ("nay", [number]) => :play(:vote_on_amendment(parse_number(number), :nay))
+    ("abstain", [number]) => :play(:vote_on_amendment(parse_number(number), :abstain))
     ("offer", [name]) => :offer(parse_name(name), 0)
     ("offer", [name, price]) => :offer(parse_name(name), parse_number(price))
     ("accept", [offer]) => :play(:accept(parse_number(offer)))
@@ -103,6 +109,11 @@ expect parse("eat") == :aboard(:play(:eat))
 expect parse("boat") == :aboard(:show(:boat))
 expect parse("laws") == :aboard(:show(:laws))
 expect parse("try 3 7") == :aboard(:show(:trial([3, 7])))
+expect parse(each("try amend 3", "TRY Amend 3")) == :aboard(:show(:trial_amendment(3)))
+expect parse("amend 3") == :aboard(:play(:amend(3)))
+expect parse(each("amend", "amend 3 7", "aye 1 2")) fails :unknown_command
+expect parse(each("amend bow", "try amend", "nay please")) fails :bad_number
+expect parse("abstain 2") == :aboard(:play(:vote_on_amendment(2, :abstain)))
 
 test "no mix of capitals gets a player a reserved name" (is_capital: [Bool; 9]) {
   var name = ""

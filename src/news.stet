@@ -17,10 +17,7 @@ pub fn report(republic: Republic, event: Event) -> Text {
     :passed => "{names[republic.speaker()]} proposes nothing today.\n"
     :voted(id) => "{names[id]} has voted.\n"
     :counted(motion, tally) => "\n{division(republic, tally)}{verdict(republic, motion, tally)}\n"
-    :amendment_moved(amendment) => {
-      "\nAmendment {amendment.number}: {names[amendment.mover]} would make it: {amendment.wording.words()}.\n"
-        + preview(republic, :enact(amendment.wording), republic.speaker())
-    }
+    :amendment_moved(amendment) => "\nAmendment {amendment.number}: {names[amendment.mover]} would {rewording(republic, amendment)}"
     :amendment_counted(amendment, tally) =>
       "\n{division(republic, tally)}{back_to_bill(republic, amendment, tally)}"
     :offered(offer) => "{terms(republic, offer)}\n"
@@ -42,6 +39,11 @@ pub fn wording(motion: Motion) -> Text {
     :enact(phrase) => "that {phrase.words()}"
     :repeal(law) => "to repeal {gazette.cite(law)}"
   }
+}
+
+pub fn rewording(republic: Republic, amendment: Amendment) -> Text {
+  "make it: {amendment.wording.words()}.\n"
+    + preview(republic, :enact(amendment.wording), republic.speaker())
 }
 
 fn terms(republic: Republic, offer: Offer) -> Text {

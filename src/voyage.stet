@@ -13,7 +13,7 @@ const bot_names: [Str; crew_size] = ["Barnacle", "Kipper", "Gull", "Marlin", "Wh
 pub data Post { to: Id, text: Text }
 
 // Something that a player can ask to see.
-pub type View = boat | laws | hand | trial(cards: List<Int>)
+pub type View = boat | laws | hand | trial(cards: List<Int>) | trial_amendment(card: Int)
 
 // Something private that a player is told without asking.
 type Brief = ambition | prompt | catch_up
@@ -112,6 +112,8 @@ pub fn Voyage.show(self, id: Id, view: View) -> Text fails Refusal {
       motion = Motion.enact(secret.hand.compose(cards))
       "You could move {news.wording(motion)}.\n{news.preview(republic, motion, id)}"
     }
+    :trial_amendment(card) =>
+      "You could {news.rewording(republic, republic.draft_amendment(id, secret.hand, card))}"
   }
 }
 

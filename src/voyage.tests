@@ -53,7 +53,7 @@ test "each person hears their own ambition and no other, until the finale" {
 fn Voyage.seen_by_all_but(edit self, owner: Id) -> List<Post> {
   var seen = @take_posts()
   for id in [0, 1, 2] {
-    for view in [View.boat, :laws, :hand, :trial([3, 7]), :trial([1, 4, 13])] {
+    for view in [View.boat, :laws, :hand, :trial([3, 7]), :trial([1, 4, 13]), :trial_amendment(7)] {
       seen.push(Post { to: id, text: @show(id, view) catch refusal { refusal.message() } })
     }
   }
