@@ -42,7 +42,7 @@ pub fn prompt(republic: Republic, secret: Secret, id: Id) -> Text {
     :proposing => "> {republic.names[speaker]} is drafting a law.\n"
     :voting(_) if id == speaker and republic.amenders.is_empty() =>
       "> The others are voting on your motion.\n"
-    :voting(_) => "> Vote \"aye\", \"nay\" or \"abstain\".\n"
+    :voting(_) => "> Vote \"aye\", \"nay\" or \"abstain\".\n{how_to_amend(republic, id)}"
     :amending(amendment) => {
       number = amendment.number
       lead = if id == amendment.mover { "The mover starts as aye, but may vote" } else { "Vote" }
@@ -64,6 +64,11 @@ fn how_to_propose(held: Hand) -> Text {
   with_place = if has_place { " or \"propose {examples[1]}\"" } else { "" }
   "> Your turn: \"propose {examples[0]}\" (WHO WHAT){with_place}, \"repeal LAW\" or \"pass\".\n"
     + "> To see what some cards would do first: \"try {examples[0]}\".\n"
+}
+
+fn how_to_amend(republic: Republic, id: Id) -> Text {
+  _ = republic.bill_to_amend(id) catch _ { return "" }
+  "> You can spend a card from your \"hand\" to \"amend CARD\". To see it first: \"try amend CARD\".\n"
 }
 
 fn seat_choices(republic: Republic, secret: Secret, id: Id) -> Text {

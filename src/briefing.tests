@@ -1,3 +1,4 @@
+import ./assembly { Ballot }
 import ./phrase { Phrase }
 
 fn new_game() -> Game { Game(["Ann", "Bob", "Cy", "Di", "Ed"], 1) }
@@ -61,4 +62,28 @@ test "a hand and its examples leave out the cards that are spent" {
 
   secret.hand.spend(2)
   expect prompt(game.republic, secret, 0).contains(`"propose 4 8" (WHO WHAT), "repeal LAW"`)
+}
+
+fn Game.prompted(self, words: Str) -> List<Id> {
+  everyone.filter(id => prompt(@republic, @secret(id), id).contains(words))
+}
+
+test "a prompt says who can amend, and how to vote on an amendment" {
+  var game = new_game(), repeal = new_game()
+  _ = repeal.act(0, :repeal(1))
+  expect repeal.prompted("amend") == []
+
+  _ = game.act(0, :propose([3, 7]))
+  expect game.prompted(`"amend CARD"`) == [1, 2, 3, 4]
+  _ = game.act(2, :amend(1))
+  expect game.prompted(`"amend CARD"`) == []
+  expect game.prompted(`"aye 1", "nay 1" or "abstain 1"`) == [0, 1, 2, 3, 4]
+
+  // The proposer is only asked to vote if their ballot was thrown away.
+  (ballot, asked): (Ballot, List<Id>) =
+    each((Ballot.aye, [0, 1, 2, 3, 4]), (Ballot.nay, [1, 2, 3, 4]))
+  _ = game.act(2, :vote_on_amendment(1, ballot))
+  _ = game.close_phase()
+  expect game.prompted(`> Vote "aye", "nay" or "abstain".`) == asked
+  expect game.prompted(`"amend CARD"`) == [1, 3, 4]
 }

@@ -589,7 +589,9 @@ test "an amended bill gets a vote of its own, and the card is spent" with scenar
     _ = ask("Ann", "propose 6 9")
     carry_bobs_amendment()
     expect ask("Ann", "laws").count("#") == 3
-    expect ask("Ann", "boat").contains("Waiting for: Ann, Bob, Cat, Dan, Eve.\n")
+    boat = ask("Ann", "boat")
+    expect boat.contains("Ann's bill, amended by Bob, is that the citizen in the bow must bail.\n")
+    expect boat.contains("Waiting for: Ann, Bob, Cat, Dan, Eve.\n")
     expect all_type(citizens, "aye").contains("CARRIED, 5 to 0. It becomes charter #4.")
     expect ask("Ann", "laws").contains("by Ann, amended by Bob; covers Ann\n")
     expect not cards_of("Bob").has(3) and ask("Bob", "hand").contains("WHO     4  everyone\n")
@@ -749,3 +751,40 @@ test "a ballot that crosses with an amendment never counts on its wording" with 
     expect ask("Ann", "boat").contains("Waiting for: Ann, Bob, Cat, Dan, Eve.\n")
   })
 }
+
+test "an amendment and the return to the bill each get a full clock, and I can rejoin in it"
+    with scenarios {
+  with_options(["--seed", "7", "--phase-time", "45s"], () => {
+    ways_back = citizens.map(name => way_back_in(send(name, "join dory {name}\n")))
+    _ = ask("Ann", "start")
+    proposed_at = checkpoint().at
+    _ = ask("Ann", "propose 6 9")
+    wait_until(proposed_at + 44_000)
+    moved_at = checkpoint().at
+    expect send("Bob", "amend 3\n").ends_with("> (45s on the clock)\n")
+
+    wait_until(moved_at + 10_000)
+    close("Cat")
+    expect ask("Ann", "boat").contains("Waiting for: Ann, Dan, Eve.\n")
+    heard = send("Cat", ways_back[2])
+    expect heard.contains("Ann moves that anyone in the back three seats must bail.\n")
+    expect heard.contains("Amendment 1: Bob would make it: the citizen in the bow must bail.\n")
+    expect heard.contains(`> Vote "aye 1", "nay 1" or "abstain 1"`)
+    expect cards_of("Cat") == List.filled_by(13, at => at + 1)
+    expect ask("Cat", "nay 1") == "Cat has voted.\n"
+
+    wait_until(moved_at + 43_000)
+    expect receive("Cat") == ""
+    wait_until(moved_at + 46_000)
+    verdict = receive("Cat")
+    expect verdict.contains("ABSTAIN: Ann, Dan, Eve\nAmendment 1 is DEFEATED, 1 to 1")
+    expect verdict.ends_with("> (45s on the clock)\n")
+
+    wait_until(moved_at + 88_000)
+    expect receive("Cat") == ""
+    wait_until(moved_at + 92_000)
+    expect receive("Cat").starts_with("Time is up for Bob, Cat, Dan, Eve.\n")
+  })
+}
+
+fn wait_until(at_ms: Int) { wait(Duration.from_ms(at_ms - checkpoint().at)) }

@@ -17,6 +17,10 @@ pub const help: Str = """
   propose CARDS          on your turn, move a law
   repeal LAW, pass       or move to strike one out, or do nothing
   aye, nay, abstain      vote
+  amend CARD             spend a card to reword someone else's bill, once a day
+  try amend CARD         see what that would do, and spend nothing
+  aye N, nay N           vote on amendment N
+  abstain N              or abstain on it
   offer NAME [BISCUITS]  offer to swap seats, and to pay from your pocket
   accept N, decline N    answer an offer
   withdraw N             take back your own
@@ -54,5 +58,16 @@ pub const rules: Str = """
   show of hands breaks a tie. Five hands make a charter, four an act, and fewer a
   bylaw. A repeal needs its law's rank. Everyone has one hand, even with no vote.
   A law about votes only counts from the vote after its own.
+
+  AMENDMENTS. During the vote on a bill, anyone but its proposer may amend it with
+  one card, once a day, even after voting. The card replaces the bill's card of its
+  kind, or adds a WHERE. It's spent, win or lose, and you must keep a WHO and a
+  WHAT. You get a new hand after your own day. A repeal can't be amended.
+
+  The amendment is decided first, by "aye N", "nay N" or "abstain N". Its mover
+  starts as aye, and it's counted as a bill is. If it's carried, the old wording is
+  gone, and everyone votes afresh, the proposer too. If not, the ballots on the
+  bill stand. Either way, the bill can be amended again, and only its final vote
+  sets its rank. Each of these votes has a full clock, and the silent abstain.
 
   """

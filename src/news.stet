@@ -34,6 +34,23 @@ pub fn report(republic: Republic, event: Event) -> Text {
   }
 }
 
+// Shows what's being voted on, to someone who may have missed it.
+pub fn business(republic: Republic) -> Text {
+  match republic.phase {
+    :voting(motion) => standing_motion(republic, motion)
+    :amending(amendment) => standing_motion(republic, :enact(amendment.bill))
+      + report(republic, :amendment_moved(amendment))
+    :proposing | :bargaining | :over(_) => ""
+  }
+}
+
+fn standing_motion(republic: Republic, motion: Motion) -> Text {
+  if republic.amenders.is_empty() { return report(republic, :proposed(motion)) }
+  speaker = republic.speaker()
+  credit = gazette.amended_by(republic, republic.amenders)
+  "\n{republic.names[speaker]}'s bill{credit}, is {wording(motion)}.\n{preview(republic, motion, speaker)}"
+}
+
 pub fn wording(motion: Motion) -> Text {
   match motion {
     :enact(phrase) => "that {phrase.words()}"

@@ -133,8 +133,7 @@ fn Voyage.brief(edit self, id: Id, brief: Brief) {
 
 fn Voyage.overview(self, id: Id) -> Text {
   republic = @game.republic
-  var text = gazette.situation(republic) + gazette.forecast(republic)
-  if republic.phase is :voting(motion) { text.add(news.report(republic, :proposed(motion))) }
+  text = gazette.situation(republic) + gazette.forecast(republic) + news.business(republic)
   "{text}Waiting for: {@awaited()}.\n{briefing.prompt(republic, @game.secret(id), id)}"
 }
 
