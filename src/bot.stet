@@ -1,6 +1,6 @@
 // Plays a citizen whom no person is playing. A bot sees just what a person in its place would.
-// One that's standing in for a person is given no secret, so it has no ambition, and it proposes
-// from the spare hand.
+// One that's standing in for a person is given no secret, so it has no ambition, it proposes
+// from the spare hand, and it has no card to amend with.
 import ./ambition { Ambition, score }
 import ./assembly { Ballot, Motion, votes }
 import ./boat { Boat, sinks_at }
@@ -13,12 +13,25 @@ import ./market { Offer }
 const days_foreseen = 3
 const point = 10  // what a bot thinks one point of its own score is worth
 const max_bribe = 2
+const clear_gain = 8 * point  // what an amendment has to be worth for a bot to spend a card on it
 
 // Returns what the bot does when the game is waiting for it. It makes one offer a day at most.
-pub fn move(republic: Republic, secret: Secret?, id: Id, has_offered: Bool) -> Move {
+pub fn move(
+  republic: Republic,
+  secret: Secret?,
+  id: Id,
+  has_offered: Bool,
+  may_amend: Bool,
+) -> Move {
   match republic.phase {
     :proposing => best_motion(republic, secret, id)
-    :voting(motion) => :vote(ballot(republic, secret?.ambition, id, motion))
+    :voting(motion) => {
+      if may_amend and secret is some(own) and card_to_amend(republic, own, id) is some(card) {
+        return :amend(card)
+      }
+
+      :vote(ballot(republic, secret?.ambition, id, motion))
+    }
     :amending(amendment) => {
       gain = gain_from_amendment(republic, secret?.ambition, id, amendment)
       :vote_on_amendment(amendment.number, if gain > 0 { :aye } else { :nay })
@@ -36,6 +49,23 @@ fn ballot(republic: Republic, ambition: Ambition?, id: Id, motion: Motion) -> Ba
   gain = worth_if_carried(republic, ambition, id, motion)
     - worth(republic.boat, republic.book.laws, ambition, id)
   if gain >= grudge((republic.speaker() - id).floor_mod(crew_size)) { :aye } else { :nay }
+}
+
+// Returns the card that makes the best bill, if that's clearly better and the bot would vote for
+// it.
+fn card_to_amend(republic: Republic, secret: Secret, id: Id) -> Int? {
+  var options = List<(Int, Amendment)>()
+  for card in 1..=secret.hand.cards.size {
+    options.push((card, republic.draft_amendment(id, secret.hand, card) catch _ { continue }))
+  }
+
+  (card, best) = try options.max_by(((_, each)) => {
+    laws = republic.book.amended(:enact(each.wording), :bylaw, republic.speaker())
+    worth(republic.boat, laws, secret.ambition, id)
+  })
+
+  if gain_from_amendment(republic, secret.ambition, id, best) < clear_gain { return none }
+  if ballot(republic, secret.ambition, id, :enact(best.wording)) is :aye { card } else { none }
 }
 
 fn gain_from_amendment(

@@ -11,7 +11,8 @@ fn play(seed: Int) -> (Game, List<Event>) {
       offered.add((today, offer.from))
       events.push(game.act(offer.to, answer(game.republic, game.secret(offer.to), offer)))
     } else if everyone.first_where(id => game.is_waiting_for(id)) is some(id) {
-      events.push(game.act(id, move(game.republic, game.secret(id), id, offered.has((today, id)))))
+      (has_offered, may_amend) = (offered.has((today, id)), not game.republic.has_amended.has(true))
+      events.push(game.act(id, move(game.republic, game.secret(id), id, has_offered, may_amend)))
     } else {
       events.push(game.close_phase())
     }
@@ -72,11 +73,28 @@ test "a bot or a stand-in votes for an amendment only if it likes that wording b
     each((fast, feast, Ballot.aye), (feast, fast, Ballot.nay), (feast, feast, Ballot.nay))
   amendment = Amendment { number: 6, mover: 1, bill, wording }
   republic = Republic { ..game.republic, phase: :amending(amendment) }
-  expect move(republic, secret, 2, false) == :vote_on_amendment(6, expected)
+  expect move(republic, secret, 2, false, true) == :vote_on_amendment(6, expected)
 }
 
 test "a bot holds no grudge against its own bill, once that's been amended" {
   republic = Republic { names: ["Ann", "Bob", "Cy", "Di", "Ed"] }
   expect ballot(republic, none, 0, :enact(Phrase { who: :bow, what: :ration(2) })) == :aye
   expect ballot(republic, none, 0, :enact(Phrase { who: :bow, what: :ration(0) })) == :nay
+}
+
+test "a bot spends a card only on a wording that clearly serves it" {
+  game = Game(["Ann", "Bob", "Cy", "Di", "Ed"], 7)
+  angler = game.secret(1)
+  republic = Republic {
+    ..game.republic,
+    phase: :voting(:enact(Phrase { who: :front_two, what: :ration(0) })),
+  }
+
+  expect move(republic, angler, 1, false, true) == :amend(7)
+  expect move(republic, angler, 1, false, false) is :vote(_)
+  expect move(republic, none, 1, false, true) is :vote(_)
+
+  fishing = Phrase { who: :front_two, what: :must(:fish) }
+  expect move(Republic { ..republic, phase: :voting(:enact(fishing)) }, angler, 1, false, true)
+    == :vote(:aye)
 }

@@ -49,7 +49,7 @@ const people: List<Text> = ["Ann", "Bob", "Cy"]
 
 type Person = Id where it < 3
 type Seconds = Int where 0 <= it <= 120
-type Step = look(View) | move(Move) | play_along | leave | rejoin | wait(Seconds)
+type Step = look(View) | move(Move) | play_along | amend | leave | rejoin | wait(Seconds)
 
 // The boat "dory" in a harbor, beside a bare voyage with the same deal and a plain clock.
 type Trial {
@@ -139,7 +139,12 @@ fn Trial.take_step(edit self, id: Id, step: Step) {
       @expect_mail()
     }
     :move(move) => @play(id, move)
-    :play_along => for move in [Move.propose([3, 7]), :vote(:aye), :ready] { @play(id, move) }
+    :play_along => {
+      refusal = refusal_of(() => { _ = @model.show(id, :trial_amendment(1)) })
+      if refusal is some(:amendment_first(number)) { @play(id, :vote_on_amendment(number, :aye)) }
+      for move in [Move.propose([3, 7]), :vote(:aye), :ready] { @play(id, move) }
+    }
+    :amend => @play(id, :amend(1))
     :leave => {
       @harbor.disconnect(edit @tx, @sessions[id].take() else return)
       @model.hand_to_bot(id)

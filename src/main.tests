@@ -117,7 +117,10 @@ test "one person plays to the end with bots, and can start again" with scenarios
   with_server(() => {
     set_sail(["Ann"])
     var heard = ""
-    for _ in 0..15 { heard.add(send("Ann", "pass\naye\nready\n")) }
+    for _ in 0..15 {
+      heard.add(send("Ann", "pass\naye {heard.count(" would make it: ")}\naye\nready\n"))
+    }
+
     expect heard.contains("> Type \"start\" to found another republic.")
     expect send("Ann", "start\n").contains("=== DAY 1 OF 15 ===")
   })
@@ -432,7 +435,7 @@ test "a long wait at the dock doesn't get me thrown out before I'm asked to act"
     wait(110s)
     _ = send("Ann", "propose 3 7\n")
     wait(110s)
-    expect send("Bob", "aye\n").contains("Bob has voted.")
+    expect send("Bob", "aye 1\n").contains("Bob has voted.")  // A bot has moved an amendment.
   })
 }
 
@@ -464,7 +467,7 @@ test "someone who was spared has just the usual limit after their next line" wit
 }
 
 // What Ann does, before a tenth of a phase goes by.
-type Whim = dawdle | play | drop_out
+type Whim = dawdle | play | amend | drop_out
 
 type Tenths = Int where 0 <= it <= 8
 
@@ -479,7 +482,7 @@ test "someone who always acts within the clock is never thrown out of a voyage w
   (phase, limit) = if has_long_phases { (20m, 80m) } else { (2m, 30m) }
   with_options(["--seed", "1", "--phase-time", "{phase}"], () => {
     way_back = way_back_in(send("Ann", "join dory Ann\n"))
-    var spoke_at = checkpoint().at, asked_for: Int? = none
+    var spoke_at = checkpoint().at, asked_for: Int? = none, amendments = 0
     _ = send("Bob", "join dory Bob\n")
     if waits_at_dock { wait_until_nearly(spoke_at + limit.ms()) }
     _ = send("Ann", "start\n")
@@ -492,8 +495,14 @@ test "someone who always acts within the clock is never thrown out of a voyage w
       }
 
       for _ in 0..=tenths {
-        _ = send("Ann", if whim is :play { "propose 3 7\naye\nready\n" } else { "\n" })
+        _ = send("Ann", match whim {
+          :play => "propose 3 7\naye {amendments}\naye\nready\n"
+          :amend => "pass\namend 1\nready\n"
+          :dawdle | :drop_out => "\n"
+        })
+
         heard = receive("Bob")
+        amendments += heard.count(" would make it: ")
         expect not heard.contains(farewell)
 
         // A late swap can reopen the bargaining with less time left than he takes.
@@ -508,7 +517,7 @@ test "someone who always acts within the clock is never thrown out of a voyage w
         if asked_for == delay {
           spoke_at = checkpoint().at
           asked_for = none
-          _ = write_bytes("Bob", "pass\naye\nready\n", 0s)
+          _ = write_bytes("Bob", "pass\naye {amendments}\naye\nready\n", 0s)
         }
 
         wait(phase / 10)

@@ -208,7 +208,12 @@ fn Voyage.next_bot_move(self) -> (Id, Move)? {
   }
 
   id = try everyone.first_where(each => not @is_person[each] and @game.is_waiting_for(each))
-  (id, bot.move(republic, @secret_for_bot(id), id, @has_offered[id]))
+  (id, bot.move(republic, @secret_for_bot(id), id, @has_offered[id], not @has_a_bot_amended()))
+}
+
+// The bots get one amendment a day between them.
+fn Voyage.has_a_bot_amended(self) -> Bool {
+  everyone.any(id => id >= @headcount and @game.republic.has_amended[id])
 }
 
 fn Voyage.secret_for_bot(self, id: Id) -> Secret? {

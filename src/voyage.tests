@@ -153,9 +153,10 @@ test "nothing that my stand-in does depends on my secret, whoever comes and goes
   var one = Voyage(["Ann", "Bob", "Cy"], seeds.0)
   var other = one.redealt(owner, ambition, glory, seeds.1)
   for (id, step) in [(owner, Step.leave)] + steps {
-    // The owner's own proposal would rightly show their cards.
+    // The owner's own proposal or amendment would rightly show their cards.
     is_owners_turn = one.game.republic.phase is :proposing and one.game.is_waiting_for(owner)
     if is_owners_turn and step is :play_along | :move(:propose(_)) { continue }
+    if id == owner and step is :move(:amend(_)) { continue }
 
     one.take_step(id, step)
     other.take_step(id, step)
@@ -271,7 +272,7 @@ test "the bot stops playing for someone who's back" {
 }
 
 test "someone who's back is told of the offer that their bot left open" {
-  var voyage = Voyage(["Ann", "Bob"], 1)
+  var voyage = Voyage(["Ann", "Bob"], 43)
   voyage.play(0, :propose([3, 7]))
   voyage.hand_to_bot(1)
   expect voyage.heard_by(0).contains("Offer 1: Bob offers seat 2 and 1 biscuit for Ann's seat 1.")
@@ -313,4 +314,78 @@ test "someone is late from when time is called on them until their next move" {
   voyage.play(0, :ready)
   voyage.call_time()
   expect voyage.is_late == [false, true, false, false, false]
+}
+
+// Returns what one person hears on a voyage with four bots, as they pass, abstain and stay put.
+fn abstain_throughout(seed: Int) -> Text {
+  var voyage = Voyage(["Ann"], seed), heard = voyage.heard_by(0)
+  while not voyage.is_over() {
+    move: Move = match voyage.game.republic.phase {
+      :proposing => :pass
+      :voting(_) => :vote(:abstain)
+      :amending(amendment) => :vote_on_amendment(amendment.number, :abstain)
+      :bargaining | :over(_) => :ready
+    }
+
+    voyage.play(0, move)
+    reply = voyage.heard_by(0)
+
+    // Each count follows a ballot of Ann's, and nothing else is counted with it.
+    is_ballot = move is :vote(_) | :vote_on_amendment(_, _)
+    expect reply.count("ABSTAIN: Ann\n") == if is_ballot { 1 } else { 0 }
+    heard.add(reply)
+  }
+
+  heard
+}
+
+test "bots amend some of the bills, one a day at most, and most voyages still land" {
+  set_time_limit(120s)
+  var bills = 0, moved = 0, carried = 0, landfalls = 0
+  for seed in 0..200 {
+    heard = abstain_throughout(seed)
+    expect heard.split_text("=== DAY ").all(day => day.count(" would make it: ") <= 1)
+    bills += heard.count(" moves that ")
+    moved += heard.count(" would make it: ")
+    carried += heard.count(" is CARRIED, ")
+    landfalls += heard.count("=== LAND!")
+  }
+
+  expect bills <= 10 * moved and 2 * moved <= bills
+  expect 0 < carried < moved
+  expect landfalls >= 100
+}
+
+test "a stand-in never amends, and spends no card" {
+  for seed in 0..10 {
+    var voyage = Voyage(["Ann", "Bob", "Cy", "Di", "Ed"], seed)
+    for id in [1, 2, 3, 4] { voyage.hand_to_bot(id) }
+    while not voyage.is_over() {
+      voyage.play_along()
+      expect voyage.game.republic.next_amendment == 1
+      expect everyone.all(id => not voyage.game.secret(id).hand.cards.has(none))
+    }
+  }
+}
+
+test "a person's amendment doesn't use up the bots' one, nor theirs a person's" {
+  var after_mine = 0, after_theirs = 0
+  for seed in 0..40 {
+    var voyage = Voyage(["Ann", "Bob"], seed)
+    voyage.play(0, :propose([3, 7]))
+    is_theirs_first = voyage.game.republic.phase is :amending(_)
+    while voyage.game.republic.phase is :amending(_) { voyage.play_along() }
+    card = [3, 4].first_where(
+      each => voyage.game.secret(1).hand.card(each) != voyage.game.secret(0).hand.card(3)
+    )
+    voyage.play(1, :amend(card else panic("no hand has a card twice")))
+    voyage.play_along()
+    if is_theirs_first {
+      after_theirs += 1
+    } else if voyage.game.republic.phase is :amending(_) {
+      after_mine += 1
+    }
+  }
+
+  expect after_mine > 0 and after_theirs > 0
 }
