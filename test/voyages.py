@@ -26,6 +26,7 @@ SEATS = {
 }
 AMBITIONS = "Athlete|Martyr|Angler|Tenor|Dreamer|Glutton|Barrister|Tyrant"
 audited = {"decrees": 0, "overrulings": 0, "short rations": 0, "swaps": 0, "repeals": 0}
+audited |= {"amendments": 0, "amended laws": 0}
 
 
 def audit_citizen(section):
@@ -51,10 +52,29 @@ def audit_citizen(section):
     return sum(map(int, re.findall(r"^  (\d+) biscuits? ", section, re.M)))
 
 
+def audit_amendments(day):
+    """Returns the bill's wording, as the day's carried amendments left it."""
+    proposer, wording = re.search(r"^(\w+) moves that (.*)\.$", day, re.M).groups()
+    moved = re.findall(r"^Amendment (\d+): (\w+) would make it: (.*)\.$", day, re.M)
+    counts = re.findall(r"^Amendment (\d+) is (\w+).*\n.* The bill is \w+ that (.*)\.$", day, re.M)
+    movers = [mover for _, mover, _ in moved]
+    assert len({proposer, *movers}) == 1 + len(movers) and len(set(movers) - set(NAMES)) <= 1, day
+    assert [each[0] for each in moved] == [each[0] for each in counts], day
+    for (_, _, proposed), (_, verdict, standing) in zip(moved, counts):
+        assert proposed != wording, day
+        wording = proposed if verdict == "CARRIED" else wording
+        assert standing == wording, day
+
+    audited["amendments"] += len(moved)
+    return wording
+
+
 def amend(book, day):
     """Follows the day's vote. The book has each law's words, by its number."""
+    wording = audit_amendments(day) if " moves that " in day else None
     if passed := re.search(r"^CARRIED, .* It becomes \w+ #(\d+)", day, re.M):
-        book[passed[1]] = re.search(r"^\w+ moves that (.*)\.$", day, re.M)[1]
+        book[passed[1]] = wording
+        audited["amended laws"] += " is CARRIED" in day
     if repealed := re.search(r"^CARRIED, .* Law #(\d+) goes overboard", day, re.M):
         del book[repealed[1]]
         audited["repeals"] += 1
@@ -64,6 +84,9 @@ def audit_citations(book, seat, section):
     """Only laws in the book are cited, and one that goes by seats is cited for just those seats."""
     cited = set(re.findall(r"#(\d+)", section))
     assert cited <= book.keys(), (book, section)
+    for number, words in re.findall(r"#(\d+) \w+: (.*?)(?: \(and .*)?$", section, re.M):
+        assert words == book[number], (book, section)
+
     for number, words in book.items():
         who = re.split(r" (?:must|may not|gets|has no|votes|holds) ", words)[0]
         if who in SEATS:
@@ -80,6 +103,8 @@ def audit_secrets(name, transcript):
 
 
 def audit(transcript):
+    numbers = re.findall(r"^Amendment (\d+):", transcript, re.M)
+    assert numbers == [str(at + 1) for at in range(len(numbers))], numbers
     expected_tin = 40
     book = dict(re.findall(r"^  #(\d+) \w+: (.*)", transcript.split("=== DAY ")[0], re.M))
     for day in transcript.split("=== DAY ")[1:]:
@@ -105,7 +130,11 @@ def reply(line, rng):
         motion = f"propose {place} {rng.randint(3, 6)} {rng.randint(7, 14)}"
         return [f"repeal {rng.randint(1, 30)}", motion, "pass"]
     if line.startswith("> Vote"):
-        return [rng.choice(["aye", "aye", "aye", "nay", "abstain"])]
+        aye, nay, abstain = line.split('"')[1::2]
+        return [rng.choice([aye, aye, aye, nay, abstain])]
+    if line.startswith("> You can spend a card") and rng.random() < 0.3:
+        card = rng.randint(1, 14)
+        return [f"try amend {card}", f"amend {card}"]
     if line.startswith('> "accept') and rng.random() < 0.5:
         return [line.split('"')[1]]
     if line.startswith("> Bargain"):
