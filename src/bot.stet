@@ -23,6 +23,8 @@ pub fn move(
   has_offered: Bool,
   may_amend: Bool,
 ) -> Move {
+  claim if result is :amend(_) { may_amend and secret is not none }
+
   match republic.phase {
     :proposing => best_motion(republic, secret, id)
     :voting(motion) => {

@@ -92,6 +92,29 @@ pub type Game {
     } and every offer in @republic.market.offers { (old @republic).market.offers.has(offer) }
   }
 
+  // No ballot outlives its wording. A new one starts with none, but for the aye of its proposer.
+  claim every pub method {
+    if @republic.motion() is some(motion) and (old @republic).motion() != motion {
+      every id: Id {
+        @ballots[id] is none or ((old @republic).phase is :proposing and id == @republic.speaker())
+      }
+    }
+  }
+
+  // The book changes only at the end of a vote on the motion itself.
+  claim every pub method {
+    @republic.book == (old @republic).book or (old @republic).phase is :voting(_)
+  }
+
+// The motion that the ballots are for, even while an amendment holds it up.
+spec fn Republic.motion(self) -> Motion? {
+  match @phase {
+    :voting(motion) => motion
+    :amending(amendment) => Motion.enact(amendment.bill)
+    :proposing | :bargaining | :over(_) => none
+  }
+}
+
 pub fn Game.new(names: [Text; crew_size], seed: i128) -> Game {
   var rng = random.new(seed)
   ambitions = rng.sample(Ambition.all, crew_size)
@@ -202,8 +225,58 @@ pub fn Game.act(edit self, id: Id, move: Move) -> Event fails Refusal {
       }
   }
 
-  // While a vote is open, anyone can cast or change their own ballot, and nothing else happens.
-  claim if was.phase is :voting(_) {
+  // Anyone but the speaker can amend a bill, once a day, with a card of their own.
+  claim if move is :amend(card) {
+    succeeds
+      == (was.phase is :voting(:enact(bill))
+        and id != was.speaker()
+        and not was.has_amended[id]
+        and (old @secrets)[id].hand.can_reword(bill, card))
+  }
+
+  // That opens a vote with a new number, and leaves the bill's ballots as they are.
+  claim if succeeds and move is :amend(card) {
+    result is :amendment_moved(amendment)
+      and amendment.number == was.next_amendment
+      and amendment.mover == id
+      and was.phase == :voting(:enact(amendment.bill))
+      and amendment.wording == (old @secrets)[id].hand.reword(amendment.bill, card)
+      and @republic.phase == :amending(amendment)
+      and @republic.next_amendment == amendment.number + 1
+      and @ballots == old @ballots
+      and every other: Id {
+        @amendment_ballots[other] == (if other == id { Ballot.aye } else { none })
+          and @republic.has_amended[other] == (other == id or was.has_amended[other])
+      }
+  }
+
+  // The only card that a move ever costs is the one that its mover amends with.
+  claim every owner: Id {
+    every number: Int {
+      @secrets[owner].hand.card(number)
+        == if succeeds and owner == id and move == :amend(number) {
+          none
+        } else {
+          (old @secrets)[owner].hand.card(number)
+        }
+    }
+  }
+
+  // While an amendment is open, the only move is one's own ballot on it, by its number.
+  claim if was.phase is :amending(amendment) {
+    succeeds == (move is :vote_on_amendment(number, _) and number == amendment.number)
+      and @republic == was
+      and @ballots == old @ballots
+      and (if succeeds and move is :vote_on_amendment(_, ballot) {
+        @amendment_ballots[id] == ballot
+      })
+      and every other: Id {
+        other == id or @amendment_ballots[other] == (old @amendment_ballots)[other]
+      }
+  }
+
+  // While a vote is open, anyone can cast or change their own ballot. Only an amendment does more.
+  claim if was.phase is :voting(_) and move is not :amend(_) {
     succeeds == (move is :vote(_))
       and @republic == was
       and (if move is :vote(ballot) { @ballots[id] == ballot })
@@ -221,13 +294,13 @@ pub fn Game.act(edit self, id: Id, move: Move) -> Event fails Refusal {
       }
   }
 
-  // The only phase that a move can end is the proposing, and only the speaker can end it.
+  // Only the speaker can end the proposing, and only an amendment can interrupt another phase.
   claim if was.phase is :proposing {
     if succeeds {
       id == was.speaker() and move is :propose(_) | :propose_spare(_) | :repeal(_) | :pass
     }
   } else {
-    @republic.phase == was.phase
+    @republic.phase == was.phase or (succeeds and move is :amend(_))
   }
 
   // Nor can any other phase be passed, which would be taken for its end.
@@ -332,6 +405,33 @@ pub fn Game.close_phase(edit self) -> Event {
       and tally == count(was.book.laws, motion, was.boat.crew, tally.ballots)
       and @republic.book.laws == was.laws_after(motion, tally)
       and @republic.boat == was.boat
+  }
+
+  // So is an amendment, and the count would be the same whatever it said. It makes no law.
+  claim if was.phase is :amending(amendment) {
+    result is :amendment_counted(counted, tally)
+      and counted == amendment
+      and every id: Id {
+        tally.ballots[id] == ((old @amendment_ballots)[id] else Ballot.abstain)
+      }
+      and every any_bill: Phrase {
+        tally == count(was.book.laws, :enact(any_bill), was.boat.crew, tally.ballots)
+      }
+      and @republic.book == was.book
+      and @republic.boat == was.boat
+      and if tally.verdict is :carried(_) {
+        @republic.phase == :voting(:enact(amendment.wording))
+          and every id: Id { @ballots[id] is none }
+      } else {
+        @republic.phase == :voting(:enact(amendment.bill)) and @ballots == old @ballots
+      }
+  }
+
+  // Only nightfall lets anyone amend again, or changes a hand, and then it's just the speaker's.
+  claim every id: Id {
+    @republic.has_amended[id] == (was.has_amended[id] and was.phase is not :bargaining)
+      and (@secrets[id].hand == (old @secrets)[id].hand
+        or (was.phase is :bargaining and id == was.speaker()))
   }
 
   // A decree applies the whole law book to the crew as they sit, and is served from the tin.

@@ -80,6 +80,17 @@ spec fn Hand.is_played(self, numbers: [Int], card: Card) -> Bool {
 
 // Returns the bill with this card in place of its own of that kind, if the card can be spared.
 pub fn Hand.reword(self, bill: Phrase, number: Int) -> Phrase fails Refusal {
+  claim succeeds == @can_reword(bill, number)
+
+  // The new wording has the card, and what the bill had of the other two kinds.
+  claim if succeeds {
+    @card(number) is some(played)
+      and says(result, played)
+      and (played is :place(_) or result.place == bill.place)
+      and (played is :who(_) or result.who == bill.who)
+      and (played is :what(_) or result.what == bill.what)
+  }
+
   card = @card(number) else fail Refusal.no_such_card
   wording = match card {
     :place(place) => Phrase { ..bill, place }
@@ -88,11 +99,33 @@ pub fn Hand.reword(self, bill: Phrase, number: Int) -> Phrase fails Refusal {
   }
 
   if wording == bill { fail Refusal.same_wording }
-  if card is not :place(_) and @numbers(other => other.kind() == card.kind()).size == 1 {
-    fail Refusal.last_of_kind
+  if card is :place(_) { return wording }
+
+  for at, other in @cards {
+    if at + 1 != number and other?.kind() == card.kind() { return wording }
   }
 
-  wording
+  fail Refusal.last_of_kind
+}
+
+pub spec fn Hand.can_reword(self, bill: Phrase, number: Int) -> Bool {
+  @card(number) is some(card) and not says(bill, card) and @can_spare(number)
+}
+
+spec fn says(phrase: Phrase, card: Card) -> Bool {
+  match card {
+    :place(place) => phrase.place == place
+    :who(who) => phrase.who == who
+    :what(what) => phrase.what == what
+  }
+}
+
+spec fn Hand.can_spare(self, number: Int) -> Bool {
+  @card(number) is some(:place(_)) or any other in 1..=@cards.size {
+    other != number
+      and (@card(number), @card(other)) is (some(:who(_)), some(:who(_)))
+        | (some(:what(_)), some(:what(_)))
+  }
 }
 
 pub fn Hand.spend(edit self, number: Int) {

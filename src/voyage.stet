@@ -167,6 +167,14 @@ fn Voyage.carry_on(edit self) {
     every id: Id { not game.is_waiting_for(id) }
   }
 
+  // No bot spends a person's card, and none amends on a day when another has.
+  claim before Game.act(game, mover, move) {
+    if move is :amend(_) {
+      mover >= old @headcount
+        and every id: Id { id < old @headcount or not game.republic.has_amended[id] }
+    }
+  }
+
   claim @waits_only_for_people()
 
   while @is_person.has(true) and not @is_over() {
@@ -199,6 +207,8 @@ fn Voyage.next_bot_move(self) -> (Id, Move)? {
   // A bot sees only the secret of the citizen it's playing.
   claim every Game.secret(_, whose) returned _ { result is some((mover, _)) and mover == whose }
 
+  claim if result is some((mover, :amend(_))) { mover >= @headcount and not @has_a_bot_amended() }
+
   // One in a seat of its own does see it.
   claim (result is some((mover, _)) and mover >= @headcount) == Game.secret called
 
@@ -221,8 +231,8 @@ fn Voyage.secret_for_bot(self, id: Id) -> Secret? {
 }
 
 fn Voyage.announce(edit self, event: Event) {
-  // Every person is sent each count and each decree.
-  claim if event is :counted(_, _) | :lived(_) {
+  // Every person is sent each amendment, each count and each decree.
+  claim if event is :amendment_moved(_) | :amendment_counted(_, _) | :counted(_, _) | :lived(_) {
     every id: Id {
       if @is_person[id] {
         @posts.has(Post { to: id, text: news.report(@game.republic, event) })
