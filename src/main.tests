@@ -690,12 +690,13 @@ test "amending or trying it gets the first refusal that applies, and spends noth
       expect ask("Ann", "{amend} {card}") == "! You can't amend your own bill.\n"
     }
 
+    for name in citizens { _ = receive(name) }
     expect ask("Bob", "{amend} 13") == no_such_card
     for card in [5, 8] {
       expect ask("Bob", "{amend} {card}") == "! That wouldn't change the bill.\n"
     }
 
-    for name in citizens { _ = receive(name) }
+    // Nobody else hears of those refusals, or of a trial.
     expect ask("Bob", "try amend 9")
       .starts_with("You could make it: the hungriest citizen must row.\n  If it's carried, tonight")
     for name in citizens { expect receive(name) == "" }
@@ -797,3 +798,22 @@ test "an amendment and the return to the bill each get a full clock, and I can r
 }
 
 fn wait_until(at_ms: Int) { wait(Duration.from_ms(at_ms - checkpoint().at)) }
+
+test "someone who waits out four long phases can still vote on an amendment" with scenarios {
+  with_options(["--seed", "7", "--phase-time", "45m"], () => {
+    set_sail(citizens)
+    _ = ask("Ann", "pass")
+    _ = ask("Eve", "ready")
+    for (names, line) in [
+      (citizens[..4], "ready"),
+      (citizens[1..2], "propose 6 9"),
+      (citizens[2..3], "amend 8"),
+    ] {
+      wait(45m - 10s)
+      _ = all_type(names, line)
+    }
+
+    wait(45m - 10s)
+    expect ask("Eve", "nay 1") == "Eve has voted.\n"
+  })
+}

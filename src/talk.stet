@@ -17,7 +17,8 @@ type Line = whole(List<u8>) | too_long
 
 pub fn options(phase_time: Duration) -> listener.Options {
   listener.Options {
-    // A player can have three phases between one move and the end of their next chance to act.
+    // A player can have three phases between one move and the end of their next chance to act, or
+    // four if an amendment interrupts the vote.
     idle_timeout: max(30m, phase_time * 4),
     shutdown_timeout: 4s,
     files_per_connection: 0,
