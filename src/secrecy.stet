@@ -36,8 +36,9 @@ pub fn a_move_keeps_secrets(game: Game, id: Id, move: Move, owner: Id, secret: S
   prove first == second
   prove one.republic == other.republic
   prove one.ballots == other.ballots
+
+  // The sealed ballots agree too, so a later count can't show a difference.
   prove one.amendment_ballots == other.amendment_ballots
-  prove one.is_ready == other.is_ready
   first == second and one.looks_like(other)
 }
 
@@ -68,10 +69,7 @@ pub fn a_phase_end_keeps_secrets(game: Game, owner: Id, secret: Secret) -> Bool 
   first = one.close_phase()
   second = other.close_phase()
   prove first == second
-  prove one.is_ready == other.is_ready
-  prove one.republic.book == other.republic.book
   prove one.republic.boat == other.republic.boat
-  prove one.republic.phase == other.republic.phase
   first == second and one.looks_like(other)
 }
 
