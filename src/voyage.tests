@@ -12,7 +12,7 @@ fn Voyage.play_along(edit self) {
   id = everyone.first_where(each => @game.is_waiting_for(each)) else panic("the game is stuck")
   expect @is_person[id]
   move: Move = match @game.republic.phase {
-    :proposing => :propose([3, 7])
+    :proposing => :propose(@game.secret(id).hand.sentences()[0])
     :voting(_) => :vote(:aye)
     :amending(amendment) => :vote_on_amendment(amendment.number, :aye)
     :bargaining | :over(_) => :ready
@@ -388,4 +388,16 @@ test "a person's amendment doesn't use up the bots' one, nor theirs a person's" 
   }
 
   expect after_mine > 0 and after_theirs > 0
+}
+
+test "a card that I spent stays spent while I'm away, and I can propose with the rest" {
+  var voyage = Voyage(["Ann", "Bob", "Cy", "Di", "Ed"], 7)
+  voyage.play(0, :propose([6, 9]))
+  voyage.play(1, :amend(3))
+  voyage.hand_to_bot(1)
+  voyage.welcome_back(1)
+  while voyage.game.republic.boat.day < 2 { voyage.play_along() }
+  expect voyage.play(1, :propose([3, 7])) fails :no_such_card
+  voyage.play_along()
+  expect voyage.heard_by(0).contains("Bob moves that everyone must fish for biscuits.")
 }
