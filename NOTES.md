@@ -1,7 +1,8 @@
 # Notes
 
 ## Open questions about the spec
-None.
+- The ticket on volunteering has the decree give me the duty that I chose, and doesn't mention a law that forbids it, or one that comes to cover me after a swap or a snack. Rule 1 outranks it there. So a forbidden duty gets a fifth refusal, and a choice that a law is in the way of at nightfall isn't carried out. Is that what the owner wants?
+- If I volunteer to row or bail and then come under a law to sing, I do both, since rule 1 allows it. But a singer can't volunteer. Should any duty by law set my choice aside?
 
 ## Rules that must always hold
 1. I am never given two duties that can't be done together, or a duty that a standing law forbids me.
@@ -16,6 +17,9 @@ None.
 10. A voyage that someone is connected to is never taken away.
 11. My ballot counts only on the wording that I cast it on, and no wording becomes law without a vote of its own as the bill.
 12. Nobody but me can spend my cards.
+13. Nobody but me can volunteer me, and it's for that night alone.
+14. Volunteered work earns no glory.
+15. A voyage in which nobody volunteers goes just as it would if nobody could.
 
 ## Other rules
 The game's own `rules` command, in src/manual.stet, gives the numbers for work, hunger and voting.
@@ -40,6 +44,11 @@ The game's own `rules` command, in src/manual.stet, gives the numbers for work, 
 - A bot votes for an amendment only if it likes the new wording better. Bots in seats that no person took move one when it clearly serves them, but only one a day between them. A stand-in never does.
 - Each citizen has one open offer at most, which their bargaining prompt shows. One that their bot made stays open when they come back. It lapses when either party moves, when its price is spent, or at the decree.
 - After a swap or a snack, everyone has to say `ready` again. The clock doesn't restart.
+- During the bargaining, a citizen with no duty by law may volunteer to row, bail or fish, change their choice or take it back, even after `ready`. That undoes nobody's `ready`, and leaves the clock alone.
+- `volunteer` gets the first refusal that applies, and keeps any earlier choice: it isn't followed by just row, bail, fish or none, it isn't the bargaining, there's nothing to take back, a law gives me a duty (even to nap or sing), or a standing law forbids me that one.
+- My choice goes with me when I change seats. The decree carries it out unless a standing law then forbids it, or gives me a duty that can't be done with it. Until then it's kept, so it counts again if I move back. If a law gives me that very duty, I do it once, under the law, and it can earn glory.
+- Volunteered work does as much as any other, makes me as hungry, and counts for "anyone who rowed yesterday". Every forecast of tonight counts it, including those of `try` and of the bots.
+- Bots and stand-ins never volunteer or take it back, so my choice stands while I'm away. My stand-in may still change my seat.
 - The clock runs only while two or more people are connected, and goes on from where it stopped. When it runs out, the silent pass, abstain or stay put.
 - A boat that reaches land on the day it fills has landed. Equal best scores share the win.
 - A bot stands in for someone who disconnects. It has no ambition: it votes, bargains and proposes for the boat, and for that citizen's pocket, hunger and say, and it may spend their pocket. It proposes from a spare hand, which is dealt from the day and the boat's public state.
