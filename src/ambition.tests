@@ -1,4 +1,5 @@
 import ./helpers { in_order, law }
+import ./phrase { Chore }
 
 test "each ambition pays what its wish says" {
   laws = [
@@ -25,6 +26,13 @@ test "each ambition pays what its wish says" {
 
   decree = Decree(laws, in_order, 4)
   expect List.filled_by(5, id => Int(ambition.glory(decree, id))) == expected
+}
+
+test "volunteered work earns no glory" (ambition: Ambition, chore: Chore) {
+  var crew = in_order
+  crew[0].volunteers_to = chore
+  decree = Decree([], crew, 4)
+  expect decree.has_duty(0, chore) and ambition.glory(decree, 0) == 0
 }
 
 expect score(10, Citizen { seat: 1, hunger: 3, pocket: 1 }) == 8

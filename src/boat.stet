@@ -1,8 +1,8 @@
 // The boat and its crew, and what a day under the laws does to them.
-import ./court { Judgment, Law }
+import ./court { Law }
 import ./crew { Citizen, Crew, Id, Seat, everyone, for_each_citizen }
 import ./decree { Decree }
-import ./phrase { Duty }
+import ./phrase { Chore, Duty }
 
 pub const last_day = 15
 pub const sinks_at = 15  // buckets of water
@@ -67,7 +67,7 @@ pub fn Boat.live_day(edit self, laws: [Law], tomorrow: Weather) -> Day {
   }
 
   // Biscuits only come aboard when someone fishes.
-  claim (result.caught > 0) == result.decree.judgments.any(judgment => judgment.has_duty(:fish))
+  claim (result.caught > 0) == everyone.any(id => result.decree.has_duty(id, :fish))
 
   decree = Decree(laws, @crew, @tin)
   has_song = decree.judgments.any(judgment => judgment.has_duty(:sing))
@@ -83,11 +83,12 @@ pub fn Boat.live_day(edit self, laws: [Law], tomorrow: Weather) -> Day {
   for id in everyone {
     served = decree.served[id]
     edit citizen = @crew[id]
-    appetite = citizen.hunger + effort(decree.judgments[id])
+    appetite = citizen.hunger + effort(decree, id)
     meal = min(served, appetite)
     citizen.hunger = appetite - meal
     citizen.pocket += served - meal
-    citizen.rowed_yesterday = decree.judgments[id].has_duty(:row)
+    citizen.rowed_yesterday = decree.has_duty(id, :row)
+    citizen.volunteers_to = none
     @eaten += meal
     @tin -= served
   }
@@ -104,7 +105,7 @@ pub fn Boat.live_day(edit self, laws: [Law], tomorrow: Weather) -> Day {
 // Each biscuit that's served either takes away one hunger, or is pocketed once there's none left.
 pub spec fn has_had_supper(decree: Decree, id: Id, before: Citizen, after: Citizen) -> Bool {
   pocketed = after.pocket - before.pocket
-  eaten = before.hunger + effort(decree.judgments[id]) - after.hunger
+  eaten = before.hunger + effort(decree, id) - after.hunger
   pocketed >= 0
     and eaten >= 0
     and pocketed + eaten == decree.served[id]
@@ -121,21 +122,17 @@ pub fn Boat.foresee(self, laws: [Law]) -> (Boat, Day) {
 // Adds up what everyone with this duty gets done. A citizen who's faint only manages 1.
 fn work(crew: Crew, decree: Decree, duty: Duty, each: Size) -> Size {
   everyone.sum(id => {
-    if not decree.judgments[id].has_duty(duty) {
-      0
-    } else if crew[id].hunger >= faint_at {
-      1
-    } else {
-      each
-    }
+    if not decree.has_duty(id, duty) { 0 } else if crew[id].hunger >= faint_at { 1 } else { each }
   })
 }
 
 // Returns how much hungrier the day makes a citizen.
-fn effort(judgment: Judgment) -> Size {
-  if judgment.has_duty(:nap) { return 0 }
-  if judgment.has_duty(:row) or judgment.has_duty(:bail) { 2 } else { 1 }
+fn effort(decree: Decree, id: Id) -> Size {
+  if decree.has_duty(id, :nap) { return 0 }
+  if decree.has_duty(id, :row) or decree.has_duty(id, :bail) { 2 } else { 1 }
 }
+
+pub fn Boat.volunteer(edit self, id: Id, choice: Chore?) { @crew[id].volunteers_to = choice }
 
 pub fn Boat.swap_seats(edit self, payer: Id, payee: Id, price: Size) {
   require payer != payee and price <= @crew[payer].pocket

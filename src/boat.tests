@@ -77,3 +77,27 @@ test "a snack moves one biscuit from a pocket to its owner" {
   expect boat.crew.map(citizen => citizen.hunger) == [1, 0, 1, 1, 1]
   expect boat.tin == 40
 }
+
+test "a volunteer gets as much done as under a law, and is as hungry, even when faint" (
+  chore: Chore,
+  weathers: [Weather; 8],
+  has_song: Bool,
+) {
+  laws = [law(1, :bylaw, :stern, :must(if has_song { :sing } else { :nap }))]
+  var willing = Boat(), ordered = Boat()
+  for weather in weathers {
+    willing.volunteer(0, chore)
+    _ = willing.live_day(laws, weather)
+    _ = ordered.live_day(laws + [law(2, :bylaw, :bow, :must(chore))], weather)
+    expect willing == ordered
+  }
+}
+
+test "a volunteer's choice goes with them to another seat, and lasts one night" {
+  var boat = Boat()
+  boat.volunteer(0, :row)
+  boat.swap_seats(0, 1, 0)
+  expect boat.live_day([], :calm).miles == 2
+  expect boat.crew.map(citizen => citizen.rowed_yesterday) == [true, false, false, false, false]
+  expect boat.live_day([], :calm).miles == 0
+}

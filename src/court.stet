@@ -102,6 +102,11 @@ pub fn Judgment.has_duty(self, duty: Duty) -> Bool {
   @standing.any(case => case.law.phrase.what == :must(duty))
 }
 
+// Returns true if the citizen could do this, and still obey every law that stands.
+pub fn Judgment.allows(self, duty: Duty) -> Bool {
+  not @standing.any(case => case.law.phrase.what.contradicts(:must(duty)))
+}
+
 pub fn Judgment.has_power(self, power: Power) -> Bool {
   @standing.any(case => case.law.phrase.what == :power(power))
 }

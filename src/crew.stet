@@ -1,4 +1,5 @@
-// The facts about the castaways that a law can depend on. All of them are public.
+// The facts about the castaways that a decree can depend on. All of them are public.
+import ./phrase { Chore }
 
 pub const crew_size = 5
 
@@ -8,7 +9,13 @@ pub type Id = Int where 0 <= it < crew_size
 // Seat 1 is the bow and seat 5 is the stern, so "behind" means a higher number.
 pub type Seat = Int where 1 <= it <= crew_size
 
-pub data Citizen { seat: Seat, hunger: Size = 0, pocket: Size = 0, rowed_yesterday: Bool = false }
+pub data Citizen {
+  seat: Seat,
+  hunger: Size = 0,
+  pocket: Size = 0,
+  rowed_yesterday: Bool = false,
+  volunteers_to: Chore? = none,  // tonight, unless a law is in the way by then
+}
 
 pub type Crew = [Citizen; crew_size]
 

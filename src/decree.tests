@@ -1,6 +1,6 @@
 import ./court { Rank }
 import ./helpers { in_order, law }
-import ./phrase { Ration, Who }
+import ./phrase { Ration, What, Who }
 
 test "everyone gets their ration while the tin lasts" {
   laws = [law(1, :bylaw, :everyone, :ration(1)), law(2, :bylaw, :stern, :ration(3))]
@@ -52,4 +52,28 @@ test "nobody is served while someone who comes before them is short" (
 
 test "with no law, there's no ration" {
   expect Decree([law(1, :act, :bow, :ration(2))], in_order, 99).served == [2, 0, 0, 0, 0]
+}
+
+test "a volunteer's choice gives way to a law that forbids it, or that it can't be done with" {
+  (choice, what, duties, is_volunteered): (Chore, What, List<Duty>, Bool) = each(
+    (Duty.row, What.must_not(:bail), [Duty.row], true),
+    (Duty.row, What.must_not(:row), List<Duty>(), false),
+    (Duty.row, What.must(:bail), [Duty.bail], false),
+    (Duty.row, What.must(:row), [Duty.row], false),
+    (Duty.bail, What.must(:nap), [Duty.nap], false),
+    (Duty.bail, What.must(:sing), [Duty.bail, Duty.sing], true),
+    (Duty.fish, What.must(:sing), [Duty.sing], false),
+  )
+  var crew = in_order
+  crew[0].volunteers_to = choice
+  made = Decree([law(1, :bylaw, :bow, what)], crew, 0)
+  expect Duty.all.filter(duty => made.has_duty(0, duty)) == duties
+  expect (made.volunteered[0] is not none) == is_volunteered
+}
+
+test "an overruled law doesn't keep a volunteer from working" {
+  var crew = in_order
+  crew[0].volunteers_to = :bail
+  laws = [law(1, :bylaw, :bow, :must(:row)), law(2, :act, :bow, :must_not(:row))]
+  expect Decree(laws, crew, 0).has_duty(0, :bail)
 }

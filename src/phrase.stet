@@ -33,6 +33,9 @@ pub table Duty | verb: Str {
   sing         | "sing the anthem"
 }
 
+// A duty that one can volunteer for.
+pub type Chore = Duty where it is :row | :bail | :fish
+
 pub table Power | words: Str {
   no_vote       | "has no vote"
   double_vote   | "votes twice"
