@@ -56,7 +56,7 @@ pub fn outlook(republic: Republic) -> Text {
 
 // Sums up a citizen's day, as in "row and sing, 2 biscuits".
 pub fn lot(decree: Decree, id: Id) -> Text {
-  duties = Duty.all.filter(duty => decree.judgments[id].has_duty(duty)).map(duty => Text(duty.name))
+  duties = Duty.all.filter(duty => decree.has_duty(id, duty)).map(duty => Text(duty.name))
   "{if duties.is_empty() { "no duty" } else { duties.join(" and ") }}, {biscuits(decree.served[id])}"
 }
 
@@ -94,15 +94,20 @@ pub fn decree(names: [Text], number: Int, day: Day) -> Text {
   var text = "--- DECREE OF DAY {number} ---\n"
   for id in bow_to_stern(day.crew) {
     text.add("{names[id]}, in seat {day.crew[id].seat}\n")
-    text.add(orders(day.decree.judgments[id], day.decree.served[id]))
+    text.add(orders(day.decree, id))
   }
 
   "{text}In all: {totals(day)}.\n"
 }
 
-fn orders(judgment: Judgment, served: Size) -> Text {
+fn orders(decree: Decree, id: Id) -> Text {
+  (judgment, served) = (decree.judgments[id], decree.served[id])
   var text = ""
-  if not Duty.all.any(duty => judgment.has_duty(duty)) { text.add(entry("no duty", "")) }
+  if not Duty.all.any(duty => decree.has_duty(id, duty)) { text.add(entry("no duty", "")) }
+  if decree.volunteered[id] is some(chore) {
+    text.add(entry(label(:must(chore), served), "volunteered"))
+  }
+
   text.add(standing_laws(judgment, served, what => what is :must(_) | :must_not(_)))
   if judgment.ration_case() is none { text.add(entry("no biscuits", "no law provides any")) }
   text.add(standing_laws(judgment, served, what => what is :ration(_) | :power(_)))

@@ -44,7 +44,7 @@ test "orders cite their laws, each ground for overruling, and a short ration" {
     law(6, :bylaw, :everyone, :ration(1)),
   ]
   made = Decree(laws, in_order, 2)
-  expect orders(made.judgments[2], made.served[2]) == """
+  expect orders(made, 2) == """
       BAIL          #3 act: anyone in the back three seats must bail (and #4)
       2 biscuits    #5 bylaw: the citizen amidships gets 3 biscuits
                     cut short: the tin ran out
@@ -54,6 +54,23 @@ test "orders cite their laws, each ground for overruling, and a short ration" {
                     beaten by #5, which is narrower: it covers 1, not 5
       overruled     #1 bylaw: everyone must fish for biscuits
                     beaten by #3, which has the higher rank
+
+    """
+}
+
+test "a volunteer's duty cites no law, and isn't printed if a law is in its way" {
+  var crew = in_order
+  for id in [0, 1] { crew[id].volunteers_to = :bail }
+  laws = [law(1, :bylaw, :bow, :must_not(:row)), law(2, :bylaw, :even, :must_not(:bail))]
+  made = Decree(laws, crew, 0)
+  expect (lot(made, 0), lot(made, 1)) == ("bail, no biscuits", "no duty, no biscuits")
+  expect orders(made, 0) + orders(made, 1) == """
+      BAIL          volunteered
+      may not row   #1 bylaw: the citizen in the bow may not row
+      no biscuits   no law provides any
+      no duty
+      may not bail  #2 bylaw: anyone in an even seat may not bail
+      no biscuits   no law provides any
 
     """
 }
