@@ -7,11 +7,11 @@ import ./ambition { Ambition }
 import ./assembly { Ballot, Book, Motion, Tally, count }
 import ./boat { Boat, Day, Fate, Weather, has_had_supper }
 import ./crew { Crew, Id, crew_size, everyone, for_each_citizen }
-import ./court { Law }
+import ./court { Law, judge }
 import ./decree { Decree }
 import ./hand { Hand }
 import ./market { Market, Offer }
-import ./phrase { Phrase }
+import ./phrase { Chore, Duty, Phrase }
 import ./refusal { Refusal }
 
 const climate: List<Weather> = [:calm, :calm, :calm, :squall, :breeze, :flotsam]
@@ -53,6 +53,7 @@ pub type Move =
   | accept(number: Int)
   | cancel(number: Int)
   | eat
+  | volunteer(Chore?)  // none takes it back
   | ready
 
 // Something that everyone is told.
@@ -67,6 +68,7 @@ pub type Event =
   | swapped(Offer)
   | canceled(by: Id, offer: Offer)
   | ate(Id)
+  | volunteered(Id, Chore?)
   | readied(Id)
   | lived(Day)
 
@@ -150,6 +152,17 @@ pub fn Republic.bill_to_amend(self, id: Id) -> Phrase fails Refusal {
 pub fn Republic.draft_amendment(self, id: Id, hand: Hand, card: Int) -> Amendment fails Refusal {
   bill = @bill_to_amend(id)
   Amendment { number: @next_amendment, mover: id, bill, wording: hand.reword(bill, card) }
+}
+
+// Returns why this citizen can't make this choice during the bargaining, if they can't.
+pub fn Republic.refusal_to_volunteer(self, id: Id, choice: Chore?) -> Refusal? {
+  chore = choice else {
+    return if @boat.crew[id].volunteers_to is none { :not_volunteering } else { none }
+  }
+
+  judgment = judge(@book.laws, @boat.crew, id)
+  if Duty.all.any(duty => judgment.has_duty(duty)) { return :has_duty }
+  if judgment.allows(chore) { none } else { :forbidden(chore) }
 }
 
 pub fn Game.is_waiting_for(self, id: Id) -> Bool {
@@ -346,6 +359,10 @@ pub fn Game.act(edit self, id: Id, move: Move) -> Event fails Refusal {
     }
     :cancel(number) => :canceled(id, @republic.market.cancel(id, number))
     :eat => @eat(id)
+    :volunteer(choice) => {
+      @republic.boat.volunteer(id, choice)
+      :volunteered(id, choice)
+    }
     :ready => {
       @is_ready[id] = true
       :readied(id)
@@ -383,6 +400,13 @@ fn Game.refusal(self, id: Id, move: Move) -> Refusal? {
     }
     :offer(_, _) | :accept(_) | :cancel(_) | :eat | :ready => {
       if phase is :bargaining { none } else { :not_bargaining }
+    }
+    :volunteer(choice) => {
+      if phase is :bargaining {
+        @republic.refusal_to_volunteer(id, choice)
+      } else {
+        :not_bargaining
+      }
     }
   }
 }

@@ -1,5 +1,6 @@
 import ./briefing
 import ./gazette
+import ./phrase { What }
 
 fn new_game(seed: Int = 1) -> Game { Game(["Ann", "Bob", "Cy", "Di", "Ed"], seed) }
 
@@ -249,4 +250,70 @@ test "a law credits its carried amendments in order, and none from a bill that w
   credits = gazette.law_book(game.republic).lines().filter(line => line.contains("; covers"))
   expect credits.map(line => line.trim().cut(';').0)[2..]
     == ["a founding law", "by Bob, amended by Ed, Cy", "by Cy"]
+}
+
+test "a duty by law, or a law against it, refuses a volunteer and keeps their earlier choice" {
+  var game = new_game()
+  _ = game.act(0, :pass)
+  _ = game.act(0, :volunteer(:bail))
+  (what, refusal) = each(
+    (What.must(:nap), Refusal.has_duty),
+    (What.must(:sing), Refusal.has_duty),
+    (What.must(:row), Refusal.has_duty),
+    (What.must_not(:row), Refusal.forbidden(:row)),
+  )
+  _ = game.decide(:enact(Phrase { who: :bow, what }), everyone)
+  expect game.act(0, :volunteer(:row)) fails reason and reason == refusal
+  expect game.republic.boat.crew[0].volunteers_to is some(:bail)
+  expect game.act(0, :volunteer(none)) == :volunteered(0, none)
+  expect game.act(0, :volunteer(none)) fails :not_volunteering
+}
+
+test "a volunteer who swaps into a duty does that one, unless they swap out again" {
+  var game = new_game()
+  _ = game.act(0, :pass)
+  _ = game.act(0, :volunteer(:fish))
+  swaps = each(1, 2)
+  for number in 1..=swaps {
+    _ = game.act(0, :offer(4, 0))
+    _ = game.act(4, :accept(number))
+  }
+
+  expect game.close_phase() is :lived(day)
+    and (day.bailed, day.caught) == (3, if swaps == 1 { 0 } else { 4 })
+}
+
+test "a snack can bring a volunteer under a law that forbids their choice" {
+  var game = new_game()
+  for _ in 0..3 { _ = game.close_phase() }
+  _ = game.decide(:enact(Phrase { who: :poorest, what: :must_not(:row) }), everyone)
+  _ = game.act(4, :offer(1, 0))
+  _ = game.act(1, :accept(1))
+  _ = game.act(4, :volunteer(:row))
+  _ = game.act(4, :eat)
+  expect game.close_phase() is :lived(day) and not day.decree.has_duty(4, :row)
+}
+
+test "a volunteer earns glory for their choice only if a law comes to require it" {
+  var game = new_game()
+  game.secrets[0].ambition = :athlete
+  _ = game.act(0, :pass)
+  _ = game.act(0, :volunteer(:row))
+  (partner, miles, glory) = each((1, 6, 0), (2, 4, 2))
+  _ = game.act(0, :offer(partner, 0))
+  _ = game.act(partner, :accept(1))
+  expect game.close_phase() is :lived(day) and day.miles == miles
+  expect game.secret(0).glory == glory
+}
+
+test "volunteering and taking it back leaves the game as it was" (seed: Int, chore: Chore) {
+  var game = new_game(seed)
+  _ = game.act(0, :pass)
+  for id in [0, 2] { _ = game.act(id, :ready) }
+  before = game
+  _ = game.act(0, :volunteer(chore))
+  expect game.awaited() == [1, 3, 4]
+  _ = game.act(0, :volunteer(none))
+  expect (game.republic, game.secrets, game.is_ready)
+    == (before.republic, before.secrets, before.is_ready)
 }

@@ -1,4 +1,5 @@
 // Every reason that a player's line can be turned down. A refused line changes nothing.
+import ./phrase { Chore }
 
 pub type Refusal =
   | unknown_command
@@ -32,6 +33,9 @@ pub type Refusal =
   | already_amended
   | same_wording
   | last_of_kind
+  | not_volunteering
+  | has_duty
+  | forbidden(Chore)
 
 pub table Refusal.message(self) -> Text {
   :unknown_command         => "That isn't a command. Try: help"
@@ -65,4 +69,7 @@ pub table Refusal.message(self) -> Text {
   :already_amended         => "You've already moved an amendment today."
   :same_wording            => "That wouldn't change the bill."
   :last_of_kind            => "You must keep one WHO card and one WHAT card."
+  :not_volunteering        => "You haven't volunteered."
+  :has_duty                => "You already have a duty tonight."
+  :forbidden(chore)        => "The law says that you may not {chore.name} tonight."
 }

@@ -258,7 +258,7 @@ fn Voyage.announce(edit self, event: Event) {
       @phases_ended += 1
       if @is_over() { @tell_everyone(briefing.finale(@game)) } else { @announce_morning() }
     }
-    :voted(_) | :readied(_) | :canceled(_, _) => {}
+    :voted(_) | :readied(_) | :canceled(_, _) | :volunteered(_, _) => {}
   }
 }
 
