@@ -1,5 +1,6 @@
 // Reads a player's line as a command.
 import ./game { Move }
+import ./phrase { Chore, Duty }
 import ./refusal { Refusal }
 import ./voyage { View }
 
@@ -74,9 +75,17 @@ fn parse_request(verb: Str, words: [Str]) -> Request fails Refusal {
     ("accept", [offer]) => :play(:accept(parse_number(offer)))
     ("decline" | "withdraw", [offer]) => :play(:cancel(parse_number(offer)))
     ("eat", []) => :play(:eat)
+    ("volunteer", _) => :play(:volunteer(parse_choice(words)))
     ("ready", []) => :play(:ready)
     else => fail Refusal.unknown_command
   }
+}
+
+fn parse_choice(words: [Str]) -> Chore? {
+  [word] = words else fail Refusal.not_a_chore
+  if word.equals_no_case_ascii("none") { return none }
+  duty = Duty.from_name(word.lower_ascii()) else fail Refusal.not_a_chore
+  Chore.of(duty) else fail Refusal.not_a_chore
 }
 
 fn parse_number(word: Str) -> Size {
@@ -114,6 +123,12 @@ expect parse("amend 3") == :aboard(:play(:amend(3)))
 expect parse(each("amend", "amend 3 7", "aye 1 2")) fails :unknown_command
 expect parse(each("amend bow", "try amend", "nay please")) fails :bad_number
 expect parse("abstain 2") == :aboard(:play(:vote_on_amendment(2, :abstain)))
+expect parse(each("volunteer fish", "Volunteer FISH")) == :aboard(:play(:volunteer(:fish)))
+expect parse(each("volunteer none", "volunteer None")) == :aboard(:play(:volunteer(none)))
+
+expect parse(
+  "volunteer {each("", "nap", "sing", "swim", "row bail", "none row")}"
+) fails :not_a_chore
 
 test "no mix of capitals gets a player a reserved name" (is_capital: [Bool; 9]) {
   var name = ""

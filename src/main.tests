@@ -253,12 +253,13 @@ test "coming back on a new connection doesn't buy another burst of chat" with sc
 fn lines_allowed(elapsed_ms: Int) -> Int { 100 + elapsed_ms / 100 }
 
 // Each kind of line that the others hear about, and the words that they hear it by.
-table Noise | line: Str   | notice: Str {
-  chat      | "say spam"  | " says: spam"
-  offer     | "offer Ann" | "Offer "
-  ready     | "ready"     | " is ready."
-  arrival   | ""          | " climbs into"
-  comeback  | ""          | " is back."
+table Noise | line: Str       | notice: Str {
+  chat      | "say spam"      | " says: spam"
+  offer     | "offer Ann"     | "Offer "
+  ready     | "ready"         | " is ready."
+  volunteer | "volunteer row" | " volunteers to "
+  arrival   | ""              | " climbs into"
+  comeback  | ""              | " is back."
 }
 
 test "however many connections a pest opens, each of their places keeps to the pace" (
@@ -815,5 +816,178 @@ test "someone who waits out four long phases can still vote on an amendment" wit
 
     wait(45m - 10s)
     expect ask("Eve", "nay 1") == "Eve has voted.\n"
+  })
+}
+
+// Ends the day with everyone ready. Returns the decree and the next morning.
+fn nightfall() -> Text { all_type(citizens, "ready") }
+
+// Returns what the decree in this text says of one citizen.
+fn orders_of(name: Str, text: Str) -> Text {
+  below = (text.cut_text("\n{name}, in seat ").1 else panic("there's no decree")).lines()[1..]
+  size = below.find_where(line => not line.starts_with(" ")) else panic("a decree has totals")
+  below[..size].map(line => "{line}\n").join("")
+}
+
+const one_biscuit = "  1 biscuit     #1 bylaw: everyone gets 1 biscuit\n"
+
+// Expects the line to get this reply, and the other four to hear the same.
+fn expect_all_hear(name: Str, line: Str, reply: Str) {
+  for each in citizens { _ = receive(each) }
+  expect send(name, "{line}\n") == reply
+  for other in citizens.filter(each => each != name) { expect receive(other) == reply }
+}
+
+test "a volunteer rows for one night" with scenarios {
+  with_five_citizens(() => {
+    _ = ask("Ann", "pass")
+    expect_all_hear("Ann", "volunteer row", "Ann volunteers to row.\n")
+    boat = ask("Bob", "boat")
+    expect boat.contains("  1     Ann      0       2       row, 1 biscuit\n")
+    expect boat.count("That makes 6 miles, water level, 5 served, 0 netted.") == 2
+
+    night = nightfall()
+    expect orders_of("Ann", night) == "  ROW           volunteered\n{one_biscuit}"
+    expect night.contains("Land is 44 miles off.")
+    expect night.contains("  1     Ann      1       2       no duty, 1 biscuit\n")
+  })
+}
+
+test "volunteers bail and fish, and the Angler gets no glory for it" with scenarios {
+  with_five_citizens(() => {
+    _ = ask("Ann", "pass")
+    expect nightfall().contains("=== DAY 2 OF 15 === A squall!")
+    _ = ask("Bob", "pass")
+    _ = ask("Ann", "volunteer bail")
+    expect ask("Bob", "volunteer fish") == "Bob volunteers to fish.\n"
+    night = nightfall()
+    expect night.contains("In all: 4 miles, water level, 5 served, 4 netted.")
+    expect night.contains("The tin holds 34 biscuits.")
+    expect ask("Bob", "hand")
+      .starts_with("You are secretly the Angler: 3 glory for each day you fish. You have 0.\n")
+  })
+}
+
+test "I can change my choice or take it back, and whoever is ready stays so" with scenarios {
+  with_five_citizens(() => {
+    _ = ask("Ann", "pass")
+    _ = ask("Cat", "ready")
+    _ = ask("Ann", "volunteer row\nvolunteer bail")
+    _ = ask("Bob", "volunteer fish")
+    expect_all_hear("Bob", "volunteer none", "Bob no longer volunteers.\n")
+    expect ask("Bob", "volunteer none") == "! You haven't volunteered.\n"
+    expect ask("Bob", "boat").contains("Waiting for: Ann, Bob, Dan, Eve.\n")
+
+    night = all_type(["Ann", "Bob", "Dan", "Eve"], "ready")
+    expect orders_of("Ann", night) == "  BAIL          volunteered\n{one_biscuit}"
+    expect orders_of("Bob", night) == "  no duty\n{one_biscuit}"
+    expect night.contains("In all: 4 miles, water level, 5 served, 0 netted.")
+  })
+}
+
+test "a volunteer gets the first refusal that applies, and nobody else hears" with scenarios {
+  with_five_citizens(() => {
+    not_a_chore = "! You can volunteer to row, bail or fish.\n"
+    too_soon = "! That has to wait for the bargaining, after the vote.\n"
+    for name in ["Bob", "Cat"] {
+      expect send(name, "volunteer bail\nvolunteer none\n") == "{too_soon}{too_soon}"
+      expect send(name, "volunteer nap\n") == not_a_chore
+    }
+
+    for name in citizens { expect receive(name) == "" }
+    _ = ask("Ann", "pass")
+    for name in citizens { _ = receive(name) }
+    for name in ["Bob", "Cat"] {
+      expect send(name, "volunteer sing\nvolunteer\n") == "{not_a_chore}{not_a_chore}"
+    }
+
+    expect send("Cat", "volunteer none\n") == "! You haven't volunteered.\n"
+    expect send("Cat", "volunteer bail\n") == "! You already have a duty tonight.\n"
+    for name in citizens { expect receive(name) == "" }
+    night = nightfall()
+    expect night.contains("DECREE OF DAY 1") and not night.contains("volunteer")
+  })
+}
+
+test "ashore or at the dock, volunteering is refused as eating is" with scenarios {
+  with_server(() => {
+    _ = send("Ann", each("", "join dory Ann\n"))
+    expect ask("Ann", "volunteer row") == ask("Ann", "eat")
+  })
+}
+
+test "the anthem speeds a volunteer too" with scenarios {
+  with_five_citizens(() => {
+    expect ask("Ann", "propose 6 8").contains("back three seats must sing the anthem.")
+    _ = all_type(citizens[1..], "aye")
+    _ = ask("Ann", "volunteer row")
+    expect nightfall().contains("In all: 9 miles, water level, 5 served, 0 netted.")
+  })
+}
+
+test "a volunteer is one of those who rowed yesterday" with scenarios {
+  with_five_citizens(() => {
+    _ = ask("Ann", "pass")
+    _ = nightfall()
+    _ = ask("Bob", "pass")
+    _ = ask("Ann", "volunteer row")
+    _ = nightfall()
+    expect ask("Cat", "propose 4 12").contains("anyone who rowed yesterday gets 3 biscuits.")
+    _ = all_type(["Ann", "Bob", "Dan", "Eve"], "aye")
+    expect ask("Ann", "laws").ends_with("by Cat; covers Ann, Cat, Dan\n")
+    expect nightfall().contains(", 11 served, ")
+  })
+}
+
+test "a volunteer grows faint like any other rower" with scenarios {
+  with_five_citizens(() => {
+    for day in 1..=7 {
+      _ = ask(citizens[(day - 1) % 5], "pass")
+      _ = ask("Ann", "volunteer row")
+      if day < 7 { _ = nightfall() }
+    }
+
+    boat = ask("Ann", "boat")
+    expect boat.contains("Land is 12 miles off.")
+    expect citizens.filter(name => boat.contains("{name}      6 faint"))
+      == ["Ann", "Cat", "Dan", "Eve"]
+    expect nightfall().contains("In all: 3 miles, water up 3, 5 served, 0 netted.")
+  })
+}
+
+test "a stand-in neither volunteers nor takes it back" with scenarios {
+  with_five_citizens(() => {
+    _ = ask("Ann", "pass\nvolunteer fish")
+    close("Ann")
+    close("Bob")
+    night = all_type(citizens[2..], "ready")
+    expect orders_of("Ann", night) == "  FISH          volunteered\n{one_biscuit}"
+    expect orders_of("Bob", night) == "  no duty\n{one_biscuit}"
+    expect night.contains("In all: 4 miles, water level, 5 served, 4 netted.")
+  })
+}
+
+test "volunteering leaves the clock alone, and stands when time is called" with scenarios {
+  with_five_citizens(() => {
+    passed_at = checkpoint().at
+    _ = send("Ann", "pass\n")
+    wait_until(passed_at + 100_000)
+    _ = ask("Ann", "volunteer row\nvolunteer none\nvolunteer bail")
+    wait_until(passed_at + 118_000)
+    expect receive("Ann") == ""
+    wait_until(passed_at + 121_000)
+    expect orders_of("Ann", receive("Ann")) == "  BAIL          volunteered\n{one_biscuit}"
+  })
+}
+
+test "a volunteer whose offer is accepted at the same moment gets just one duty" with scenarios {
+  with_five_citizens(() => {
+    _ = ask("Ann", "pass\noffer Eve")
+    lines = [("Ann", "volunteer fish\n"), ("Bob", "volunteer row\n"), ("Eve", "accept 1\n")]
+    _ = simulate(only: [], () => tasks.map(lines, ((name, line)) => send(name, line)))
+    night = nightfall()
+    expect orders_of("Ann", night).starts_with("  BAIL          #3 bylaw: ")
+    expect orders_of("Eve", night) == "  no duty\n{one_biscuit}"
+    expect night.contains("In all: 6 miles, water level, 5 served, 0 netted.")
   })
 }

@@ -33,6 +33,7 @@ pub type Refusal =
   | already_amended
   | same_wording
   | last_of_kind
+  | not_a_chore
   | not_volunteering
   | has_duty
   | forbidden(Chore)
@@ -69,6 +70,7 @@ pub table Refusal.message(self) -> Text {
   :already_amended         => "You've already moved an amendment today."
   :same_wording            => "That wouldn't change the bill."
   :last_of_kind            => "You must keep one WHO card and one WHAT card."
+  :not_a_chore             => "You can volunteer to row, bail or fish."
   :not_volunteering        => "You haven't volunteered."
   :has_duty                => "You already have a duty tonight."
   :forbidden(chore)        => "The law says that you may not {chore.name} tonight."
