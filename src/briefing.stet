@@ -1,11 +1,12 @@
 // Prints what's for one player's eyes, and the finale, in which every secret comes out.
 import ./ambition { score }
 import ./boat { Boat, Fate }
+import ./court { judge }
 import ./crew { Id, bow_to_stern, everyone }
 import ./game { Game, Republic, Secret }
 import ./gazette
 import ./hand { Card, Hand }
-import ./phrase { biscuits }
+import ./phrase { Chore, Duty, biscuits }
 
 pub fn ambition(secret: Secret) -> Text {
   "You are secretly the {secret.ambition.title}: {secret.ambition.wish}. You have {secret.glory}.\n"
@@ -51,6 +52,8 @@ pub fn prompt(republic: Republic, secret: Secret, id: Id) -> Text {
     :bargaining => {
       "\n{seat_choices(republic, secret, id)}{gazette.outlook(republic)}{open_offers(republic, secret, id)}"
         + own_offer(republic, id)
+        + own_choice(republic, id)
+        + how_to_volunteer(republic, id)
         + "> Bargain with \"offer NAME [BISCUITS]\", \"eat\" from your pocket, or say \"ready\".\n"
     }
     :over(_) => ""
@@ -103,6 +106,24 @@ fn own_offer(republic: Republic, id: Id) -> Text {
   offer = republic.market.offers.first_where(each => each.from == id) else return ""
   price = if offer.price == 0 { "" } else { "{biscuits(offer.price)} and " }
   "> \"withdraw {offer.number}\" to take back your offer of {price}your seat for {republic.names[offer.to]}'s.\n"
+}
+
+fn own_choice(republic: Republic, id: Id) -> Text {
+  chore = republic.boat.crew[id].volunteers_to else return ""
+  is_allowed = judge(republic.book.laws, republic.boat.crew, id).allows(chore)
+  snag = if is_allowed { "" } else { ", but a law is in the way" }
+  "> You're volunteering to {chore.name}{snag}. To take it back: \"volunteer none\".\n"
+}
+
+// Lists only the choices that would be accepted.
+fn how_to_volunteer(republic: Republic, id: Id) -> Text {
+  var lines = Duty.all
+    .filter_map(duty => Chore.of(duty))
+    .filter(chore => republic.refusal_to_volunteer(id, chore) is none)
+    .map(chore => "\"volunteer {chore.name}\"")
+  last = lines.pop() else return ""
+  others = if lines.is_empty() { "" } else { "{lines.join(", ")} or " }
+  "> You're free to {others}{last}, for no glory.\n"
 }
 
 fn prospects(boat: Boat, republic: Republic, secret: Secret, id: Id) -> Text {

@@ -23,6 +23,7 @@ test "a bargainer sees what each seat is worth, and the offers made to them" {
       5  Ed's   bail, 1 biscuit, 2 glory
       That makes 4 miles, water level, 5 served, 0 netted.
     > "accept 1" for Cy's seat and 1 biscuit. Tonight: row, 1 biscuit.
+    > You're free to "volunteer row", "volunteer bail" or "volunteer fish", for no glory.
     > Bargain with "offer NAME [BISCUITS]", "eat" from your pocket, or say "ready".
     """
 }
@@ -86,4 +87,41 @@ test "a prompt says who can amend, and how to vote on an amendment" {
   _ = game.close_phase()
   expect game.prompted(`> Vote "aye", "nay" or "abstain".`) == asked
   expect game.prompted(`"amend CARD"`) == [1, 3, 4]
+}
+
+test "a prompt offers only the volunteering that the laws allow" {
+  var game = new_game()
+  _ = game.act(0, :pass)
+  expect game.prompted("volunteer") == [0, 1]
+
+  var republic = copy game.republic
+  for (duty, expected) in [
+    (Duty.bail, "> You're free to \"volunteer row\" or \"volunteer fish\", for no glory.\n"),
+    (Duty.row, "> You're free to \"volunteer fish\", for no glory.\n"),
+    (Duty.fish, ""),
+  ] {
+    ban = Phrase { who: :bow, what: :must_not(duty) }
+    _ = republic.book.put_to_vote(:enact(ban), 0, republic.boat.crew, [:aye; 5])
+    expect how_to_volunteer(republic, 0) == expected
+  }
+}
+
+test "a volunteer sees their work in each seat, and is told when a law is in its way" {
+  var game = new_game()
+  _ = game.act(0, :pass)
+  _ = game.act(0, :volunteer(:row))
+  expect prompt(game.republic, Secret { ..game.secret(0), ambition: :athlete }, 0).contains("""
+      1  yours  row, 1 biscuit
+      2  Bob's  row, 1 biscuit
+      3  Cy's   row, 1 biscuit, 2 glory
+      4  Di's   row, 1 biscuit, 2 glory
+      5  Ed's   bail, 1 biscuit
+      That makes 6 miles, water level, 5 served, 0 netted.
+    > You're volunteering to row. To take it back: "volunteer none".
+    """)
+
+  _ = game.act(0, :offer(4, 0))
+  _ = game.act(4, :accept(1))
+  expect game.prompted("> You're volunteering to row, but a law is in the way.") == [0]
+  expect game.prompted("> You're free to ") == [1, 4]
 }

@@ -840,7 +840,10 @@ fn expect_all_hear(name: Str, line: Str, reply: Str) {
 
 test "a volunteer rows for one night" with scenarios {
   with_five_citizens(() => {
-    _ = ask("Ann", "pass")
+    expect ask("Ann", "pass").contains(`"volunteer row", "volunteer bail" or "volunteer fish"`)
+    prompt = receive("Cat")
+    expect prompt.contains("> Bargain") and not prompt.contains("volunteer")
+
     expect_all_hear("Ann", "volunteer row", "Ann volunteers to row.\n")
     boat = ask("Bob", "boat")
     expect boat.contains("  1     Ann      0       2       row, 1 biscuit\n")
@@ -989,5 +992,11 @@ test "a volunteer whose offer is accepted at the same moment gets just one duty"
     expect orders_of("Ann", night).starts_with("  BAIL          #3 bylaw: ")
     expect orders_of("Eve", night) == "  no duty\n{one_biscuit}"
     expect night.contains("In all: 6 miles, water level, 5 served, 0 netted.")
+  })
+}
+
+test "help and rules explain volunteering" with scenarios {
+  with_server(() => {
+    expect ask("Ann", each("help", "rules")).contains("volunteer none")
   })
 }

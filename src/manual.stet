@@ -25,6 +25,8 @@ pub const help: Str = """
   accept N, decline N    answer an offer
   withdraw N             take back your own
   eat                    eat a biscuit from your pocket
+  volunteer DUTY         row, bail or fish tonight, if you have no duty
+  volunteer none         take that back
   ready                  finish bargaining
   say WORDS              talk to the boat
   rules, help, quit
@@ -42,6 +44,15 @@ pub const rules: Str = """
   DUTIES. A rower makes 2 miles, or 3 if anyone sings. A bailer throws out 3
   buckets. A fisher nets 4 biscuits for tomorrow's tin. You can sing while you row
   or bail, but no other duties go together.
+
+  VOLUNTEERS. If you have no duty tonight, then during the bargaining you may type
+  "volunteer row", "volunteer bail" or "volunteer fish", unless a law forbids you
+  that duty. Choose again to change it, or take it back with "volunteer none".
+  Nobody's "ready" is undone, and the clock runs on.
+
+  The work does as much as under a law, and makes you as hungry. Rowing counts for
+  "anyone who rowed yesterday". But it earns no glory, and it's for that night
+  alone. If a swap or a snack puts a law in its way, the law comes first.
 
   BISCUITS. Rowing or bailing adds 2 hunger, a nap none, and any other day 1. You
   eat your ration, one biscuit for each hunger, and pocket the rest. At 6 hunger
