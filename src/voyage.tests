@@ -2,6 +2,7 @@ import random
 import ./ambition { Ambition }
 import ./game { Secret }
 import ./hand { Hand }
+import ./phrase { Chore }
 
 fn Voyage.heard_by(edit self, id: Id) -> Text {
   @take_posts().filter(post => post.to == id).map(post => post.text).join("")
@@ -400,4 +401,26 @@ test "a card that I spent stays spent while I'm away, and I can propose with the
   expect voyage.play(1, :propose([3, 7])) fails :no_such_card
   voyage.play_along()
   expect voyage.heard_by(0).contains("Bob moves that everyone must fish for biscuits.")
+}
+
+test "my choice changes only when I say so or night falls, whoever comes and goes" (
+  seed: Int,
+  steps: List<(Person, Chore?, Step)>,
+) {
+  var voyage = Voyage(["Ann", "Bob", "Cy"], seed), choices: [Chore?; crew_size] = [none; crew_size]
+  voyage.play(0, :pass)
+  _ = voyage.take_posts()
+  for (id, choice, step) in steps {
+    for next in [Step.move(:volunteer(choice)), step] {
+      if voyage.is_over() { return }
+      day = voyage.game.republic.boat.day
+      voyage.take_step(id, next)
+      is_announced = not voyage.take_posts().is_empty()
+      if next is :move(:volunteer(said)) and is_announced { choices[id] = said }
+      if voyage.game.republic.boat.day != day { choices = [none; crew_size] }
+      expect everyone.all(
+        each => voyage.game.republic.boat.crew[each].volunteers_to == choices[each]
+      )
+    }
+  }
 }

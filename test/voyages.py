@@ -26,7 +26,7 @@ SEATS = {
 }
 AMBITIONS = "Athlete|Martyr|Angler|Tenor|Dreamer|Glutton|Barrister|Tyrant"
 audited = {"decrees": 0, "overrulings": 0, "short rations": 0, "swaps": 0, "repeals": 0}
-audited |= {"amendments": 0, "amended laws": 0}
+audited |= {"amendments": 0, "amended laws": 0, "volunteers": 0, "choices set aside": 0}
 
 
 def audit_citizen(section):
@@ -93,6 +93,31 @@ def audit_citations(book, seat, section):
             assert (number in cited) == (seat in SEATS[who]), (number, words, section)
 
 
+def audit_volunteers(day, decree):
+    """The decree has each citizen's last choice of that day, unless a law is in the way."""
+    choices = dict(re.findall(r"^(\w+) (?:volunteers to (\w+)|no longer volunteers)\.$", day, re.M))
+    assert choices.keys() <= set(NAMES), day
+    for name, section in re.findall(r"^(\w+), in seat \d\n((?:  .*\n)+)", decree, re.M):
+        choice = choices.get(name, "")
+        by_law = set(re.findall(r"^  ([A-Z]+) +#", section, re.M))
+        has_time = by_law <= (set() if choice == "fish" else {"SING"})
+        is_done = bool(choice) and has_time and f"\n  may not {choice} " not in f"\n{section}"
+        given = re.findall(r"^  ([A-Z]+) +volunteered$", section, re.M)
+        assert given == [choice.upper()] * is_done, day
+        assert ("no duty" in section) == (not by_law and not given), day
+        audited["volunteers"] += is_done
+        audited["choices set aside"] += bool(choice) and not is_done
+
+
+def audit_glory(transcript):
+    """An ambition for work pays for just the days on which a law required it."""
+    wages = {"Athlete": ("ROW", 2), "Martyr": ("BAIL", 2), "Angler": ("FISH", 3)}
+    for name, title, glory in re.findall(rf"^  (\w+) +({'|'.join(wages)}) +(\d+)", transcript, re.M):
+        duty, wage = wages[title]
+        days = re.findall(rf"^{name}, in seat \d\n(?:  .*\n)*?  {duty} +#", transcript, re.M)
+        assert int(glory) == wage * len(days), transcript
+
+
 def audit_secrets(name, transcript):
     """Until the finale, a player is told of one ticket and one ambition, which is their own."""
     voyage, finale = transcript.rsplit("\n=== ", 1)
@@ -117,6 +142,7 @@ def audit(transcript):
         for section in sections:
             audit_citations(book, section[0], section)
 
+        audit_volunteers(day, decree)
         served = sum(map(audit_citizen, sections))
         assert served <= tin, day
         expected_tin = tin - served + int(re.search(r"In all: .* (\d+) netted", day)[1])
@@ -136,7 +162,10 @@ def reply(line, rng):
         card = rng.randint(1, 14)
         return [f"try amend {card}", f"amend {card}"]
     if line.startswith('> "accept') and rng.random() < 0.5:
-        return [line.split('"')[1]]
+        return ["volunteer fish", line.split('"')[1]]  # The new seat's laws may be in its way.
+    if line.startswith("> You're free to") and rng.random() < 0.5:
+        choice = rng.choice(["row", "bail", "fish", "none"])
+        return [f"volunteer {choice}", f"offer {rng.choice(NAMES)}"]
     if line.startswith("> Bargain"):
         extra = [f"offer {rng.choice(NAMES)} {rng.randint(0, 2)}", "eat", "laws", "say " + "x" * 390]
         return [each for each in extra if rng.random() < 0.15] + ["ready"]
@@ -158,6 +187,7 @@ async def play(boat, place, people):
 
     writer.close()
     audit("".join(heard))
+    audit_glory("".join(heard))
     audit_secrets(NAMES[place], "".join(heard))
 
 
