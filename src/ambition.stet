@@ -1,7 +1,8 @@
 // What each castaway privately wants, and the glory that a day brings them.
 import ./assembly { votes }
-import ./crew { Citizen, Id }
-import ./decree { Decree }
+import ./court { Law }
+import ./crew { Citizen, Crew, Id, differ_only_in_choices }
+import ./decree { Decree, choices_change_no_ruling_or_ration }
 import ./phrase { What }
 
 // `favorite` is a card that is in each of this player's hands.
@@ -28,6 +29,21 @@ pub fn Ambition.glory(self, decree: Decree, id: Id) -> Size {
     :barrister => judgment.overruled.size
     :tyrant => if decree.judgments.any(other => votes(other) < votes(judgment)) { 3 } else { 0 }
   }
+}
+
+// Whoever volunteers tonight, and for whatever, everyone earns the same glory.
+pub proof fn volunteering_earns_no_glory(
+  ambition: Ambition,
+  id: Id,
+  laws: [Law],
+  crew: Crew,
+  other: Crew,
+  tin: Size,
+) {
+  require differ_only_in_choices(crew, other)
+  claim ambition.glory(Decree(laws, crew, tin), id) == ambition.glory(Decree(laws, other, tin), id)
+
+  choices_change_no_ruling_or_ration(laws, crew, other, tin)
 }
 
 pub fn score(glory: Size, citizen: Citizen) -> Int { glory + citizen.pocket - citizen.hunger }

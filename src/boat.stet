@@ -1,6 +1,6 @@
 // The boat and its crew, and what a day under the laws does to them.
 import ./court { Law }
-import ./crew { Citizen, Crew, Id, Seat, everyone, for_each_citizen }
+import ./crew { Citizen, Crew, Id, Seat, differ_only_in_choices, everyone, for_each_citizen }
 import ./decree { Decree }
 import ./phrase { Chore, Duty }
 
@@ -64,6 +64,12 @@ pub fn Boat.live_day(edit self, laws: [Law], tomorrow: Weather) -> Day {
   claim every id: Id { @crew[id].seat == (old @crew)[id].seat }
   claim every id: Id {
     has_had_supper(result.decree, id, (old @crew)[id], @crew[id])
+  }
+
+  // A volunteer's choice is for one night, and their rowing is remembered like any other.
+  claim every id: Id {
+    @crew[id].volunteers_to is none
+      and @crew[id].rowed_yesterday == result.decree.has_duty(id, :row)
   }
 
   // Biscuits only come aboard when someone fishes.
@@ -133,6 +139,20 @@ fn effort(decree: Decree, id: Id) -> Size {
 }
 
 pub fn Boat.volunteer(edit self, id: Id, choice: Chore?) { @crew[id].volunteers_to = choice }
+
+pub spec fn Boat.differs_only_in_choices(self, other: Boat) -> Bool {
+  (@day, @weather, @water, @miles_left, @tin, @loaded, @eaten)
+      == (
+        other.day,
+        other.weather,
+        other.water,
+        other.miles_left,
+        other.tin,
+        other.loaded,
+        other.eaten,
+      )
+    and differ_only_in_choices(@crew, other.crew)
+}
 
 pub fn Boat.swap_seats(edit self, payer: Id, payee: Id, price: Size) {
   require payer != payee and price <= @crew[payer].pocket

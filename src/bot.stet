@@ -24,6 +24,7 @@ pub fn move(
   may_amend: Bool,
 ) -> Move {
   claim if result is :amend(_) { may_amend and secret is not none }
+  claim result is not :volunteer(_)
 
   match republic.phase {
     :proposing => best_motion(republic, secret, id)

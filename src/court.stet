@@ -1,5 +1,5 @@
 // Settles which of the laws that cover a citizen stand, and which are overruled.
-import ./crew { Crew, Id }
+import ./crew { Crew, Id, differ_only_in_choices }
 import ./phrase { Duty, Phrase, Power, Ration }
 
 pub table Rank | level: Int {
@@ -62,6 +62,21 @@ pub fn judge(laws: [Law], crew: Crew, id: Id) -> Judgment {
   settle(covering.map(law => Case { law, reach: law.phrase.reach(crew) }))
 }
 
+pub proof fn no_law_looks_at_choices(laws: [Law], crew: Crew, other: Crew, id: Id) {
+  require differ_only_in_choices(crew, other)
+  claim identical(judge(laws, crew, id), judge(laws, other, id))
+
+  prove every phrase: Phrase {
+    every each: Id { phrase.covers(crew, each) == phrase.covers(other, each) }
+  }
+
+  prove every phrase: Phrase { phrase.reach(crew) == phrase.reach(other) }
+  prove identical(
+    laws.filter(law => law.phrase.covers(crew, id)),
+    laws.filter(law => law.phrase.covers(other, id)),
+  )
+}
+
 spec fn applies(case: Case, laws: [Law], crew: Crew, id: Id) -> Bool {
   laws.has(case.law)
     and case.law.phrase.covers(crew, id)
@@ -105,6 +120,10 @@ pub fn Judgment.has_duty(self, duty: Duty) -> Bool {
 // Returns true if the citizen could do this, and still obey every law that stands.
 pub fn Judgment.allows(self, duty: Duty) -> Bool {
   not @standing.any(case => case.law.phrase.what.contradicts(:must(duty)))
+}
+
+pub spec fn Judgment.forbids(self, duty: Duty) -> Bool {
+  any case in @standing { case.law.phrase.what == :must_not(duty) }
 }
 
 pub fn Judgment.has_power(self, power: Power) -> Bool {

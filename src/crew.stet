@@ -32,3 +32,9 @@ pub fn foremost(crew: Crew, score: fn(Citizen) -> Int) -> Id {
 }
 
 pub fn bow_to_stern(crew: Crew) -> List<Id> { everyone.sorted_by(id => crew[id].seat) }
+
+pub spec fn differ_only_in_choices(one: Crew, other: Crew) -> Bool {
+  every id: Id {
+    other[id] == Citizen { ..one[id], volunteers_to: other[id].volunteers_to }
+  }
+}

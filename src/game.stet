@@ -118,6 +118,8 @@ spec fn Republic.motion(self) -> Motion? {
 }
 
 pub fn Game.new(names: [Text; crew_size], seed: i128) -> Game {
+  claim every citizen in result.republic.boat.crew { citizen.volunteers_to is none }
+
   var rng = random.new(seed)
   ambitions = rng.sample(Ambition.all, crew_size)
   secrets = for_each_citizen(id => {
@@ -298,13 +300,35 @@ pub fn Game.act(edit self, id: Id, move: Move) -> Event fails Refusal {
 
   // No move touches the tin, and a pocket only changes by a bargain or by its owner's snack.
   claim @republic.boat.tin == was.boat.tin
-  claim move is :accept(_) | :eat or @republic.boat == was.boat
+  claim move is :accept(_) | :eat | :volunteer(_) or @republic.boat == was.boat
   claim if succeeds and move is :eat {
     @republic.boat.crew[id].pocket == was.boat.crew[id].pocket - 1
       and @republic.boat.crew[id].hunger == was.boat.crew[id].hunger - 1
       and every other: Id {
         other == id or @republic.boat.crew[other] == was.boat.crew[other]
       }
+  }
+
+  // Whoever has no duty by law can volunteer for what isn't forbidden, and can take it back.
+  claim if move is :volunteer(choice) {
+    succeeds == (was.phase is :bargaining and was.may_volunteer(id, choice))
+  }
+
+  // No other move changes a citizen's choice.
+  claim every each: Id {
+    @republic.boat.crew[each].volunteers_to
+      == if succeeds and each == id and move is :volunteer(choice) {
+        choice
+      } else {
+        was.boat.crew[each].volunteers_to
+      }
+  }
+
+  // And that one changes nothing else, so nobody's "ready" is undone.
+  claim if succeeds and move is :volunteer(choice) {
+    result == :volunteered(id, choice)
+      and identical(self, Game { ..old self, republic: Republic { ..was, boat: @republic.boat } })
+      and @republic.boat.differs_only_in_choices(was.boat)
   }
 
   // Only the speaker can end the proposing, and only an amendment can interrupt another phase.
@@ -367,6 +391,13 @@ pub fn Game.act(edit self, id: Id, move: Move) -> Event fails Refusal {
       @is_ready[id] = true
       :readied(id)
     }
+  }
+}
+
+spec fn Republic.may_volunteer(self, id: Id, choice: Chore?) -> Bool {
+  chore = choice else return @boat.crew[id].volunteers_to is not none
+  every case in judge(@book.laws, @boat.crew, id).standing {
+    case.law.phrase.what is not :must(_) and case.law.phrase.what != :must_not(chore)
   }
 }
 
@@ -469,6 +500,17 @@ pub fn Game.close_phase(edit self) -> Event {
       }
       and @republic.book == was.book
       and @republic.market.offers.is_empty()
+  }
+
+  // It uses up the volunteers' choices, and is all that glory is earned from.
+  claim every id: Id {
+    if result is :lived(day) {
+      @republic.boat.crew[id].volunteers_to is none
+        and @secrets[id].glory
+          == (old @secrets)[id].glory + (old @secrets)[id].ambition.glory(day.decree, id)
+    } else {
+      @secrets[id].glory == (old @secrets)[id].glory
+    }
   }
 
   match @republic.phase {

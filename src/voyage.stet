@@ -167,6 +167,9 @@ fn Voyage.carry_on(edit self) {
     every id: Id { not game.is_waiting_for(id) }
   }
 
+  // Bots and stand-ins never volunteer, or take it back.
+  claim before Game.act(_, _, move) { move is not :volunteer(_) }
+
   // No bot spends a person's card, and none amends on a day when another has.
   claim before Game.act(game, mover, move) {
     if move is :amend(_) {
@@ -208,6 +211,8 @@ fn Voyage.next_bot_move(self) -> (Id, Move)? {
   claim every Game.secret(_, whose) returned _ { result is some((mover, _)) and mover == whose }
 
   claim if result is some((mover, :amend(_))) { mover >= @headcount and not @has_a_bot_amended() }
+
+  claim result is not some((_, :volunteer(_)))
 
   // One in a seat of its own does see it.
   claim (result is some((mover, _)) and mover >= @headcount) == Game.secret called
