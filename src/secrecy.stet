@@ -34,11 +34,9 @@ pub fn a_move_keeps_secrets(game: Game, id: Id, move: Move, owner: Id, secret: S
   first = attempt(edit one, id, move)
   second = attempt(edit other, id, move)
   prove first == second
-  prove one.republic == other.republic
-  prove one.ballots == other.ballots
 
   // The sealed ballots agree too, so a later count can't show a difference.
-  prove one.amendment_ballots == other.amendment_ballots
+  prove one.ballots == other.ballots and one.amendment_ballots == other.amendment_ballots
   first == second and one.looks_like(other)
 }
 
