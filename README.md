@@ -48,11 +48,24 @@ The amendment is decided first, by `aye 1`, `nay 1` or `abstain 1`. Its mover st
 
 Bots vote for the wording that they like better. Those in seats that no person took move one amendment a day between them at most, and a stand-in never amends.
 
+## Volunteering
+During the bargaining, a citizen with no duty tonight may type `volunteer row`, `volunteer bail` or `volunteer fish`. Volunteering again replaces the choice, and `volunteer none` takes it back. Everyone is told, and `boat` and the bargaining prompt count it. It undoes nobody's `ready`, and leaves the clock alone.
+
+    Ann, in seat 1
+      BAIL          volunteered
+      1 biscuit     #1 bylaw: everyone gets 1 biscuit
+
+It's for that night alone. The work gets as much done as under a law, and makes you as hungry, and rowing counts for "anyone who rowed yesterday". But it earns no glory.
+
+The laws come first. You can't volunteer for a duty that a standing law forbids you. If a swap or a snack then brings you under such a law, or gives you a duty that can't be done with your choice, your prompt says so, and the decree leaves your choice out unless that has changed by nightfall. If a law gives you the very duty that you chose, you do it once, under that law.
+
+Bots and stand-ins never volunteer or take it back.
+
 ## What's proved
 These hold for every set of laws and every seating. The numbers are those of the rules in NOTES.md. A proof is about the calls that return, so none rules out a panic, which would undo that line's change and end its connection.
 
 **Duties and laws (1, 2)**
-- Nobody gets two duties, except singing with rowing or bailing, and nobody gets a duty that a standing law forbids them.
+- Nobody gets two duties, except singing with rowing or bailing, and nobody gets a duty that a standing law forbids them. That includes what they volunteer for.
 - Each night's decree applies the whole law book to the crew as they then sit. Each phrase covers the citizens that its cards name, with a tie going to the bow.
 - Every law that covers a citizen either stands or is recorded with a law that beat it. The winner stands, can't be obeyed along with it, and isn't behind it by rank, then narrowness, then age.
 - Announcing an amendment, a count or a decree posts its report to every person aboard. That each is announced, its wording and its delivery are only tested.
@@ -69,6 +82,13 @@ These hold for every set of laws and every seating. The numbers are those of the
 - If it's carried, the bill takes its wording and has no ballots. Otherwise the bill and its ballots are as they were. No ballot outlives the wording that stood when it arrived, and only the vote on the bill itself makes a law.
 - A move spends no card but the one that its mover amends with, and a refused one spends none. Otherwise a hand changes only on the night of its owner's day. No bot amends for a person, or on a day when another bot has.
 - The credits in `laws`, and that amending leaves the deal and the weather alone, are only tested.
+
+**Volunteers (13, 14)**
+- Volunteering is accepted exactly when it's the bargaining, no standing law gives that citizen a duty, and none forbids the one that they chose. Taking it back is accepted exactly when they have a choice. Which refusal is given is only tested.
+- Only a citizen's own `volunteer` changes their choice, until nightfall clears it. That move changes nothing else in the game, so nobody's `ready` is undone. No bot or stand-in makes it. That it leaves the clock alone is only tested.
+- A decree gives each citizen the duties of their standing laws, and their choice unless one of those laws forbids it or can't be obeyed along with it. It gives no other. Whoever rows, for either reason, has rowed yesterday on the next day.
+- A night's rulings, rations and glory are the same whoever volunteers for it.
+- That the work gets as much done as under a law, and makes one as hungry, is only tested.
 
 **Biscuits (4)**
 - A decree serves no more biscuits than the tin held that morning, and nobody more than their standing ration. Nobody goes short while a biscuit is left. Who goes short first is only tested.
@@ -99,9 +119,10 @@ These hold for every set of laws and every seating. The numbers are those of the
 Otherwise the proofs stop at the room. They take on trust that the harbor passes it the right connection, and delivers each letter as it's addressed.
 
 ## What's only tested
-- The printed text. test/voyages.py plays whole voyages on the built server. From each player's text alone, it audits the decrees against the laws that were voted in, as they were amended, and looks for other people's secrets. With 2,000 boats and 6,000 players at once, the server used about 210 MB.
+- The printed text. test/voyages.py plays whole voyages on the built server. From each player's text alone, it audits the decrees against the laws that were voted in, as they were amended, and against who volunteered. It adds up the glory for rowing, bailing and fishing, and looks for other people's secrets. With 2,000 boats and 6,000 players at once, the server used about 220 MB.
 - That the right text reaches each connection. src/harbor.tests compares a boat with a bare voyage and a plain clock, through generated moves, departures, returns and waits.
 - That two whole voyages which differ in one secret look the same to everyone else until the finale, whether its owner stays or leaves.
+- That a voyage in which nobody volunteers goes as it did before they could (15). The older tests expect what they did, apart from one new line in the prompt.
 - Reading commands, and that each ticket is different.
 - Rowing, bailing, hunger, scoring and the bots' choices.
 - That someone who acts within the clock is never disconnected for silence (9).
