@@ -62,69 +62,82 @@ The laws come first. You can't volunteer for a duty that a standing law forbids 
 Bots and stand-ins never volunteer or take it back.
 
 ## What's proved
-These hold for every set of laws and every seating. The numbers are those of the rules in NOTES.md. A proof is about the calls that return, so none rules out a panic, which would undo that line's change and end its connection.
+These rules hold for every set of laws and every seating. The numbers in the headings are those of NOTES.md. All the proofs share three gaps:
+- They start once your line has been read and has reached your boat, and stop before any text is sent. Reading commands, the wording of every message, and getting it to the right connection are only tested.
+- Where a move is said to be accepted, that's by the game's rules. That the server turns it down for no other reason, and which refusal you get, are only tested.
+- No proof rules out a hang or a panic. A panic would undo that line's change and end its connection.
 
 **Duties and laws (1, 2)**
-- Nobody gets two duties, except singing with rowing or bailing, and nobody gets a duty that a standing law forbids them. That includes what they volunteer for.
-- Each night's decree applies the whole law book to the crew as they then sit. Each phrase covers the citizens that its cards name, with a tie going to the bow.
-- Every law that covers a citizen either stands or is recorded with a law that beat it. The winner stands, can't be obeyed along with it, and isn't behind it by rank, then narrowness, then age.
-- Announcing an amendment, a count or a decree posts its report to every person aboard. That each is announced, its wording and its delivery are only tested.
+- You never get two duties, except singing with rowing or bailing. You never get a duty that a standing law forbids you. Both hold when you volunteer too.
+- Each night's decree applies the whole law book to the crew as they then sit. A law covers the citizens that its cards name, and a tie goes to the bow.
+- Every law that covers you either stands, or is recorded with the law that beat it. The winner stands, contradicts it, and wins by rank, then narrowness, then age.
 
 **Votes (3)**
-- A vote is counted under the laws and seats as they were before it, and the same ballots would give the same result for any other new law.
-- Each citizen casts only their own ballot. The totals, vetoes, ties and ranks are as `rules` says, and five ayes carry any motion.
-- A bill is proposed with just the cards that its proposer played, and no line that a person types plays from the stand-ins' spare hand. That a proper sentence is never refused is only tested.
-- A carried bill adds its law to the book, and a carried repeal removes just the law that it names. No move, decree or lost vote changes the laws.
+- A vote is counted under the laws and seats as they were before it. What the bill says has no effect on its own count.
+- Only you, or your stand-in while you're away, can cast your ballot. Totals, vetoes, ties and ranks are as `rules` says, and five ayes carry any motion.
+- Your bill is made of just the cards that you played, from your own hand. That a proper sentence is never refused is only tested.
+- A carried bill adds its law, and a carried repeal removes just the law that it names. Nothing else changes the laws.
 
 **Amendments (3, 11, 12)**
-- An amendment is accepted exactly when a bill's vote is open, its mover isn't the proposer and hasn't moved one that day, and they hold a card that changes the bill and isn't their last WHO or WHAT. The new wording is the bill with that card. Which refusal is given, and `try amend`, are only tested.
-- While it's open, the only move is one's own ballot on it, by its number. It's counted as a bill is, under the laws as they were, and the count doesn't depend on what either wording says.
-- If it's carried, the bill takes its wording and has no ballots. Otherwise the bill and its ballots are as they were. No ballot outlives the wording that stood when it arrived, and only the vote on the bill itself makes a law.
-- A move spends no card but the one that its mover amends with, and a refused one spends none. Otherwise a hand changes only on the night of its owner's day. No bot amends for a person, or on a day when another bot has.
-- The credits in `laws`, and that amending leaves the deal and the weather alone, are only tested.
+- You can amend only during the vote on someone else's bill, and once a day. You need a card that changes the bill and isn't your last WHO or WHAT. The new wording is the bill with that card.
+- While an amendment is open, the only move is to vote on it, by its number. It's counted as a bill is, and neither wording has any effect on the count.
+- If it's carried, the bill takes the new wording and loses all its ballots. If not, the bill and its ballots stay as they were. Only the vote on the bill itself makes a law.
+- A ballot counts only on the wording that stood when it reached the server.
+- You lose a card only by amending with it, or when you get a new hand after your own day. A refused amendment costs nothing.
+- A stand-in never amends, and the other bots move one amendment a day between them at most.
+- Only tested: that a proper amendment is never refused, `try amend`, the credits in `laws`, and that amending leaves the deal and the weather alone.
 
 **Volunteers (13, 14)**
-- Volunteering is accepted exactly when it's the bargaining, no standing law gives that citizen a duty, and none forbids the one that they chose. Taking it back is accepted exactly when they have a choice. Which refusal is given is only tested.
-- Only a citizen's own `volunteer` changes their choice, until nightfall clears it. That move changes nothing else in the game, so nobody's `ready` is undone. No bot or stand-in makes it. That it leaves the clock alone is only tested.
-- A decree gives each citizen the duties of their standing laws, and their choice unless one of those laws forbids it or can't be obeyed along with it. It gives no other. Whoever rows, for either reason, has rowed yesterday on the next day.
-- A night's rulings, rations and glory are the same whoever volunteers for it.
-- That the work gets as much done as under a law, and makes one as hungry, is only tested.
+- You can volunteer exactly when it's the bargaining, no standing law gives you a duty, and none forbids the one that you chose. You can take your choice back at any time in the bargaining.
+- Only your own `volunteer` changes your choice, until nightfall clears it. No bot or stand-in volunteers or takes it back.
+- Volunteering changes nothing else in the game, so it undoes nobody's `ready`.
+- The decree gives you the duties of your standing laws, and your choice unless one of those laws is in its way. It gives you no other.
+- If you row, by law or by choice, you start the next day as someone who rowed yesterday. That you still are after a swap is neither proved nor tested.
+- A decree's rulings, rations and glory are the same whoever volunteers that night.
+- Only tested: that glory comes from nothing but the decree, that the work does as much as under a law and makes you as hungry, and that volunteering leaves the clock alone.
 
 **Biscuits (4)**
-- A decree serves no more biscuits than the tin held that morning, and nobody more than their standing ration. Nobody goes short while a biscuit is left. Who goes short first is only tested.
-- The biscuits in the tin, in pockets and eaten always add up to those that came aboard. Each one that's served is eaten or pocketed by that citizen. Otherwise a pocket changes only by a bargain or its owner's snack.
-- The tin gains only the day's catch, and there's none unless someone fishes. Its size is only tested.
+- A decree serves no more than the tin held that morning, and nobody more than their ration. Nobody goes short while a biscuit is left. Who goes short first is only tested.
+- The biscuits in the tin, in pockets and eaten always add up to those that came aboard.
+- You eat or pocket each biscuit that you're served. Otherwise your pocket changes only by your bargain or your snack.
+- The tin gains only the day's catch, and there's none unless someone fishes. The size of the catch is only tested.
 
 **Seats (5)**
-- Nobody shares a seat. Seats change only when an open offer is accepted by the citizen it was made to, and then its two parties get its stated seats and price.
-- An offer is made only in its maker's name, and its number is never used again in that voyage. During bargaining, an affordable offer to someone else is never refused, and nor is its recipient's acceptance while it's open.
-- After a swap or a snack, the bargaining waits for everyone again.
-- A room plays each move for the member who sent it. A bot moves only for a citizen who has no connection, and rejoining takes a member's ticket.
+- Nobody shares a seat. Seats change only when an open offer is accepted by the citizen it was made to, and then both get its stated seats and price.
+- An offer's number is never used again in that voyage, so a late `accept` can't get other terms.
+- During the bargaining, you can make anyone else an offer that you can afford, and accept any open offer that was made to you.
+- After a swap or a snack, everyone has to say `ready` again.
+- While you're connected, nobody else makes an offer or any other move in your name, not even a bot. Taking over your place needs your ticket.
+- Only tested: that a new offer replaces your old one, and that a swap leaves your hunger alone.
 
 **Secrets (6, 8)**
-- What a move does in public, and why it's refused, don't depend on anyone's ambition, cards or glory, except that a proposal or an amendment from one's own hand uses those cards. Nor does a count, a decree or the weather. Casting a ballot doesn't show which way it went.
-- An amendment shows the card that was played, but not its number or anything else of its mover's secret. That only the mover hears of a refusal is only tested.
-- Outside the game's own module, `Game.secret` is read in just four places: for a view that its owner asked for, for a post to its owner, for the bot in a seat that no person took, and for the finale, once the voyage is over. That there's no other way to a secret is only tested.
-- No secret is read to choose a stand-in's move, and its proposals from the spare hand don't depend on one. That it plays from that hand, and plays sensibly, is only tested.
-- A room addresses a view to the connection that asked, and forwards a post to the member whom it's for. When someone joins, the others get only the notice of arrival. That the room's own notices have no ticket or secret in them is only tested.
-- A voyage's seed is random unless its room was given one, and the server has a seed only if `--seed` gave it. That the harbor passes that setting on to each room is only tested.
+
+Your secrets are your ambition, your cards and your glory.
+- They have no effect on what any move does in public, or on a count, a decree or the weather. The exception is the cards that you play.
+- Amending shows the card that you played, but not its number. Voting doesn't show which way you voted, until the count.
+- The game uses them to deal and play your cards and to add up your glory. Until the voyage is over, the rest of the server asks for them only to show them to you. That it has no other way to reach them is only tested.
+- Your stand-in is given none of your secrets, and the spare hand that it proposes from doesn't depend on them. That it uses that hand, and plays sensibly, is only tested.
+- What you ask to see, and what the game tells you in private, is addressed to you alone. When you join, the others get only the notice that you've arrived.
+- Each voyage is dealt from a random seed, unless `--seed` gave one. That each boat follows the server's setting is only tested.
+- Only tested: that nobody else hears your refusals, and that no notice of an arrival, departure or return has a ticket or a secret in it.
 
 **Waiting (7)**
-- With a person aboard, a voyage that isn't over is always waiting for a person, and never for a bot. A phase that's waiting for someone ends only when time is called, when the day's proposer proposes or passes, or when an amendment interrupts a vote. Calling time always ends it.
-- A voyage with two or more people connected always has a deadline, and one with fewer has its clock stopped. Each phase starts with `--phase-time` on the clock, and within it no move, departure or return changes the time that's left. That time is called at the deadline, and that the phases are counted rightly, with one for each amendment and each return to the bill, are only tested.
+- While anyone is connected, a voyage that isn't over is waiting for a person, and never for a bot.
+- A phase that's waiting for someone ends only when time is called, when the day's proposer proposes or passes, or when an amendment interrupts a vote.
+- There's always a deadline while two or more people are connected. With fewer, the clock is stopped.
+- Each phase starts with a full clock. Within it, no move, departure or return changes the time that's left. Only tested: that a full clock is `--phase-time`, and where each phase begins, including one for each amendment and each return to the bill.
+- Those rules don't prove that you get your turn, or that a quiet player can't hold up the rest. Only tested: that each vote and each bargaining waits for everyone, that time is called at the deadline, and that the game then moves on.
 
 **Keeping a voyage (10)**
-- A room counts as deserted only while nobody is connected to it, and the harbor chooses only deserted ones to forget or displace. That it removes no voyage in any other way is only tested.
-
-Otherwise the proofs stop at the room. They take on trust that the harbor passes it the right connection, and delivers each letter as it's addressed.
+- A voyage that someone is connected to is never chosen to be forgotten or displaced. That the server removes a voyage in no other way, and keeps a deserted one for 15 minutes, is only tested.
 
 ## What's only tested
 - The printed text. test/voyages.py plays whole voyages on the built server. From each player's text alone, it audits the decrees against the laws that were voted in, as they were amended, and against who volunteered. It adds up the glory for rowing, bailing and fishing, and looks for other people's secrets. With 2,000 boats and 6,000 players at once, the server used about 220 MB.
-- That the right text reaches each connection. src/harbor.tests compares a boat with a bare voyage and a plain clock, through generated moves, departures, returns and waits.
+- That every amendment, count and decree is announced, and that the right text reaches each connection. src/harbor.tests compares a boat with a bare voyage and a plain clock, through generated moves, departures, returns and waits.
 - That two whole voyages which differ in one secret look the same to everyone else until the finale, whether its owner stays or leaves.
 - That a voyage in which nobody volunteers goes as it did before they could (15). The older tests expect what they did, apart from one new line in the prompt.
 - Reading commands, and that each ticket is different.
-- Rowing, bailing, hunger, scoring and the bots' choices.
+- Rowing, bailing, hunger, when a voyage ends, scoring and the bots' choices.
 - That someone who acts within the clock is never disconnected for silence (9).
 - Timeouts, the limits on a client's pace, and players who act at the same moment.
 - That clients who stop reading can't use up the server's memory. test/full_house.py fills every connection.
