@@ -1000,3 +1000,52 @@ test "help and rules explain volunteering" with scenarios {
     expect ask("Ann", each("help", "rules")).contains("volunteer none")
   })
 }
+
+const sinking = "AS THINGS STAND, THE BOAT SINKS TONIGHT."
+
+test "the last bargainer can't sink the boat before the others can answer" with scenarios {
+  with_options(["--seed", "2"], () => {
+    set_sail(citizens)
+    for day in 1..7 {
+      _ = ask(citizens[(day - 1) % 5], "pass")
+      _ = nightfall()
+    }
+
+    _ = ask("Bob", "pass")
+    _ = ask("Ann", "volunteer bail")
+    _ = all_type(citizens[1..], "ready")
+    for name in citizens { _ = receive(name) }
+    reply = send("Ann", "volunteer {each("none", "fish")}\nready\n")
+    for heard in [reply] + citizens[1..].map(name => receive(name)) {
+      expect not heard.contains("DECREE")
+      expect heard.contains(sinking) and heard.count("> Bargain") == 1
+    }
+
+    expect ask("Ann", "boat").contains("Waiting for: Bob, Cat, Dan, Eve.\n")
+    _ = ask("Bob", "volunteer bail")
+    expect all_type(citizens[1..], "ready").contains("=== DAY 8 OF 15 ===")
+  })
+}
+
+test "only a change of mind undoes ready, and the clock runs on through any number of them"
+    with scenarios {
+  with_options(["--seed", "7", "--phase-time", "20s"], () => {
+    set_sail(citizens)
+    passed_at = checkpoint().at
+    _ = send("Ann", "pass\n")
+    _ = send("Bob", "ready\n")
+    expect send("Ann", "volunteer bail\nvolunteer bail\nvolunteer nap\n").ends_with(
+      "{"Ann volunteers to bail.\n".repeat(2)}! You can volunteer to row, bail or fish.\n"
+    )
+    expect send("Ann", "boat\n").contains("Waiting for: Ann, Cat, Dan, Eve.\n")
+    expect send("Ann", "volunteer fish\nboat\n").contains("Waiting for: Ann, Bob, Cat, Dan, Eve.\n")
+
+    while checkpoint().at < passed_at + 19_500 {
+      heard = send("Ann", "volunteer row\nvolunteer none\nvolunteer fish\n")
+      expect not heard.contains("on the clock") and not heard.contains("Time is up")
+    }
+
+    wait_until(passed_at + 21_000)
+    expect receive("Ann").contains("Time is up for Ann, Bob, Cat, Dan, Eve.\n")
+  })
+}
