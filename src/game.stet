@@ -350,6 +350,13 @@ pub fn Game.act(edit self, id: Id, move: Move) -> Event fails Refusal {
     every each: Id { @is_waiting_for(each) }
   }
 
+  // No "ready" outlives a change to the boat, unless all that's new is another volunteer.
+  claim every each: Id {
+    if was.phase is :bargaining and not @is_waiting_for(each) {
+      @republic.boat.differs_only_in_choices(was.boat) and @republic.keeps_the_choices_of(was)
+    }
+  }
+
   // Nobody can say "ready" for someone else.
   claim every other: Id {
     other == id or (old @is_ready)[other] or not @is_ready[other]
@@ -398,6 +405,13 @@ spec fn Republic.may_volunteer(self, id: Id, choice: Chore?) -> Bool {
   chore = choice else return @boat.crew[id].volunteers_to is not none
   every case in judge(@book.laws, @boat.crew, id).standing {
     case.law.phrase.what is not :must(_) and case.law.phrase.what != :must_not(chore)
+  }
+}
+
+spec fn Republic.keeps_the_choices_of(self, earlier: Republic) -> Bool {
+  every id: Id {
+    earlier.boat.crew[id].volunteers_to is none
+      or @boat.crew[id].volunteers_to == earlier.boat.crew[id].volunteers_to
   }
 }
 

@@ -424,3 +424,46 @@ test "my choice changes only when I say so or night falls, whoever comes and goe
     }
   }
 }
+
+type Bargain = volunteer(Chore?) | swap(Id) | eat | ready
+
+fn Voyage.bargain(edit self, id: Id, bargain: Bargain) fails Refusal {
+  match bargain {
+    :volunteer(choice) => @play(id, :volunteer(choice))
+    :swap(other) => {
+      number = @game.republic.market.next_number
+      @play(id, :offer(other, 0))
+      @play(other, :accept(number))
+    }
+    :eat => @play(id, :eat)
+    :ready => @play(id, :ready)
+  }
+}
+
+// Cy is ready before each step. Ed never is, so the bargaining goes on.
+test "everyone is asked again exactly when the crew changes, other than by a new volunteer" (
+  steps: List<(Id, Bargain)>,
+) {
+  var voyage = Voyage(["Ann", "Bob", "Cy", "Di", "Ed"], 1)
+  for _ in 0..3 { voyage.call_time() }
+  for (id, bargain) in steps {
+    if id == 4 and bargain is :ready { continue }
+    voyage.play(2, :ready)
+    _ = voyage.take_posts()
+    (before, awaited) = (voyage.game.republic.boat.crew, voyage.awaited())
+    voyage.bargain(id, bargain) catch _ {}
+
+    after = voyage.game.republic.boat.crew
+    var agreed = copy before
+    if before[id].volunteers_to is none { agreed[id].volunteers_to = after[id].volunteers_to }
+
+    prompted = voyage.take_posts().filter(post => post.text.contains("> Bargain"))
+    if after == agreed {
+      expect prompted.is_empty()
+      expect bargain is :ready or voyage.awaited() == awaited
+    } else {
+      expect everyone.all(each => prompted.any(post => post.to == each))
+      expect voyage.awaited() == "Ann, Bob, Cy, Di, Ed"
+    }
+  }
+}
