@@ -20,6 +20,7 @@
 13. Nobody but me can volunteer me, and it's for that night alone.
 14. Volunteered work earns no glory.
 15. A voyage in which nobody volunteers goes just as it would if nobody could.
+16. If a volunteer changes their mind after my `ready`, I'm asked again.
 
 ## Other rules
 The game's own `rules` command, in src/manual.stet, gives the numbers for work, hunger and voting.
@@ -44,7 +45,7 @@ The game's own `rules` command, in src/manual.stet, gives the numbers for work, 
 - A bot votes for an amendment only if it likes the new wording better. Bots in seats that no person took move one when it clearly serves them, but only one a day between them. A stand-in never does.
 - Each citizen has one open offer at most, which their bargaining prompt shows. One that their bot made stays open when they come back. It lapses when either party moves, when its price is spent, or at the decree.
 - After a swap or a snack, everyone has to say `ready` again. The clock doesn't restart.
-- During the bargaining, a citizen with no duty by law may volunteer to row, bail or fish, change their choice or take it back, even after `ready`. That undoes nobody's `ready`, and leaves the clock alone.
+- During the bargaining, a citizen with no duty by law may volunteer to row, bail or fish, change their choice or take it back, even after `ready`. Changing it or taking it back undoes everyone's `ready`, and prompts them again. Volunteering afresh, repeating a choice or being refused undoes nobody's. None of it touches the clock.
 - `volunteer` gets the first refusal that applies, and keeps any earlier choice: it isn't followed by just row, bail, fish or none, it isn't the bargaining, there's nothing to take back, a law gives me a duty (even to nap or sing), or a standing law forbids me that one.
 - My choice goes with me when I change seats. The decree carries it out unless a standing law then forbids it, or gives me a duty that can't be done with it. Until then it's kept, so it counts again if I move back. If a law gives me that very duty, I do it once, under the law, and it can earn glory.
 - Volunteered work does as much as any other, makes me as hungry, and counts for "anyone who rowed yesterday". Every forecast of tonight counts it, including those of `try` and of the bots.

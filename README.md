@@ -49,7 +49,7 @@ The amendment is decided first, by `aye 1`, `nay 1` or `abstain 1`. Its mover st
 Bots vote for the wording that they like better. Those in seats that no person took move one amendment a day between them at most, and a stand-in never amends.
 
 ## Volunteering
-During the bargaining, a citizen with no duty tonight may type `volunteer row`, `volunteer bail` or `volunteer fish`. Volunteering again replaces the choice, and `volunteer none` takes it back. Everyone is told, and `boat` and the bargaining prompt count it. It undoes nobody's `ready`, and leaves the clock alone.
+During the bargaining, a citizen with no duty tonight may type `volunteer row`, `volunteer bail` or `volunteer fish`. Volunteering again replaces the choice, and `volunteer none` takes it back. Everyone is told, and `boat` and the bargaining prompt count it. Changing a choice or taking it back undoes everyone's `ready` and prompts them again, as a snack does. Volunteering afresh or repeating a choice undoes nobody's. The clock runs on either way.
 
     Ann, in seat 1
       BAIL          volunteered
@@ -87,10 +87,11 @@ These rules hold for every set of laws and every seating. The numbers in the hea
 - A stand-in never amends, and the other bots move one amendment a day between them at most.
 - Only tested: that a proper amendment is never refused, `try amend`, the credits in `laws`, and that amending leaves the deal and the weather alone.
 
-**Volunteers (13, 14)**
+**Volunteers (13, 14, 16)**
 - You can volunteer exactly when it's the bargaining, no standing law gives you a duty, and none forbids the one that you chose. You can take your choice back at any time in the bargaining.
 - Only your own `volunteer` changes your choice, until nightfall clears it. No bot or stand-in volunteers or takes it back.
-- Volunteering changes nothing else in the game, so it undoes nobody's `ready`.
+- Changing a choice or taking it back undoes everyone's `ready`, and other volunteering undoes nobody's. It changes nothing else in the game. That you're then prompted again is only tested.
+- Your `ready` outlives no move that changes the boat or its crew, unless all that's new is another volunteer.
 - The decree gives you the duties of your standing laws, and your choice unless one of those laws is in its way. It gives you no other.
 - If you row, by law or by choice, you start the next day as someone who rowed yesterday. That you still are after a swap is neither proved nor tested.
 - A decree's rulings, rations and glory are the same whoever volunteers that night.

@@ -68,7 +68,8 @@ pub type Event =
   | swapped(Offer)
   | canceled(by: Id, offer: Offer)
   | ate(Id)
-  | volunteered(Id, Chore?)
+  | volunteered(Id, Chore)
+  | changed_mind(Id, Chore?)  // none takes the choice back
   | readied(Id)
   | lived(Day)
 
@@ -324,11 +325,16 @@ pub fn Game.act(edit self, id: Id, move: Move) -> Event fails Refusal {
       }
   }
 
-  // And that one changes nothing else, so nobody's "ready" is undone.
+  // And that one changes nothing else, except that a change of mind undoes everyone's "ready".
   claim if succeeds and move is :volunteer(choice) {
-    result == :volunteered(id, choice)
-      and identical(self, Game { ..old self, republic: Republic { ..was, boat: @republic.boat } })
+    identical(self, Game { ..old self, republic: @republic, is_ready: @is_ready })
+      and identical(@republic, Republic { ..was, boat: @republic.boat })
       and @republic.boat.differs_only_in_choices(was.boat)
+      and if @republic.keeps_the_choices_of(was) {
+        choice is some(chore) and result == :volunteered(id, chore) and @is_ready == old @is_ready
+      } else {
+        result == :changed_mind(id, choice) and every each: Id { @is_waiting_for(each) }
+      }
   }
 
   // Only the speaker can end the proposing, and only an amendment can interrupt another phase.
@@ -390,10 +396,7 @@ pub fn Game.act(edit self, id: Id, move: Move) -> Event fails Refusal {
     }
     :cancel(number) => :canceled(id, @republic.market.cancel(id, number))
     :eat => @eat(id)
-    :volunteer(choice) => {
-      @republic.boat.volunteer(id, choice)
-      :volunteered(id, choice)
-    }
+    :volunteer(choice) => @volunteer(id, choice)
     :ready => {
       @is_ready[id] = true
       :readied(id)
@@ -596,7 +599,8 @@ fn Game.count_ballots(edit self, motion: Motion) -> Event {
   :counted(motion, tally)
 }
 
-// Everyone gets another say after anything that may change whom the laws cover.
+// Everyone gets another say after anything that may change whom the laws cover, or that takes away
+// work which they were counting on.
 fn Game.reopen_bargaining(edit self) {
   @republic.phase = :bargaining
   @is_ready = [false; crew_size]
@@ -611,6 +615,17 @@ fn Game.eat(edit self, id: Id) -> Event fails Refusal {
   @republic.market.drop_stale_offers(@republic.boat)
   @reopen_bargaining()
   :ate(id)
+}
+
+fn Game.volunteer(edit self, id: Id, choice: Chore?) -> Event {
+  earlier = @republic.boat.crew[id].volunteers_to
+  @republic.boat.volunteer(id, choice)
+  if choice is some(chore) and (earlier is none or earlier == choice) {
+    return :volunteered(id, chore)
+  }
+
+  @reopen_bargaining()
+  :changed_mind(id, choice)
 }
 
 fn Game.end_day(edit self) -> Event {

@@ -265,7 +265,7 @@ test "a duty by law, or a law against it, refuses a volunteer and keeps their ea
   _ = game.decide(:enact(Phrase { who: :bow, what }), everyone)
   expect game.act(0, :volunteer(:row)) fails reason and reason == refusal
   expect game.republic.boat.crew[0].volunteers_to is some(:bail)
-  expect game.act(0, :volunteer(none)) == :volunteered(0, none)
+  expect game.act(0, :volunteer(none)) == :changed_mind(0, none)
   expect game.act(0, :volunteer(none)) fails :not_volunteering
 }
 
@@ -306,7 +306,10 @@ test "a volunteer earns glory for their choice only if a law comes to require it
   expect game.secret(0).glory == glory
 }
 
-test "volunteering and taking it back leaves the game as it was" (seed: Int, chore: Chore) {
+test "volunteering and taking it back leaves the game as it was, but with nobody ready" (
+  seed: Int,
+  chore: Chore,
+) {
   var game = new_game(seed)
   _ = game.act(0, :pass)
   for id in [0, 2] { _ = game.act(id, :ready) }
@@ -314,6 +317,6 @@ test "volunteering and taking it back leaves the game as it was" (seed: Int, cho
   _ = game.act(0, :volunteer(chore))
   expect game.awaited() == [1, 3, 4]
   _ = game.act(0, :volunteer(none))
-  expect (game.republic, game.secrets, game.is_ready)
-    == (before.republic, before.secrets, before.is_ready)
+  expect (game.republic, game.secrets) == (before.republic, before.secrets)
+  expect game.awaited() == [0, 1, 2, 3, 4]
 }

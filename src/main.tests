@@ -871,17 +871,22 @@ test "volunteers bail and fish, and the Angler gets no glory for it" with scenar
   })
 }
 
-test "I can change my choice or take it back, and whoever is ready stays so" with scenarios {
+test "I can change my choice or take it back, and whoever was ready is asked again" with scenarios {
   with_five_citizens(() => {
     _ = ask("Ann", "pass")
     _ = ask("Cat", "ready")
     _ = ask("Ann", "volunteer row\nvolunteer bail")
     _ = ask("Bob", "volunteer fish")
-    expect_all_hear("Bob", "volunteer none", "Bob no longer volunteers.\n")
-    expect ask("Bob", "volunteer none") == "! You haven't volunteered.\n"
-    expect ask("Bob", "boat").contains("Waiting for: Ann, Bob, Dan, Eve.\n")
+    for name in citizens { _ = receive(name) }
+    for name in ["Bob", "Ann", "Cat", "Dan", "Eve"] {
+      expect send(name, if name == "Bob" { "volunteer none\n" } else { "" })
+        .starts_with("Bob no longer volunteers.\n\nWhat each seat would bring you tonight")
+    }
 
-    night = all_type(["Ann", "Bob", "Dan", "Eve"], "ready")
+    expect ask("Bob", "volunteer none") == "! You haven't volunteered.\n"
+    expect ask("Bob", "boat").contains("Waiting for: Ann, Bob, Cat, Dan, Eve.\n")
+
+    night = nightfall()
     expect orders_of("Ann", night) == "  BAIL          volunteered\n{one_biscuit}"
     expect orders_of("Bob", night) == "  no duty\n{one_biscuit}"
     expect night.contains("In all: 4 miles, water level, 5 served, 0 netted.")

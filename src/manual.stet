@@ -48,7 +48,7 @@ pub const rules: Str = """
   VOLUNTEERS. If you have no duty tonight, then during the bargaining you may type
   "volunteer row", "volunteer bail" or "volunteer fish", unless a law forbids you
   that duty. Choose again to change it, or take it back with "volunteer none".
-  Nobody's "ready" is undone, and the clock runs on.
+  Either of those undoes everyone's "ready", but the clock runs on.
 
   The work does as much as under a law, and makes you as hungry. Rowing counts for
   "anyone who rowed yesterday". But it earns no glory, and it's for that night

@@ -29,8 +29,9 @@ pub fn report(republic: Republic, event: Event) -> Text {
       "{names[by]} {if by == offer.from { "withdraws" } else { "declines" }} offer {offer.number}.\n"
     }
     :ate(id) => "{names[id]} eats a biscuit from a pocket.\n"
-    :volunteered(id, some(chore)) => "{names[id]} volunteers to {chore.name}.\n"
-    :volunteered(id, none) => "{names[id]} no longer volunteers.\n"
+    :volunteered(id, chore) | :changed_mind(id, some(chore)) =>
+      "{names[id]} volunteers to {chore.name}.\n"
+    :changed_mind(id, none) => "{names[id]} no longer volunteers.\n"
     :readied(id) => "{names[id]} is ready.\n"
     :lived(day) => "\n{gazette.decree(names, republic.boat.day - 1, day)}"
   }

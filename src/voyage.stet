@@ -254,7 +254,7 @@ fn Voyage.announce(edit self, event: Event) {
       @phases_ended += 1
       @needs_prompt = [true; crew_size]
     }
-    :swapped(_) | :ate(_) => @needs_prompt = [true; crew_size]
+    :swapped(_) | :ate(_) | :changed_mind(_, _) => @needs_prompt = [true; crew_size]
     :offered(offer) => {
       @has_offered[offer.from] = true
       @needs_prompt[offer.to] = true

@@ -27,6 +27,7 @@ SEATS = {
 AMBITIONS = "Athlete|Martyr|Angler|Tenor|Dreamer|Glutton|Barrister|Tyrant"
 audited = {"decrees": 0, "overrulings": 0, "short rations": 0, "swaps": 0, "repeals": 0}
 audited |= {"amendments": 0, "amended laws": 0, "volunteers": 0, "choices set aside": 0}
+audited |= {"choices taken back": 0}
 
 
 def audit_citizen(section):
@@ -97,6 +98,7 @@ def audit_volunteers(day, decree):
     """The decree has each citizen's last choice of that day, unless a law is in the way."""
     choices = dict(re.findall(r"^(\w+) (?:volunteers to (\w+)|no longer volunteers)\.$", day, re.M))
     assert choices.keys() <= set(NAMES), day
+    audited["choices taken back"] += day.count(" no longer volunteers.")
     for name, section in re.findall(r"^(\w+), in seat \d\n((?:  .*\n)+)", decree, re.M):
         choice = choices.get(name, "")
         by_law = set(re.findall(r"^  ([A-Z]+) +#", section, re.M))
@@ -150,7 +152,7 @@ def audit(transcript):
         audited["swaps"] += day.count(" accepts offer ")
 
 
-def reply(line, rng):
+def reply(line, rng, choices_today):
     if line.startswith("> Your turn"):
         place = rng.choice(["", "", "1", "2"])
         motion = f"propose {place} {rng.randint(3, 6)} {rng.randint(7, 14)}"
@@ -163,7 +165,8 @@ def reply(line, rng):
         return [f"try amend {card}", f"amend {card}"]
     if line.startswith('> "accept') and rng.random() < 0.5:
         return ["volunteer fish", line.split('"')[1]]  # The new seat's laws may be in its way.
-    if line.startswith("> You're free to") and rng.random() < 0.5:
+    # A change of mind prompts everyone again, so with no limit the players would never settle.
+    if line.startswith("> You're free to") and choices_today < 3 and rng.random() < 0.5:
         choice = rng.choice(["row", "bail", "fish", "none"])
         return [f"volunteer {choice}", f"offer {rng.choice(NAMES)}"]
     if line.startswith("> Bargain"):
@@ -176,13 +179,15 @@ async def play(boat, place, people):
     rng = random.Random(boat * 5 + place)
     reader, writer = await asyncio.open_connection("127.0.0.1", PORT)
     writer.write(f"join boat{boat} {NAMES[place]}\n".encode())
-    heard = []
+    heard, choices_today = [], 0
     while not heard or "another republic" not in heard[-1]:
         line = (await reader.readline()).decode()
         assert line, "the connection ended:\n" + "".join(heard[-30:])
         heard.append(line)
         is_all_aboard = "Aboard: " in line and line.count(",") == people - 1
-        moves = ["start"] if is_all_aboard and place == 0 else reply(line, rng)
+        moves = ["start"] if is_all_aboard and place == 0 else reply(line, rng, choices_today)
+        choices_today = 0 if line.startswith("=== DAY") else choices_today
+        choices_today += any(move.startswith("volunteer") for move in moves)
         writer.write("".join(move + "\n" for move in moves).encode())
 
     writer.close()
