@@ -1054,3 +1054,35 @@ test "only a change of mind undoes ready, and the clock runs on through any numb
     expect receive("Ann").contains("Time is up for Ann, Bob, Cat, Dan, Eve.\n")
   })
 }
+
+// Ann has her old connection, and two new ones are open. Each of these sends her `rejoin` line the
+// given number of times, all at once.
+fn cross_rejoins(is_at_sea: Bool, senders: [(Str, Size)]) {
+  way_back = way_back_in(send("Ann", "join dory Ann\n"))
+  board("dory", ["Bob"])
+  if is_at_sea { _ = send("Bob", "start\n") }
+  anns = ["Ann", "second", "third"]
+  for name in anns { _ = receive(name) }
+
+  _ = simulate(only: [], () => tasks.map(senders, ((name, times)) => {
+    write_bytes(name, way_back.repeat(times), 0s)
+  }))
+
+  heard = receive("Bob")
+  expect heard.contains("Ann is back.")
+  expect not heard.contains("A bot takes over") and not heard.contains("Ann swims off.")
+  answers = anns.map(name => send(name, "say here\npass\n"))
+  expect answers.count(answer => answer.contains("Ann says: here")) == 1
+  expect receive("Bob").contains("Ann proposes nothing today.") == is_at_sea
+}
+
+test "rejoining on a new connection and my old one at once leaves me one of them" with scenarios {
+  with_options(["--seed", "7"], () => cross_rejoins(each(true, false), [("second", 1), ("Ann", 1)]))
+}
+
+test "rejoining twice on each of two new connections leaves me one of them" with scenarios {
+  with_options(["--seed", "7"], () => cross_rejoins(each(true, false), [
+    ("second", 2),
+    ("third", 2),
+  ]))
+}
