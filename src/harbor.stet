@@ -71,6 +71,8 @@ pub fn Harbor.count_line(edit self, session: SessionId, parsed: Command) -> Deci
 
 pub fn Harbor.join(edit self, edit tx: Tx, session: SessionId, boat: Name, name: PlayerName)
     fails Refusal {
+  proved require not @is_closing(session)
+
   if @sessions.at(session).boat is not none { fail Refusal.already_aboard }
   if @rooms.size() >= crowded_at and not @rooms.has(boat) { @drop_longest_deserted() }
 
@@ -93,6 +95,9 @@ fn Harbor.drop_longest_deserted(edit self) {
 
 pub fn Harbor.rejoin(edit self, edit tx: Tx, session: SessionId, boat: Name, ticket: Str)
     fails Refusal {
+  // It would take the place from a live connection, and then give it up.
+  proved require not @is_closing(session)
+
   if @sessions.at(session).boat is not none { fail Refusal.already_aboard }
 
   edit found = @rooms.get_to_edit(boat) else fail Refusal.bad_ticket
@@ -148,6 +153,9 @@ fn Harbor.call_time(edit self, edit tx: Tx, boat: Str, now: MonotonicTime) {
 pub fn Harbor.deadline_if_punctual(self, session: SessionId) -> MonotonicTime? {
   @rooms.at(try @sessions.at(session).boat).deadline_if_punctual(session)
 }
+
+// Returns true if the session's connection is to end, though it may not have noticed yet.
+pub fn Harbor.is_closing(self, session: SessionId) -> Bool { @sessions.at(session).outbox.is_last }
 
 pub fn Harbor.has_output(self, session: SessionId) -> Bool {
   not @sessions.at(session).outbox.text.is_empty()
