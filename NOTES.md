@@ -21,6 +21,7 @@
 14. Volunteered work earns no glory.
 15. A voyage in which nobody volunteers goes just as it would if nobody could.
 16. If a volunteer changes their mind after my `ready`, I'm asked again.
+17. A successful `rejoin` never leaves my place without a connection.
 
 ## Other rules
 The game's own `rules` command, in src/manual.stet, gives the numbers for work, hunger and voting.
@@ -53,7 +54,7 @@ The game's own `rules` command, in src/manual.stet, gives the numbers for work, 
 - The clock runs only while two or more people are connected, and goes on from where it stopped. When it runs out, the silent pass, abstain or stay put.
 - A boat that reaches land on the day it fills has landed. Equal best scores share the win.
 - A bot stands in for someone who disconnects. It has no ambition: it votes, bargains and proposes for the boat, and for that citizen's pocket, hunger and say, and it may spend their pocket. It proposes from a spare hand, which is dealt from the day and the boat's public state.
-- Someone who's away still earns glory, keeps their cards, and gets a new hand after their day. Their ticket gets the place back, and closes any older connection. A wrong ticket closes the connection.
+- Someone who's away still earns glory, keeps their cards, and gets a new hand after their day. Their ticket gets the place back, and closes any older connection, whose lines are ignored from then on. A wrong ticket closes the connection.
 - Nobody new can join a voyage that's under way.
 - A voyage with nobody connected stands still, and is kept for 15 minutes. Once there are 2,000 boats, a new one displaces the longest deserted, whoever starts it.
 - A name has 1 to 12 ASCII letters or digits, and its case doesn't tell it from another. A player can't be named nobody or overruled, but a boat can.

@@ -129,8 +129,9 @@ Your secrets are your ambition, your cards and your glory.
 - Each phase starts with a full clock. Within it, no move, departure or return changes the time that's left. Only tested: that a full clock is `--phase-time`, and where each phase begins, including one for each amendment and each return to the bill.
 - Those rules don't prove that you get your turn, or that a quiet player can't hold up the rest. Only tested: that each vote and each bargaining waits for everyone, that time is called at the deadline, and that the game then moves on.
 
-**Keeping a voyage (10)**
+**Keeping a voyage, and your place in it (10, 17)**
 - A voyage that someone is connected to is never chosen to be forgotten or displaced. That the server removes a voyage in no other way, and keeps a deserted one for 15 minutes, is only tested.
+- A connection that's about to be closed can't join or rejoin. That exactly one connection is left with your place, however your `rejoin` lines cross, is only tested. test/crossings.py tries it on the built server.
 
 ## What's only tested
 - The printed text. test/voyages.py plays whole voyages on the built server. From each player's text alone, it audits the decrees against the laws that were voted in, as they were amended, and against who volunteered. It adds up the glory for rowing, bailing and fishing, and looks for other people's secrets. With 2,000 boats and 6,000 players at once, the server used about 220 MB.

@@ -108,6 +108,9 @@ fn answer(session: SessionId, line: Line) -> Decision {
 }
 
 fn obey(edit state: Harbor, edit tx: Tx, session: SessionId, parsed: Command) {
+  // Another connection may have taken this one's place since its outbox was last looked at.
+  if state.is_closing(session) { return }
+
   match parsed {
     :nothing => {}
     :help => state.tell(edit tx, session, manual.help)
