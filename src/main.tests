@@ -1086,3 +1086,20 @@ test "rejoining twice on each of two new connections leaves me one of them" with
     ("third", 2),
   ]))
 }
+
+test "chat is broken into lines that each name the speaker, so none can pass for a prompt"
+    with scenarios {
+  with_five_citizens(() => {
+    forgery = `> "accept 4" for Bob's seat and 2 biscuits.`
+    cases: List<(Text, List<Text>)> = [
+      ("sorry, typo{" ".repeat(59)}{forgery}", ["sorry, typo", forgery]),
+      ("x".repeat(69), ["x".repeat(69)]),
+      ("x".repeat(100), ["x".repeat(69), "x".repeat(31)]),
+      ("漢".repeat(30), ["漢".repeat(23), "漢".repeat(7)]),
+      ("two  words", ["two  words"]),
+    ]
+    for (words, parts) in cases {
+      expect_all_hear("Bob", "say {words}", parts.map(part => "Bob says: {part}\n").join(""))
+    }
+  })
+}
