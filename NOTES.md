@@ -59,6 +59,7 @@ The game's own `rules` command, in src/manual.stet, gives the numbers for work, 
 - A voyage with nobody connected stands still, and is kept for 15 minutes. Once there are 2,000 boats, a new one displaces the longest deserted, whoever starts it.
 - A name has 1 to 12 ASCII letters or digits, and its case doesn't tell it from another. A player can't be named nobody or overruled, but a boat can.
 - A line has 400 bytes at most, and a mistyped one doesn't close the connection.
+- Chat that doesn't fit on one line is broken at the last space that lets the line fit, and the spaces at the break are dropped. With no such space, it's broken after the last whole character that fits, where a character is one code point. It still counts as one line against the sender's pace.
 - After a burst of 100 lines, a client is slowed to 10 a second. So is each place in a boat, however many connections use it.
 - A client that blocks the server's sending for a minute, or falls 256 KB behind, is disconnected.
 - So is one that's silent for 30 minutes or four phase times, whichever is longer. A wait at the dock or with the clock stopped can use that up, so for rule 9 a player also has until a minute past each deadline, unless time has been called on them since their last move.

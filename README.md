@@ -30,6 +30,8 @@ Each player connects with a client such as `nc 127.0.0.1 9000`, and types lines 
 
 Friends who join the same boat before `start` sail together. `rules` explains the game, and `help` lists the commands. A line from the server that begins with `>` says what you can do next, and one that begins with `!` is a refusal.
 
+Every line of chat begins with its speaker, as in `Bob says: `, and has 79 bytes at most, so it can't pass for the server's words on an 80-column terminal. A narrower terminal may still wrap it.
+
 `--phase-time 45s` changes how long people may keep each other waiting, from 2 minutes. A client that's silent for 30 minutes or four phase times, whichever is longer, is disconnected, unless it's keeping to the clock in a voyage with others. `--seed 7` gives every voyage the same deal, so anyone who knows the seed can learn the secrets. Games are kept in memory, and connections aren't encrypted. The server lets in one connection for each 1.5 MB of the machine's memory, or of `STET_MEMORY` if that's set, so that it has room for clients that stop reading.
 
 A voyage that everyone has left is kept for 15 minutes, but a stranger who can reach the port can displace it sooner. Once there are 2,000 boats, each new one displaces the longest deserted, and one client can start and abandon that many in under a second.
@@ -122,6 +124,9 @@ Your secrets are your ambition, your cards and your glory.
 - Each voyage is dealt from a random seed, unless `--seed` gave one. That each boat follows the server's setting is only tested.
 - Only tested: that nobody else hears your refusals, and that no notice of an arrival, departure or return has a ticket or a secret in it.
 
+**Chat**
+- Each line that chat is broken into begins with the speaker's name and `says:`, and has 79 bytes at most. That it's your own name, where the breaks fall, and that no words are lost are only tested.
+
 **Waiting (7)**
 - While anyone is connected, a voyage that isn't over is waiting for a person, and never for a bot.
 - A phase that's waiting for someone ends only when time is called, when the day's proposer proposes or passes, or when an amendment interrupts a vote.
@@ -150,5 +155,5 @@ A person's own play may hint at their secret, and so may an ordinary bot's. Noth
 From the rules outward, in src/:
 - `crew`, `phrase`, `court`, `decree`, `boat`, `assembly` and `market` are the laws and their effects.
 - `hand`, `ambition` and `game` make a game of them, and `bot` plays it. `secrecy` proves that the game's public side shows no secret.
-- `gazette` and `news` print what's public, and `briefing` what's private.
+- `gazette`, `news` and `chat` print what's public, and `briefing` what's private.
 - `voyage`, `room`, `harbor`, `command` and `talk` connect the players to it. The claims at the top of `main` list the only functions that may make a move or read a secret.

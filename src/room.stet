@@ -2,6 +2,7 @@
 import codec
 import rate_limit { Bucket, BucketLimit, Decision }
 import sha256
+import ./chat
 import ./command { Name, PlayerName, Request }
 import ./crew { Id, crew_size }
 import ./refusal { Refusal }
@@ -195,7 +196,7 @@ pub fn Room.request(edit self, session: SessionId, request: Request) fails Refus
 
   id = @id_of(session)
   match request {
-    :say(words) => @tell_everyone("{@members[id].name} says: {words}\n")
+    :say(words) => @tell_everyone("{chat.lines(@members[id].name, words).join("\n")}\n")
     :start => {
       if @voyage is not none { fail Refusal.already_sailed }
       @voyage = Voyage(@names(), @house_rules.seed else Random.below(Int.max_value()))
