@@ -1103,3 +1103,39 @@ test "chat is broken into lines that each name the speaker, so none can pass for
     }
   })
 }
+
+// Under a charter against fishing in odd seats, Bob volunteers to fish, and then accepts this
+// citizen's seat.
+fn bob_promises_to_fish_and_swaps_with(partner: Str) {
+  _ = ask("Ann", "propose 4 11")
+  expect all_type(citizens[1..], "aye").contains("It becomes charter #4.")
+  expect ask("Ann", "laws").contains("#4 charter: anyone in an odd seat may not fish for biscuits")
+  _ = ask("Bob", "volunteer fish")
+  _ = ask(partner, "offer Bob")
+  expect ask("Bob", "accept 1").contains("Bob accepts offer 1")
+}
+
+test "everyone's decree names the law that set a volunteer's choice aside" with scenarios {
+  with_five_citizens(() => {
+    (partner, number) = each(("Ann", 4), ("Cat", 2))
+    bob_promises_to_fish_and_swaps_with(partner)
+    for night in [nightfall()] + citizens[..4].map(name => receive(name)) {
+      expect orders_of("Bob", night)
+        .ends_with("\n  set aside     volunteered to fish, but #{number} is in the way\n")
+      expect night.count("set aside") == 1
+    }
+  })
+}
+
+test "a choice that's taken back, or carried out after all, isn't shown as set aside"
+    with scenarios {
+  with_five_citizens(() => {
+    bob_promises_to_fish_and_swaps_with("Ann")
+    swaps_back = each(false, true)
+    _ = ask("Bob", if swaps_back { "offer Ann" } else { "volunteer none" })
+    if swaps_back { _ = ask("Ann", "accept 2") }
+    night = nightfall()
+    expect orders_of("Bob", night).starts_with("  FISH          volunteered\n") == swaps_back
+    expect not night.contains("set aside")
+  })
+}
