@@ -1,5 +1,7 @@
 import ./boat { Boat }
+import ./court { Rank }
 import ./helpers { in_order, law }
+import ./phrase { Chore, Who }
 
 const names: [Text; 5] = ["Ann", "Bob", "Cy", "Di", "Ed"]
 
@@ -90,6 +92,48 @@ test "a decree prints every law that covers each citizen" (drafts: List<Law>) {
       expect section.contains(
         "{cite(ruling.loser.law)}\n{" ".repeat(16)}beaten by #{ruling.winner.law.number},"
       )
+    }
+  }
+}
+
+// Says in the words of `rules` whether a law keeps a citizen from a chore.
+fn is_in_the_way(what: What, chore: Duty) -> Bool {
+  match what {
+    :must_not(duty) => duty == chore
+    :must(duty) => duty != chore and (duty is not :sing or chore is :fish)
+    :ration(_) | :power(_) => false
+  }
+}
+
+test "a decree shows each choice as carried out, or ends with the first law that's in its way" (
+  drafts: List<(Rank, Who, Duty, Bool)>,
+  choices: [Chore?; 5],
+) {
+  var laws = List<Law>(), boat = Boat()
+  for (rank, who, duty, is_required) in drafts {
+    laws.push(
+      law(laws.size + 1, rank, who, if is_required { :must(duty) } else { :must_not(duty) })
+    )
+  }
+
+  for id, choice in choices { boat.volunteer(id, choice) }
+  day = boat.live_day(laws, :calm)
+  entries = decree(names, 1, day).split_text(", in seat ").list()[1..]
+  for id, choice in choices {
+    lines = entries[id].lines().filter(line => line.starts_with("  "))
+    chore = choice else {
+      expect not entries[id].contains("volunteered")
+      continue
+    }
+
+    standing = day.decree.judgments[id].standing.map(case => case.law)
+    in_the_way = standing.filter(each => is_in_the_way(each.phrase.what, chore))
+    is_done = lines.any(line => line.starts_with("  {chore.name.upper_ascii()} "))
+    expect is_done == in_the_way.is_empty()
+    expect entries[id].count("set aside") == if is_done { 0 } else { 1 }
+    if in_the_way.map(each => each.number).min() is some(first) {
+      expect lines[lines.size - 1]
+        == "  set aside     volunteered to {chore.name}, but #{first} is in the way"
     }
   }
 }

@@ -95,7 +95,7 @@ def audit_citations(book, seat, section):
 
 
 def audit_volunteers(day, decree):
-    """The decree has each citizen's last choice of that day, unless a law is in the way."""
+    """The decree has each citizen's last choice of that day, or the first law in its way."""
     choices = dict(re.findall(r"^(\w+) (?:volunteers to (\w+)|no longer volunteers)\.$", day, re.M))
     assert choices.keys() <= set(NAMES), day
     audited["choices taken back"] += day.count(" no longer volunteers.")
@@ -107,8 +107,17 @@ def audit_volunteers(day, decree):
         given = re.findall(r"^  ([A-Z]+) +volunteered$", section, re.M)
         assert given == [choice.upper()] * is_done, day
         assert ("no duty" in section) == (not by_law and not given), day
+        is_set_aside = bool(choice) and not is_done and choice.upper() not in by_law
+        assert section.count("set aside") == is_set_aside, day
+        if is_set_aside:
+            rivals = "ROW|BAIL|FISH|NAP" + ("|SING" if choice == "fish" else "")
+            cited = re.findall(rf"^  (?:{rivals}|may not {choice}) .*", section, re.M)
+            first = min(map(int, re.findall(r"#(\d+)", "".join(cited))))
+            reason = f"  set aside     volunteered to {choice}, but #{first} is in the way\n"
+            assert section.endswith(reason), day
+
         audited["volunteers"] += is_done
-        audited["choices set aside"] += bool(choice) and not is_done
+        audited["choices set aside"] += is_set_aside
 
 
 def audit_glory(transcript):
