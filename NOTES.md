@@ -22,6 +22,7 @@
 15. A voyage in which nobody volunteers goes just as it would if nobody could.
 16. If a volunteer changes their mind after my `ready`, I'm asked again.
 17. A successful `rejoin` never leaves my place without a connection.
+18. Every choice that stands at nightfall is carried out, or shown with a law that's in its way.
 
 ## Other rules
 The game's own `rules` command, in src/manual.stet, gives the numbers for work, hunger and voting.

@@ -59,7 +59,11 @@ During the bargaining, a citizen with no duty tonight may type `volunteer row`, 
 
 It's for that night alone. The work gets as much done as under a law, and makes you as hungry, and rowing counts for "anyone who rowed yesterday". But it earns no glory.
 
-The laws come first. You can't volunteer for a duty that a standing law forbids you. If a swap or a snack then brings you under such a law, or gives you a duty that can't be done with your choice, your prompt says so, and the decree leaves your choice out unless that has changed by nightfall. If a law gives you the very duty that you chose, you do it once, under that law.
+The laws come first. You can't volunteer for a duty that a standing law forbids you. If a swap or a snack then brings you under such a law, or gives you a duty that can't be done with your choice, your prompt says so, and the decree sets your choice aside unless that has changed by nightfall. Your entry then ends with the lowest-numbered standing law that's in its way:
+
+      set aside     volunteered to fish, but #4 is in the way
+
+If a law gives you the very duty that you chose, you do it once, under that law.
 
 Bots and stand-ins never volunteer or take it back.
 
@@ -89,12 +93,13 @@ These rules hold for every set of laws and every seating. The numbers in the hea
 - A stand-in never amends, and the other bots move one amendment a day between them at most.
 - Only tested: that a proper amendment is never refused, `try amend`, the credits in `laws`, and that amending leaves the deal and the weather alone.
 
-**Volunteers (13, 14, 16)**
+**Volunteers (13, 14, 16, 18)**
 - You can volunteer exactly when it's the bargaining, no standing law gives you a duty, and none forbids the one that you chose. You can take your choice back at any time in the bargaining.
 - Only your own `volunteer` changes your choice, until nightfall clears it. No bot or stand-in volunteers or takes it back.
 - Changing a choice or taking it back undoes everyone's `ready`, and other volunteering undoes nobody's. It changes nothing else in the game. That you're then prompted again is only tested.
 - Your `ready` outlives no move that changes the boat or its crew, unless all that's new is another volunteer.
 - The decree gives you the duties of your standing laws, and your choice unless one of those laws is in its way. It gives you no other.
+- Exactly when your choice isn't carried out, a law against it is found. That's the lowest-numbered of your standing laws that forbid it or give you a duty that can't be done with it. Printing it in the decree is only tested.
 - If you row, by law or by choice, you start the next day as someone who rowed yesterday. That you still are after a swap is neither proved nor tested.
 - A decree's rulings, rations and glory are the same whoever volunteers that night.
 - Only tested: that glory comes from nothing but the decree, that the work does as much as under a law and makes you as hungry, and that volunteering leaves the clock alone.

@@ -122,6 +122,23 @@ pub fn Judgment.allows(self, duty: Duty) -> Bool {
   not @standing.any(case => case.law.phrase.what.contradicts(:must(duty)))
 }
 
+// Returns the lowest-numbered standing law that forbids this, or gives a duty that rules it out.
+pub fn Judgment.law_against(self, duty: Duty) -> Law? {
+  claim (result is none) == @allows(duty)
+  claim if result is some(law) {
+    @standing.any(case => case.law == law) and law.phrase.what.contradicts(:must(duty))
+  }
+
+  claim every case in @standing {
+    if case.law.phrase.what.contradicts(:must(duty)) {
+      result is some(law) and law.number <= case.law.number
+    }
+  }
+
+  against = @standing.filter(case => case.law.phrase.what.contradicts(:must(duty)))
+  against.min_by(case => case.law.number)?.law
+}
+
 pub spec fn Judgment.forbids(self, duty: Duty) -> Bool {
   any case in @standing { case.law.phrase.what == :must_not(duty) }
 }

@@ -76,6 +76,14 @@ pub proof fn no_decree_asks_the_impossible(decree: Decree, id: Id, a: Duty, b: D
   claim if decree.has_duty(id, a) { not decree.judgments[id].forbids(a) }
 }
 
+// A law is found against a choice exactly when the work goes undone.
+pub proof fn a_choice_is_done_or_has_a_law_against_it(laws: [Law], crew: Crew, tin: Size, id: Id) {
+  spec decree = Decree(laws, crew, tin)
+  claim if crew[id].volunteers_to is some(chore) {
+    decree.has_duty(id, chore) == (decree.judgments[id].law_against(chore) is none)
+  }
+}
+
 pub proof fn choices_change_no_ruling_or_ration(laws: [Law], crew: Crew, other: Crew, tin: Size) {
   require differ_only_in_choices(crew, other)
 

@@ -95,6 +95,7 @@ pub fn decree(names: [Text], number: Int, day: Day) -> Text {
   for id in bow_to_stern(day.crew) {
     text.add("{names[id]}, in seat {day.crew[id].seat}\n")
     text.add(orders(day.decree, id))
+    text.add(choice_set_aside(day, id))
   }
 
   "{text}In all: {totals(day)}.\n"
@@ -113,6 +114,12 @@ fn orders(decree: Decree, id: Id) -> Text {
   text.add(standing_laws(judgment, served, what => what is :ration(_) | :power(_)))
   for ruling in judgment.overruled { text.add(overruling(ruling)) }
   text
+}
+
+fn choice_set_aside(day: Day, id: Id) -> Text {
+  chore = day.crew[id].volunteers_to else return ""
+  law = day.decree.judgments[id].law_against(chore) else return ""
+  entry("set aside", "volunteered to {chore.name}, but #{law.number} is in the way")
 }
 
 // Laws that say the same thing share a line, which cites the strongest.
