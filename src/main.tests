@@ -1139,3 +1139,42 @@ test "a choice that's taken back, or carried out after all, isn't shown as set a
     expect not night.contains("set aside")
   })
 }
+
+// These people start the boat dory, with a clock of 20 seconds, and the first of them is cut off
+// during the bargaining. `scenario` is given their way back, and when that phase began.
+fn with_one_cut_off(names: [Str], scenario: fn(Str, Int)) {
+  with_options(["--seed", "7", "--phase-time", "20s"], () => {
+    way_back = way_back_in(send(names[0], "join dory {names[0]}\n"))
+    board("dory", names[1..])
+    _ = send(names[0], "start\n")
+    passed_at = checkpoint().at
+    _ = send(names[0], "pass\n")
+    close(names[0])
+    for name in names[1..] { _ = receive(name) }
+    scenario(way_back, passed_at)
+  })
+}
+
+test "if the clock ran on without me, I alone am told how long is left" with scenarios {
+  with_one_cut_off(["Ann", "Bob", "Cat"], (way_back, began_at) => {
+    wait_until(began_at + 5500)
+    welcome = send("Ann", way_back)
+    expect welcome.ends_with("\n> (15s on the clock)\n") and welcome.count("on the clock") == 1
+    for name in ["Bob", "Cat"] { expect receive(name) == "Ann is back.\n" }
+  })
+}
+
+test "a return that restarts the clock tells everyone, once" with scenarios {
+  with_one_cut_off(["Ann", "Bob"], (way_back, _) => {
+    for heard in [send("Ann", way_back), receive("Bob")] {
+      expect heard.ends_with("\n> (20s on the clock)\n") and heard.count("on the clock") == 1
+    }
+  })
+}
+
+test "a return to a stopped clock gets no notice of it" with scenarios {
+  with_one_cut_off(["Ann"], (way_back, _) => {
+    welcome = send("Ann", way_back)
+    expect welcome.contains("Ann is back.") and not welcome.contains("on the clock")
+  })
+}
