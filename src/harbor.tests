@@ -62,6 +62,7 @@ type Trial {
   phase: Size = 0,        // the one that's being timed
   seconds_used: Int = 0,  // for how long that phase has had two or more people connected
   is_ticking: Bool = false,
+  told_of_clock: Set<SessionId> = Set(),  // since it last started
 }
 
 fn Trial.new() -> Trial {
@@ -90,27 +91,31 @@ fn Trial.new() -> Trial {
   Trial { harbor, tx, sessions, tickets, stranger, model: Voyage(people, 1) }
 }
 
-// Expects each connection to have been sent the notice, its own posts and the clock, and no more.
+// Expects each connection to have been sent the notice and its own posts, then the time that's left
+// if a clock is running that it hasn't been told of, and no more.
 fn Trial.expect_mail(edit self, notice: Str = "") {
   if @phase != @model.phases_ended {
     @phase = @model.phases_ended
     @seconds_used = 0
-    @is_ticking = false
+    @told_of_clock = Set()
   }
 
-  was_ticking = replace(edit @is_ticking, @sessions.count(session => session is not none) >= 2)
-  last_line = if @model.is_over() {
-    "> Type \"start\" to found another republic.\n"
-  } else if @is_ticking and not was_ticking {
-    "> ({120 - @seconds_used}s on the clock)\n"
-  } else {
-    ""
-  }
+  @is_ticking = @sessions.count(session => session is not none) >= 2
+  if not @is_ticking { @told_of_clock = Set() }
 
   posts = @model.take_posts()
-  for id, session in @sessions {
+  for id, connected in @sessions {
+    session = connected else continue
     own = posts.filter(post => post.to == id).map(post => post.text).join("")
-    expect @harbor.take_output(session else continue).text == "{notice}{own}{last_line}"
+    last_line = if @model.is_over() {
+      "> Type \"start\" to found another republic.\n"
+    } else if @is_ticking and @told_of_clock.add(session) {
+      "> ({120 - @seconds_used}s on the clock)\n"
+    } else {
+      ""
+    }
+
+    expect @harbor.take_output(session).text == "{notice}{own}{last_line}"
   }
 
   expect not @harbor.has_output(@stranger)
