@@ -53,6 +53,7 @@ The game's own `rules` command, in src/manual.stet, gives the numbers for work, 
 - Volunteered work does as much as any other, makes me as hungry, and counts for "anyone who rowed yesterday". Every forecast of tonight counts it, including those of `try` and of the bots.
 - Bots and stand-ins never volunteer or take it back, so my choice stands while I'm away. My stand-in may still change my seat.
 - The clock runs only while two or more people are connected, and goes on from where it stopped. When it runs out, the silent pass, abstain or stay put.
+- If I come back to a clock that was already running, my welcome ends with the time that's left, rounded up, and the others get no notice of it. A return that restarts the clock tells everyone, once. A stopped clock gets no notice.
 - A boat that reaches land on the day it fills has landed. Equal best scores share the win.
 - A bot stands in for someone who disconnects. It has no ambition: it votes, bargains and proposes for the boat, and for that citizen's pocket, hunger and say, and it may spend their pocket. It proposes from a spare hand, which is dealt from the day and the boat's public state.
 - Someone who's away still earns glory, keeps their cards, and gets a new hand after their day. Their ticket gets the place back, and closes any older connection, whose lines are ignored from then on. A wrong ticket closes the connection.

@@ -145,7 +145,7 @@ Your secrets are your ambition, your cards and your glory.
 
 ## What's only tested
 - The printed text. test/voyages.py plays whole voyages on the built server. From each player's text alone, it audits the decrees against the laws that were voted in, as they were amended, and against who volunteered. It adds up the glory for rowing, bailing and fishing, and looks for other people's secrets. With 2,000 boats and 6,000 players at once, the server used about 220 MB.
-- That every amendment, count and decree is announced, and that the right text reaches each connection. src/harbor.tests compares a boat with a bare voyage and a plain clock, through generated moves, departures, returns and waits.
+- That every amendment, count and decree is announced, that everyone is told how long is left on a running clock, even after a return, and that the right text reaches each connection. src/harbor.tests compares a boat with a bare voyage and a plain clock, through generated moves, departures, returns and waits.
 - That two whole voyages which differ in one secret look the same to everyone else until the finale, whether its owner stays or leaves.
 - That a voyage in which nobody volunteers goes as it did before they could (15). The older tests expect what they did, apart from one new line in the prompt.
 - Reading commands, and that each ticket is different.

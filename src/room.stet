@@ -144,7 +144,14 @@ pub fn Room.rejoin(edit self, session: SessionId, ticket: Str) -> SessionId? fai
   @deserted_at = none
   if edit @voyage is some(under_way) { under_way.welcome_back(id) }
   @tell_everyone("{@members[id].name} is back.\n")
+  timer = @timer
   @relay()
+
+  // A clock that has just been started was announced to everyone.
+  if @timer == timer and timer?.countdown is some(:running(until)) {
+    @tell(session, clock_notice(max(until - Clock.monotonic(), 0s)))
+  }
+
   replaced
 }
 
@@ -280,7 +287,7 @@ fn Room.set_clock(edit self) {
   countdown: Countdown = match was {
     :running(until) if not has_company => :stopped(max(until - now, 0s))
     :stopped(left) if has_company => {
-      @tell_everyone("> ({left.round_up(1s)} on the clock)\n")
+      @tell_everyone(clock_notice(left))
       :running(now + left)
     }
     else => was
@@ -288,6 +295,8 @@ fn Room.set_clock(edit self) {
 
   @timer = Timer { phases_ended, countdown }
 }
+
+fn clock_notice(left: Duration) -> Text { "> ({left.round_up(1s)} on the clock)\n" }
 
 spec fn Countdown.time_left(self, now: MonotonicTime) -> Duration {
   match self {
