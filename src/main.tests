@@ -1178,3 +1178,45 @@ test "a return to a stopped clock gets no notice of it" with scenarios {
     expect welcome.contains("Ann is back.") and not welcome.contains("on the clock")
   })
 }
+
+// Returns the finale that he reads, from its heading to the verdict.
+fn bob_plays_to_the_end() -> Text {
+  var heard = ""
+  for _ in 0..45 {
+    if heard.contains("another republic") { break }
+    heard.add(send("Bob", "pass\naye {heard.count(" would make it: ")}\naye\nready\n"))
+  }
+
+  (voyage, after) = heard.cut_text("> Type \"start\" to found another republic.\n")
+  expect after is not none
+  "=== {voyage.split_text("\n=== ").last() else panic("a finale has a heading")}"
+}
+
+const voyage_is_over = "> That voyage is over. Type \"join BOAT NAME\" to climb in.\n"
+
+test "if the voyage ended without me, my ticket gets me its finale, and no place" with scenarios {
+  with_one_cut_off(["Ann", "Bob"], (way_back, _) => {
+    finale = bob_plays_to_the_end()
+    expect finale.contains("President for life: ") or finale.ends_with("Nobody wins.\n")
+    _ = receive("Ann")
+    for _ in 0..2 { expect send("Ann", way_back) == "{finale}{voyage_is_over}" }
+    expect send("Ann", "say hello\n").starts_with("! You aren't in a boat")
+    expect receive("Bob") == ""
+    expect send("Ann", "join dory Ann\n")
+      .starts_with("Ann climbs into the boat dory. Aboard: Bob, Ann.\n")
+  })
+}
+
+test "the finale isn't for a wrong ticket, or for mine once the boat sails again or empties"
+    with scenarios {
+  with_one_cut_off(["Ann", "Bob"], (way_back, _) => {
+    _ = bob_plays_to_the_end()
+    (bobs_line, anns_line): (Str, Text) =
+      each(("", "rejoin dory {"0".repeat(32)}\n"), ("start\n", way_back), ("quit\n", way_back))
+    _ = send("Bob", bobs_line)
+    _ = receive("Ann")
+    reply = write_bytes("Ann", anns_line, 1s)
+    expect reply.bytes() == "! No boat of that name has a place for that ticket.\n"
+    expect reply.is_closed()
+  })
+}
