@@ -63,6 +63,7 @@ type Trial {
   seconds_used: Int = 0,  // for how long that phase has had two or more people connected
   is_ticking: Bool = false,
   told_of_clock: Set<SessionId> = Set(),  // since it last started
+  last_heard: Text = "",                  // what the voyage last posted to someone who's connected
 }
 
 fn Trial.new() -> Trial {
@@ -116,6 +117,7 @@ fn Trial.expect_mail(edit self, notice: Str = "") {
     }
 
     expect @harbor.take_output(session).text == "{notice}{own}{last_line}"
+    @last_heard = own
   }
 
   expect not @harbor.has_output(@stranger)
@@ -184,6 +186,49 @@ test "each connection plays and hears its own citizen, and the clock keeps time"
   for (id, step) in steps {
     if trial.model.is_over() { return }
     trial.take_step(id, step)
+  }
+}
+
+// Ann sees the voyage out, with whoever else is connected.
+fn Trial.finish(edit self) {
+  if @sessions[0] is none and not @model.is_over() { @take_step(0, :rejoin) }
+  while not @model.is_over() {
+    for id in [0, 1, 2] {
+      @take_step(id, :play_along)
+      @play(id, :pass)
+    }
+  }
+}
+
+type Absence = leave | rejoin | play_along
+
+test "however people come and go, everyone who set sail can read how it ended" (
+  steps: List<(Person, Absence)>,
+) {
+  var trial = Trial()
+  trial.expect_mail()
+  for (id, step) in steps {
+    if trial.model.is_over() { break }
+    trial.take_step(id, match step {
+      :leave => :leave
+      :rejoin => :rejoin
+      :play_along => :play_along
+    })
+  }
+
+  trial.finish()
+  finale = trial.last_heard.split_text("\n=== ").last() else panic("a finale has a heading")
+  for id, ticket in trial.tickets {
+    if trial.sessions[id] is not none { continue }  // They were sent it as it happened.
+    session = trial.harbor.connect()
+    trial.harbor.rejoin(edit trial.tx, session, "dory", ticket)
+    expect trial.harbor.take_output(session) == Outbox {
+      text: "=== {finale}> That voyage is over. Type \"join BOAT NAME\" to climb in.\n",
+    }
+
+    expect trial.harbor.request(edit trial.tx, session, :start) fails :not_aboard
+    expect trial.harbor.rejoin(edit trial.tx, session, "skiff", ticket) fails :bad_ticket
+    for other in trial.sessions { expect not trial.harbor.has_output(other else continue) }
   }
 }
 
