@@ -57,6 +57,7 @@ The game's own `rules` command, in src/manual.stet, gives the numbers for work, 
 - A boat that reaches land on the day it fills has landed. Equal best scores share the win.
 - A bot stands in for someone who disconnects. It has no ambition: it votes, bargains and proposes for the boat, and for that citizen's pocket, hunger and say, and it may spend their pocket. It proposes from a spare hand, which is dealt from the day and the boat's public state.
 - Someone who's away still earns glory, keeps their cards, and gets a new hand after their day. Their ticket gets the place back, and closes any older connection, whose lines are ignored from then on. A wrong ticket closes the connection.
+- If I had no connection when the voyage ended, my ticket gets me its finale as often as I ask, until that boat sails again or empties. I get no place, my connection stays open, and nobody else is told. If I was connected, my ticket is for my place at the dock, and lapses when I leave it.
 - Nobody new can join a voyage that's under way.
 - A voyage with nobody connected stands still, and is kept for 15 minutes. Once there are 2,000 boats, a new one displaces the longest deserted, whoever starts it.
 - A name has 1 to 12 ASCII letters or digits, and its case doesn't tell it from another. A player can't be named nobody or overruled, but a boat can.

@@ -164,5 +164,5 @@ pub fn finale(game: Game) -> Text {
     "Nobody wins."
   }
 
-  "\n=== {ending(fate)} ===\n{gazette.columns(rows)}{outcome}\n"
+  "=== {ending(fate)} ===\n{gazette.columns(rows)}{outcome}\n"
 }

@@ -22,6 +22,9 @@ pub data HouseRules { seed: Int?, phase_time: Duration }
 // their ticket.
 data Member { name: PlayerName, ticket: Text, session: SessionId? }
 
+// How a voyage ended, and the tickets of those who were away at the time.
+data Ending { finale: Text, tickets: List<Text> }
+
 type Countdown = running(until: MonotonicTime) | stopped(left: Duration)
 
 // The clock on the phase that follows `phases_ended` others.
@@ -34,6 +37,7 @@ pub type Room {
   members: List<Member> = [],
   allowances: [Bucket; crew_size],  // for each position in `members`, whoever has it
   voyage: Voyage? = none,
+  last_ending: Ending? = none,
   timer: Timer? = none,
   pub readonly deserted_at: MonotonicTime? = none,  // when the last person left a voyage
   mail: List<Letter> = [],
@@ -51,6 +55,9 @@ pub type Room {
   }
 
   claim @voyage is not none or every member in @members { member.session is not none }
+
+  // An old ticket is worth nothing once the boat has sailed again.
+  claim @voyage is none or @last_ending is none
 
   // Only a room with nobody connected counts as deserted.
   claim @deserted_at is none or every member in @members { member.session is none }
@@ -155,6 +162,16 @@ pub fn Room.rejoin(edit self, session: SessionId, ticket: Str) -> SessionId? fai
   replaced
 }
 
+// Returns the last voyage's finale, if this ticket's holder was away for it.
+pub fn Room.finale_missed_by(self, ticket: Str) -> Text? {
+  ending = try @last_ending
+  if ending.tickets.any(each => sha256.constant_time_eq(each, ticket)) {
+    ending.finale
+  } else {
+    none
+  }
+}
+
 pub fn Room.leave(edit self, session: SessionId) {
   id = @id_of(session)
   name = @members[id].name
@@ -206,6 +223,7 @@ pub fn Room.request(edit self, session: SessionId, request: Request) fails Refus
     :say(words) => @tell_everyone("{chat.lines(@members[id].name, words).join("\n")}\n")
     :start => {
       if @voyage is not none { fail Refusal.already_sailed }
+      @last_ending = none
       @voyage = Voyage(@names(), @house_rules.seed else Random.below(Int.max_value()))
     }
     :show(view) => {
@@ -243,11 +261,13 @@ fn Room.under_way(self) -> edit Voyage fails Refusal { @voyage else fail Refusal
 // Passes on what the voyage has to say, and goes back to the dock if it's over.
 fn Room.relay(edit self) {
   edit under_way = @voyage else return
-  is_over = under_way.is_over()
+  finale = under_way.finale()
   @forward(under_way.take_posts())
 
-  if is_over {
+  if finale is some(text) {
+    away = @members.filter(member => member.session is none)
     @voyage = none
+    @last_ending = Ending { finale: text, tickets: away.map(member => member.ticket) }
     @members.retain(member => member.session is not none)
     @tell_everyone("> Type \"start\" to found another republic.\n")
   }

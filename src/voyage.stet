@@ -63,6 +63,10 @@ pub fn Voyage.new(people: [Text], seed: i128) -> Voyage {
 
 pub fn Voyage.is_over(self) -> Bool { @game.republic.phase is :over(_) }
 
+pub fn Voyage.finale(self) -> Text? {
+  if @is_over() { briefing.finale(@game) } else { none }
+}
+
 // Returns what the people have yet to be sent, oldest first.
 pub fn Voyage.take_posts(edit self) -> List<Post> { replace(edit @posts, []) }
 
@@ -261,7 +265,7 @@ fn Voyage.announce(edit self, event: Event) {
     }
     :lived(_) => {
       @phases_ended += 1
-      if @is_over() { @tell_everyone(briefing.finale(@game)) } else { @announce_morning() }
+      if @finale() is some(text) { @tell_everyone("\n{text}") } else { @announce_morning() }
     }
     :voted(_) | :readied(_) | :canceled(_, _) | :volunteered(_, _) => {}
   }
