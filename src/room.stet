@@ -146,6 +146,11 @@ pub fn Room.rejoin(edit self, session: SessionId, ticket: Str) -> SessionId? fai
     id < (old @members).size and (old @members)[id].ticket == ticket
   }
 
+  // They then have it, even if their return ends the voyage.
+  claim if succeeds {
+    @members.any(member => member.ticket == ticket and member.session == session)
+  }
+
   id = @id_for_ticket(ticket) else fail Refusal.bad_ticket
   replaced = replace(edit @members[id].session, session)
   @deserted_at = none
