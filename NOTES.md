@@ -1,8 +1,7 @@
 # Notes
 
 ## Open questions about the spec
-- The ticket on volunteering has the decree give me the duty that I chose, and doesn't mention a law that forbids it, or one that comes to cover me after a swap or a snack. Rule 1 outranks it there. So a forbidden duty gets a fifth refusal, and a choice that a law is in the way of at nightfall isn't carried out. Is that what the owner wants?
-- If I volunteer to row or bail and then come under a law to sing, I do both, since rule 1 allows it. But a singer can't volunteer. Should any duty by law set my choice aside?
+- If my connection dies and the server hasn't noticed by the end of the voyage, I don't count as away. My ticket gets my place at the dock, with no finale, and is refused once the server has noticed. Should every ticket from the last voyage get its finale?
 
 ## Rules that must always hold
 1. I am never given two duties that can't be done together, or a duty that a standing law forbids me.
@@ -49,7 +48,7 @@ The game's own `rules` command, in src/manual.stet, gives the numbers for work, 
 - After a swap or a snack, everyone has to say `ready` again. The clock doesn't restart.
 - During the bargaining, a citizen with no duty by law may volunteer to row, bail or fish, change their choice or take it back, even after `ready`. Changing it or taking it back undoes everyone's `ready`, and prompts them again. Volunteering afresh, repeating a choice or being refused undoes nobody's. None of it touches the clock.
 - `volunteer` gets the first refusal that applies, and keeps any earlier choice: it isn't followed by just row, bail, fish or none, it isn't the bargaining, there's nothing to take back, a law gives me a duty (even to nap or sing), or a standing law forbids me that one.
-- My choice goes with me when I change seats. The decree carries it out unless a standing law then forbids it, or gives me a duty that can't be done with it. Until then it's kept, so it counts again if I move back. If a law gives me that very duty, I do it once, under the law, and it can earn glory.
+- My choice goes with me when I change seats. The decree carries it out unless a standing law then forbids it, or gives me a duty that can't be done with it. So rule 1 outranks my choice, but a duty to sing doesn't set aside rowing or bailing. Until nightfall my choice is kept, so it counts again if I move back. If a law gives me that very duty, I do it once, under the law, and it can earn glory.
 - Volunteered work does as much as any other, makes me as hungry, and counts for "anyone who rowed yesterday". Every forecast of tonight counts it, including those of `try` and of the bots.
 - Bots and stand-ins never volunteer or take it back, so my choice stands while I'm away. My stand-in may still change my seat.
 - The clock runs only while two or more people are connected, and goes on from where it stopped. When it runs out, the silent pass, abstain or stay put.

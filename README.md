@@ -38,6 +38,8 @@ If you're cut off at sea, the `rejoin` line that you were given gets your place 
 
 A voyage that everyone has left is kept for 15 minutes, but a stranger who can reach the port can displace it sooner. Once there are 2,000 boats, each new one displaces the longest deserted, and one client can start and abandon that many in under a second.
 
+Anyone who knows a boat's name can join it and start it, even while it's waiting for friends. There's no limit for each address, so one client can take every connection, and keep out even a player who's trying to come back.
+
 ## Amending a bill
 During the vote on a bill, anyone but its proposer may type `amend CARD`, once a day, even after voting. The card replaces the bill's card of the same kind, or adds a WHERE. `try amend CARD` shows you the wording and its preview first, and spends nothing. A repeal can't be amended.
 
