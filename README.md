@@ -145,7 +145,7 @@ Your secrets are your ambition, your cards and your glory.
 
 **Keeping a voyage, and your place in it (10, 17)**
 - A voyage that someone is connected to is never chosen to be forgotten or displaced. That the server removes a voyage in no other way, and keeps a deserted one for 15 minutes, is only tested.
-- A `rejoin` with the ticket for a place gives that place to the connection that sent it, and a connection that's about to be closed can't join or rejoin. That exactly one connection is left with your place, however your `rejoin` lines cross, is only tested. test/crossings.py tries it on the built server.
+- A `rejoin` with the ticket for a place gives that place to the connection that sent it, and a connection that's marked to be closed can't join or rejoin. That an older one is marked and then closed, so that exactly one is left with your place however your `rejoin` lines cross, is only tested. test/crossings.py tries it on the built server.
 
 ## What's only tested
 - The printed text. test/voyages.py plays whole voyages on the built server. From each player's text alone, it audits the decrees against the laws that were voted in, as they were amended, and against who volunteered. It adds up the glory for rowing, bailing and fishing, and looks for other people's secrets. With 2,000 boats and 6,000 players at once, the server used about 220 MB.
