@@ -1,8 +1,5 @@
 # Notes
 
-## Open questions about the spec
-- If my connection dies and the server hasn't noticed by the end of the voyage, I don't count as away. My ticket gets my place at the dock, with no finale, and is refused once the server has noticed. Should every ticket from the last voyage get its finale?
-
 ## Rules that must always hold
 1. I am never given two duties that can't be done together, or a duty that a standing law forbids me.
 2. Every law that covers me either stands, or is shown with the law that beat it. That one stands, contradicts it, and wins by rank, then narrowness, then age.

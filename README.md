@@ -34,7 +34,7 @@ Every line of chat begins with its speaker, as in `Bob says: `, and has 79 bytes
 
 `--phase-time 45s` changes how long people may keep each other waiting, from 2 minutes. A client that's silent for 30 minutes or four phase times, whichever is longer, is disconnected, unless it's keeping to the clock in a voyage with others. `--seed 7` gives every voyage the same deal, so anyone who knows the seed can learn the secrets. Games are kept in memory, and connections aren't encrypted. The server lets in one connection for each 1.5 MB of the machine's memory, or of `STET_MEMORY` if that's set, so that it has room for clients that stop reading.
 
-If you're cut off at sea, the `rejoin` line that you were given gets your place back. If the voyage ended while you were away, it gets you the finale instead. That lasts only until the boat sails again or empties, and then your ticket is refused as a wrong one.
+If you're cut off at sea, the `rejoin` line that you were given gets your place back. If the voyage ended while you were away, it gets you the finale instead. That lasts only until the boat sails again or empties, and then your ticket is refused as a wrong one. You count as away only once the server has noticed, so if your connection dies unnoticed near the end, you may miss the finale.
 
 A voyage that everyone has left is kept for 15 minutes, but a stranger who can reach the port can displace it sooner. Once there are 2,000 boats, each new one displaces the longest deserted, and one client can start and abandon that many in under a second.
 
