@@ -1,9 +1,10 @@
 import ./game { Event, Game }
+import ./helpers { new_game, new_republic }
 import ./phrase { Phrase }
 
 // Plays a voyage with five bots. Any move that the game refuses fails the test.
 fn play(seed: Int) -> (Game, List<Event>) {
-  var game = Game(["Ann", "Bob", "Cy", "Di", "Ed"], seed), events = List<Event>()
+  var game = new_game(seed), events = List<Event>()
   var offered = Set<(Int, Int)>()
   while game.republic.phase is not :over(_) {
     today = game.republic.boat.day
@@ -40,7 +41,7 @@ test "bots play whole voyages by the rules, and their politics are varied" {
 }
 
 test "a bot gives up its seat only for one that suits its ambition" {
-  game = Game(["Ann", "Bob", "Cy", "Di", "Ed"], 1)
+  game = new_game()
   martyr = Secret { ..game.secret(4), ambition: :martyr }
   athlete = Secret { ..game.secret(4), ambition: :athlete }
   offer = Offer { number: 1, from: 2, to: 4, from_seat: 3, to_seat: 5, price: 2 }
@@ -49,14 +50,14 @@ test "a bot gives up its seat only for one that suits its ambition" {
 }
 
 test "a bot opposes a law that's harmless as a bylaw, but would sink the boat as an act" {
-  var republic = Republic { names: ["Ann", "Bob", "Cy", "Di", "Ed"] }
+  var republic = new_republic()
   _ = republic.boat.live_day([], :calm)
   motion: Motion = :enact(Phrase { who: :everyone, what: :must(:nap) })
   expect ballot(republic, :athlete, each(2, 3), motion) == :nay
 }
 
 test "a stand-in gives up its seat for its pocket and its hunger" {
-  republic = Republic { names: ["Ann", "Bob", "Cy", "Di", "Ed"] }
+  republic = new_republic()
   to_bail = Offer { number: 1, from: 4, to: 0, from_seat: 5, to_seat: 1, price: 0 }
   to_rest = Offer { number: 1, from: 0, to: 4, from_seat: 1, to_seat: 5, price: 0 }
   to_earn = Offer { number: 1, from: 0, to: 1, from_seat: 1, to_seat: 2, price: 1 }
@@ -65,7 +66,7 @@ test "a stand-in gives up its seat for its pocket and its hunger" {
 }
 
 test "a bot or a stand-in votes for an amendment only if it likes that wording better" {
-  game = Game(["Ann", "Bob", "Cy", "Di", "Ed"], 1)
+  game = new_game()
   secret = each(some(Secret { ..game.secret(2), ambition: :glutton }), none)
   feast = Phrase { who: :middle, what: :ration(3) }
   fast = Phrase { who: :middle, what: :ration(0) }
@@ -77,13 +78,13 @@ test "a bot or a stand-in votes for an amendment only if it likes that wording b
 }
 
 test "a bot holds no grudge against its own bill, once that's been amended" {
-  republic = Republic { names: ["Ann", "Bob", "Cy", "Di", "Ed"] }
+  republic = new_republic()
   expect ballot(republic, none, 0, :enact(Phrase { who: :bow, what: :ration(2) })) == :aye
   expect ballot(republic, none, 0, :enact(Phrase { who: :bow, what: :ration(0) })) == :nay
 }
 
 test "a bot spends a card only on a wording that clearly serves it" {
-  game = Game(["Ann", "Bob", "Cy", "Di", "Ed"], 7)
+  game = new_game(7)
   angler = game.secret(1)
   republic = Republic {
     ..game.republic,

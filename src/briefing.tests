@@ -1,7 +1,6 @@
 import ./assembly { Ballot }
+import ./helpers { new_game }
 import ./phrase { Phrase }
-
-fn new_game() -> Game { Game(["Ann", "Bob", "Cy", "Di", "Ed"], 1) }
 
 test "only the speaker is shown cards" {
   game = new_game()
@@ -18,11 +17,11 @@ test "a bargainer sees what each seat is worth, and the offers made to them" {
     What each seat would bring you tonight (you have 2 in your pocket):
       1  yours  no duty, 1 biscuit
       2  Bob's  no duty, 1 biscuit
-      3  Cy's   row, 1 biscuit
-      4  Di's   row, 1 biscuit
-      5  Ed's   bail, 1 biscuit, 2 glory
+      3  Cat's  row, 1 biscuit
+      4  Dan's  row, 1 biscuit
+      5  Eve's  bail, 1 biscuit, 2 glory
       That makes 4 miles, water level, 5 served, 0 netted.
-    > "accept 1" for Cy's seat and 1 biscuit. Tonight: row, 1 biscuit.
+    > "accept 1" for Cat's seat and 1 biscuit. Tonight: row, 1 biscuit.
     > You're free to "volunteer row", "volunteer bail" or "volunteer fish", for no glory.
     > Bargain with "offer NAME [BISCUITS]", "eat" from your pocket, or say "ready".
     """
@@ -113,9 +112,9 @@ test "a volunteer sees their work in each seat, and is told when a law is in its
   expect prompt(game.republic, Secret { ..game.secret(0), ambition: :athlete }, 0).contains("""
       1  yours  row, 1 biscuit
       2  Bob's  row, 1 biscuit
-      3  Cy's   row, 1 biscuit, 2 glory
-      4  Di's   row, 1 biscuit, 2 glory
-      5  Ed's   bail, 1 biscuit
+      3  Cat's  row, 1 biscuit, 2 glory
+      4  Dan's  row, 1 biscuit, 2 glory
+      5  Eve's  bail, 1 biscuit
       That makes 6 miles, water level, 5 served, 0 netted.
     > You're volunteering to row. To take it back: "volunteer none".
     """)

@@ -1,8 +1,7 @@
 import ./briefing
 import ./gazette
+import ./helpers { new_game }
 import ./phrase { What }
-
-fn new_game(seed: Int = 1) -> Game { Game(["Ann", "Bob", "Cy", "Di", "Ed"], seed) }
 
 fn Game.awaited(self) -> List<Id> { everyone.filter(id => @is_waiting_for(id)) }
 
@@ -168,8 +167,8 @@ test "at landfall, the best of glory plus pocket less hunger wins, and equal sco
   (glories, winners) = each(
     ([0, 0, 0, 0, 0], "Bob"),
     ([5, 0, 0, 0, 0], "Ann"),
-    ([0, 0, 2, 3, 0], "Bob and Di"),
-    ([0, 0, 0, 0, 4], "Ed"),
+    ([0, 0, 2, 3, 0], "Bob and Dan"),
+    ([0, 0, 0, 0, 4], "Eve"),
   )
   for id in everyone { game.secrets[id].glory = glories[id] }
   expect briefing.finale(game).ends_with("President for life: {winners}.\n")
@@ -249,7 +248,7 @@ test "a law credits its carried amendments in order, and none from a bill that w
   _ = game.decide(anthem, everyone)
   credits = gazette.law_book(game.republic).lines().filter(line => line.contains("; covers"))
   expect credits.map(line => line.trim().cut(';').0)[2..]
-    == ["a founding law", "by Bob, amended by Ed, Cy", "by Cy"]
+    == ["a founding law", "by Bob, amended by Eve, Cat", "by Cat"]
 }
 
 test "a duty by law, or a law against it, refuses a volunteer and keeps their earlier choice" {

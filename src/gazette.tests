@@ -1,32 +1,30 @@
 import ./boat { Boat }
 import ./court { Rank }
-import ./helpers { in_order, law }
+import ./helpers { citizens, in_order, law, new_republic }
 import ./phrase { Chore, Who }
 
-const names: [Text; 5] = ["Ann", "Bob", "Cy", "Di", "Ed"]
-
 test "the first morning" {
-  republic = Republic { names }
+  republic = new_republic()
   expect situation(republic) + forecast(republic) == """
     === DAY 1 OF 15 === Calm.
-       bow \\ 1 Ann | 2 Bob | 3 Cy | 4 Di | 5 Ed | stern
-      ~~~~~~\\___________________________________/~~~~~~
+       bow \\ 1 Ann | 2 Bob | 3 Cat | 4 Dan | 5 Eve | stern
+      ~~~~~~\\______________________________________/~~~~~~
     Land is 50 miles off. The tin holds 40 biscuits.
     The boat holds 0 of the 15 buckets that would sink it. Today's leak is 3.
       seat  citizen  hunger  pocket  as the laws stand
       1     Ann      0       2       no duty, 1 biscuit
       2     Bob      0       2       no duty, 1 biscuit
-      3     Cy       0       2       row, 1 biscuit
-      4     Di       0       2       row, 1 biscuit
-      5     Ed       0       2       bail, 1 biscuit
+      3     Cat      0       2       row, 1 biscuit
+      4     Dan      0       2       row, 1 biscuit
+      5     Eve      0       2       bail, 1 biscuit
       That makes 4 miles, water level, 5 served, 0 netted.
 
     """
-  expect law_book(republic).ends_with("must bail\n       a founding law; covers Ed\n")
+  expect law_book(republic).ends_with("must bail\n       a founding law; covers Eve\n")
 }
 
 test "the outlook warns of the night when the boat would sink, and no other" {
-  var republic = Republic { names }
+  var republic = new_republic()
   while republic.boat.fate() is none {
     is_warned = outlook(republic).contains("THE BOAT SINKS TONIGHT")
     _ = republic.boat.live_day(republic.book.laws, :calm)
@@ -81,7 +79,7 @@ test "a decree prints every law that covers each citizen" (drafts: List<Law>) {
   laws = List.filled_by(drafts.size, at => Law { ..drafts[at], number: 1000 + at })
   var boat = Boat()
   day = boat.live_day(laws, :calm)
-  sections = decree(names, 1, day).split_text(", in seat ").list()
+  sections = decree(citizens, 1, day).split_text(", in seat ").list()
   for id in bow_to_stern(day.crew) {
     section = sections[day.crew[id].seat]
     for each in laws {
@@ -118,7 +116,7 @@ test "a decree shows each choice as carried out, or ends with the first law that
 
   for id, choice in choices { boat.volunteer(id, choice) }
   day = boat.live_day(laws, :calm)
-  entries = decree(names, 1, day).split_text(", in seat ").list()[1..]
+  entries = decree(citizens, 1, day).split_text(", in seat ").list()[1..]
   for id, choice in choices {
     lines = entries[id].lines().filter(line => line.starts_with("  "))
     chore = choice else {

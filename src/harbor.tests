@@ -45,7 +45,7 @@ test "the listener allows for two full outboxes on each connection" {
   expect held <= talk.options(2m).memory_per_connection
 }
 
-const people: List<Text> = ["Ann", "Bob", "Cy"]
+const people: List<Text> = ["Ann", "Bob", "Cat"]
 
 type Person = Id where it < 3
 type Seconds = Int where 0 <= it <= 120

@@ -1,6 +1,14 @@
+// What the tests of several modules share.
 import ./court { Law, Rank }
-import ./crew { Citizen, Crew }
+import ./crew { Citizen, Crew, crew_size }
+import ./game { Game, Republic }
 import ./phrase { Phrase, What, Who }
+
+pub const citizens: [Text; crew_size] = ["Ann", "Bob", "Cat", "Dan", "Eve"]
+
+pub fn new_game(seed: Int = 1) -> Game { Game(citizens, seed) }
+
+pub fn new_republic() -> Republic { Republic { names: citizens } }
 
 // Citizen 0 is in seat 1, and so on.
 pub const in_order: Crew = [

@@ -2,6 +2,7 @@
 // race can be repeated.
 import tasks
 import server/scenarios { checkpoint, close, send_sigterm, wait, write_bytes }
+import ./helpers { citizens }
 
 fn with_server(scenario: fn()) { with_options(["--seed", "1"], scenario) }
 
@@ -17,7 +18,7 @@ fn send(connection: Str, text: Str) -> Text {
 fn receive(connection: Str) -> Text { send(connection, "") }
 
 // Each name is also that player's connection. Nobody has anything left to read afterward.
-fn board(boat: Str, names: [Str]) {
+fn board(boat: Str, names: [Text]) {
   for name in names {
     expect send(name, "join {boat} {name}\n").contains("{name} climbs into")
   }
@@ -28,10 +29,10 @@ fn board(boat: Str, names: [Str]) {
 test "people in one boat hear each other, and other boats don't" with scenarios {
   with_server(() => {
     board("dory", ["Ann", "Bob"])
-    board("skiff", ["Cy"])
+    board("skiff", ["Cat"])
     expect send("Ann", "say ahoy\r\n") == "Ann says: ahoy\n"
     expect receive("Bob") == "Ann says: ahoy\n"
-    expect receive("Cy") == ""
+    expect receive("Cat") == ""
 
     close("Bob")
     expect receive("Ann") == "Bob swims off.\n"
@@ -87,9 +88,7 @@ test "a shutdown doesn't wait for an idle client" with scenarios {
   })
 }
 
-const five: [Str; 5] = ["Ann", "Bob", "Cy", "Di", "Ed"]
-
-fn set_sail(names: [Str]) {
+fn set_sail(names: [Text]) {
   board("dory", names)
   expect send(names[0], "start\n").contains("=== DAY 1 OF 15 ===")
   for name in names { _ = receive(name) }
@@ -97,16 +96,16 @@ fn set_sail(names: [Str]) {
 
 test "five people pass a law, trade seats and get a decree" with scenarios {
   with_server(() => {
-    set_sail(five)
+    set_sail(citizens)
     expect send("late", "join dory Flo\n").ends_with("! That boat has already set sail.\n")
     expect send("Bob", "pass\n") == "! It isn't your turn to propose.\n"
     expect send("Ann", "propose 3 7\n").contains("Ann moves that ")
-    for name in ["Bob", "Cy", "Di"] { _ = send(name, "aye\n") }
-    expect send("Ed", "nay\n").contains("CARRIED, 4 to 1. It becomes act #4.")
+    for name in ["Bob", "Cat", "Dan"] { _ = send(name, "aye\n") }
+    expect send("Eve", "nay\n").contains("CARRIED, 4 to 1. It becomes act #4.")
 
-    _ = send("Ed", "offer bob 2\n")
+    _ = send("Eve", "offer bob 2\n")
     expect send("Bob", "accept 1\n").contains("Bob accepts offer 1, and moves to seat 5.")
-    for name in five[1..] { _ = send(name, "ready\n") }
+    for name in citizens[1..] { _ = send(name, "ready\n") }
     decree = send("Ann", "ready\n")
     expect decree.contains("Bob, in seat 5\n")
     expect decree.contains("=== DAY 2 OF 15 ===")
@@ -128,21 +127,21 @@ test "one person plays to the end with bots, and can start again" with scenarios
 
 test "when several accept offers for each other's seats at once, one swap happens" with scenarios {
   with_server(() => {
-    set_sail(five)
+    set_sail(citizens)
     _ = send("Ann", "pass\noffer Bob\n")
-    _ = send("Bob", "offer Cy\n")
-    _ = send("Cy", "offer Ann\n")
-    takers = ["Bob", "Cy", "Ann"]
+    _ = send("Bob", "offer Cat\n")
+    _ = send("Cat", "offer Ann\n")
+    takers = ["Bob", "Cat", "Ann"]
     _ = simulate(only: [], () => tasks.map_index(3, i => send(takers[i], "accept {i + 1}\n")))
-    expect receive("Ed").count(" accepts offer ") == 1
+    expect receive("Eve").count(" accepts offer ") == 1
   })
 }
 
 test "votes that arrive at once are all counted, once" with scenarios {
   with_server(() => {
-    set_sail(five)
+    set_sail(citizens)
     _ = send("Ann", "repeal 2\n")
-    _ = simulate(only: [], () => tasks.map_index(4, i => send(five[i + 1], "aye\naye\n")))
+    _ = simulate(only: [], () => tasks.map_index(4, i => send(citizens[i + 1], "aye\naye\n")))
     expect receive("Ann").count("CARRIED, 5 to 0. Law #2 goes overboard.") == 1
   })
 }
@@ -409,7 +408,7 @@ test "with a long phase time, the limit on silence is four of them" with scenari
 
 test "someone who waits out three long phases can still vote" with scenarios {
   with_options(["--seed", "1", "--phase-time", "45m"], () => {
-    four: [Str; 4] = ["Ann", "Bob", "Cat", "Dan"]
+    four = citizens[..4]
     set_sail(four)
     for speaker in ["Ann", "Bob"] {
       _ = send(speaker, "pass\n")
@@ -550,8 +549,6 @@ test "with a seed, every boat has the same deal" with scenarios {
   with_options(["--seed", "7"], () => { expect twenty_deals().size == 1 })
 }
 
-const citizens: [Str; 5] = ["Ann", "Bob", "Cat", "Dan", "Eve"]
-
 fn with_five_citizens(scenario: fn()) {
   with_options(["--seed", "7"], () => {
     set_sail(citizens)
@@ -560,7 +557,7 @@ fn with_five_citizens(scenario: fn()) {
 }
 
 // Each of these people types the line. Returns what the last of them is sent in reply.
-fn all_type(names: [Str], line: Str) -> Text {
+fn all_type(names: [Text], line: Str) -> Text {
   var reply = ""
   for name in names {
     _ = receive(name)
@@ -1142,7 +1139,7 @@ test "a choice that's taken back, or carried out after all, isn't shown as set a
 
 // These people start the boat dory, with a clock of 20 seconds, and the first of them is cut off
 // during the bargaining. `scenario` is given their way back, and when that phase began.
-fn with_one_cut_off(names: [Str], scenario: fn(Str, Int)) {
+fn with_one_cut_off(names: [Text], scenario: fn(Str, Int)) {
   with_options(["--seed", "7", "--phase-time", "20s"], () => {
     way_back = way_back_in(send(names[0], "join dory {names[0]}\n"))
     board("dory", names[1..])

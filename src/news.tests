@@ -1,9 +1,8 @@
 import ./assembly { Ballots }
 import ./court { judge }
 import ./crew { everyone, for_each_citizen }
+import ./helpers { new_republic }
 import ./phrase { Phrase, Power, Where, Who }
-
-fn founded() -> Republic { Republic { names: ["Ann", "Bob", "Cy", "Di", "Ed"] } }
 
 fn Republic.hold_vote(edit self, motion: Motion, ballots: Ballots) -> Text {
   tally = @book.put_to_vote(motion, 0, @boat.crew, ballots)
@@ -11,44 +10,44 @@ fn Republic.hold_vote(edit self, motion: Motion, ballots: Ballots) -> Text {
 }
 
 test "a proposal shows what it would do at each rank" {
-  expect report(founded(), :proposed(:enact(Phrase { who: :odd, what: :must(:fish) }))).trim()
+  expect report(new_republic(), :proposed(:enact(Phrase { who: :odd, what: :must(:fish) }))).trim()
     == """
       Ann moves that anyone in an odd seat must fish for biscuits.
         As a bylaw, tonight makes 2 miles, water level, 5 served, 8 netted:
           Ann: no duty, 1 biscuit -> fish, 1 biscuit
-          Cy: row, 1 biscuit -> fish, 1 biscuit
+          Cat: row, 1 biscuit -> fish, 1 biscuit
         As an act (4 hands), tonight makes 2 miles, water up 3, 5 served, 12 netted:
           Ann: no duty, 1 biscuit -> fish, 1 biscuit
-          Cy: row, 1 biscuit -> fish, 1 biscuit
-          Ed: bail, 1 biscuit -> fish, 1 biscuit
+          Cat: row, 1 biscuit -> fish, 1 biscuit
+          Eve: bail, 1 biscuit -> fish, 1 biscuit
       """
 }
 
 test "a count cites the voting laws that governed it, and not the one that it passed" {
-  var republic = founded()
+  var republic = new_republic()
   double: Motion = :enact(Phrase { who: :bow, what: :power(:double_vote) })
   expect republic.hold_vote(double, [:aye, :aye, :aye, :aye, :abstain]) == """
-    AYE: Ann, Bob, Cy, Di
-    ABSTAIN: Ed
+    AYE: Ann, Bob, Cat, Dan
+    ABSTAIN: Eve
     CARRIED, 4 to 0. It becomes act #4.
     """
   expect republic.hold_vote(:repeal(republic.book.laws[3]), [:nay, :aye, :aye, :aye, :abstain])
     == """
-      AYE: Bob, Cy, Di
+      AYE: Bob, Cat, Dan
       NAY: Ann
-      ABSTAIN: Ed
+      ABSTAIN: Eve
         Ann           #4 act: the citizen in the bow votes twice
       FAILED, though the vote was 3 to 2. Repealing an act takes 4 hands.
       """
 }
 
 test "a count shows an overruled voting law, and the law that beat it" {
-  var republic = founded()
+  var republic = new_republic()
   _ = republic.hold_vote(:enact(Phrase { who: :front_two, what: :power(:veto) }), [:aye; 5])
   _ = republic.hold_vote(:enact(Phrase { who: :bow, what: :power(:no_vote) }), [:aye; 5])
   expect republic.hold_vote(:repeal(republic.book.laws[0]), [:nay, :aye, :aye, :aye, :nay]) == """
-    AYE: Bob, Cy, Di
-    NAY: Ann, Ed
+    AYE: Bob, Cat, Dan
+    NAY: Ann, Eve
       Ann           #5 charter: the citizen in the bow has no vote
       overruled     #4 charter: anyone in the front two seats holds a veto
                     beaten by #5, which is narrower: it covers 1, not 2
@@ -62,7 +61,7 @@ type VotingLaw = (Where?, Who, Power, Extra)
 type Extra = Int where 0 <= it <= 2
 
 test "a count prints every voting law once for each citizen it covers" (drafts: List<VotingLaw>) {
-  var republic = founded()
+  var republic = new_republic()
   republic.boat.swap_seats(0, 3, 1)
   for (place, who, power, extra) in drafts {
     ballots: Ballots = for_each_citizen(id => if id < 3 + extra { Ballot.aye } else { :abstain })
@@ -87,8 +86,8 @@ test "a count prints every voting law once for each citizen it covers" (drafts: 
 
 test "an offer states its terms" {
   offer = Offer { number: 7, from: 0, to: 4, from_seat: 1, to_seat: 5, price: 2 }
-  expect report(founded(), :offered(offer))
-    == "Offer 7: Ann offers seat 1 and 2 biscuits for Ed's seat 5.\n"
-  expect report(founded(), :swapped(offer))
-    == "Ed accepts offer 7, and moves to seat 1. Ann moves to seat 5.\n"
+  expect report(new_republic(), :offered(offer))
+    == "Offer 7: Ann offers seat 1 and 2 biscuits for Eve's seat 5.\n"
+  expect report(new_republic(), :swapped(offer))
+    == "Eve accepts offer 7, and moves to seat 1. Ann moves to seat 5.\n"
 }

@@ -25,7 +25,7 @@ test "whatever order their lines arrive in, nobody who stays is left without a c
 ) {
   var sessions = List.filled_by(4, _ => connect())
   watcher = connect()
-  ways_back = [(sessions[0], "Ann"), (sessions[1], "Bob"), (watcher, "Cy")].map(
+  ways_back = [(sessions[0], "Ann"), (sessions[1], "Bob"), (watcher, "Cat")].map(
     ((session, name)) => {
       rest = take_turn(session, "join dory {name}")?.cut_text("come back with: ").1
       Text((rest else panic("no ticket was given")).lines()[0])
@@ -46,7 +46,7 @@ test "whatever order their lines arrive in, nobody who stays is left without a c
   }
 
   for session in sessions { _ = take_turn(session, "say still here") }
-  heard = take_turn(watcher, "") else panic("nobody else has Cy's ticket")
+  heard = take_turn(watcher, "") else panic("nobody else has Cat's ticket")
   expect not heard.contains("A bot takes over") and not heard.contains("swims off")
   for name in ["Ann", "Bob"] { expect heard.count("{name} says: still here") == 1 }
 }

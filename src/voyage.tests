@@ -2,6 +2,7 @@ import random
 import ./ambition { Ambition }
 import ./game { Secret }
 import ./hand { Hand }
+import ./helpers { citizens }
 import ./phrase { Chore }
 
 fn Voyage.heard_by(edit self, id: Id) -> Text {
@@ -28,7 +29,7 @@ test "bots fill the empty seats, under names that nobody has" {
 }
 
 test "each person hears their own ambition and no other, until the finale" {
-  var voyage = Voyage(["Ann", "Bob", "Cy"], each(0..6))
+  var voyage = Voyage(citizens[..3], each(0..6))
   while not voyage.is_over() {
     var posts = voyage.take_posts()
     for view in [View.boat, View.laws, View.hand] {
@@ -79,7 +80,7 @@ fn Voyage.play_discreetly(edit self, owner: Id) {
 
 test "until the finale, the others see the same voyage whatever my secret is" {
   owner: Id = each(0, 1, 2)
-  var one = Voyage(["Ann", "Bob", "Cy"], each(1, 2))
+  var one = Voyage(citizens[..3], each(1, 2))
   ambition = Ambition.all.first_where(each => each != one.game.secret(owner).ambition)
     else panic("there are several")
   secret = Secret { ambition, hand: one.game.secret(4).hand, glory: 7 }
@@ -125,7 +126,7 @@ fn Voyage.take_step(edit self, id: Id, step: Step) {
 }
 
 test "whatever people do, the game waits only for a person" (seed: Int, steps: List<(Id, Step)>) {
-  var voyage = Voyage(["Ann", "Bob", "Cy", "Di", "Ed"], seed)
+  var voyage = Voyage(citizens, seed)
   for (id, step) in steps {
     voyage.take_step(id, step)
     if voyage.is_over() { return }
@@ -151,7 +152,7 @@ test "nothing that my stand-in does depends on my secret, whoever comes and goes
   glory: u8,
   steps: List<(Person, Step)>,
 ) {
-  var one = Voyage(["Ann", "Bob", "Cy"], seeds.0)
+  var one = Voyage(citizens[..3], seeds.0)
   var other = one.redealt(owner, ambition, glory, seeds.1)
   for (id, step) in [(owner, Step.leave)] + steps {
     // The owner's own proposal or amendment would rightly show their cards.
@@ -242,7 +243,7 @@ test "a person has heard of every open offer that could move them, since they la
   seed: Int,
   steps: List<(Id, Step)>,
 ) {
-  var voyage = Voyage(["Ann", "Bob", "Cy", "Di", "Ed"], seed), heard = List.filled(5, Text(""))
+  var voyage = Voyage(citizens, seed), heard = List.filled(5, Text(""))
   voyage.play(0, :pass)
   _ = voyage.take_posts()
   for (id, step) in steps {
@@ -285,7 +286,7 @@ test "someone who's back is told of the offer that their bot left open" {
 
 // The clock restarts when this count changes, so it has to follow the phases exactly.
 test "phases are counted as they end" (seed: Int, steps: List<(Id, Move?)>) {
-  var voyage = Voyage(["Ann", "Bob", "Cy", "Di", "Ed"], seed)
+  var voyage = Voyage(citizens, seed)
   for (id, step) in steps {
     if voyage.is_over() { return }
     (phase, count) = (voyage.game.republic.phase, voyage.phases_ended)
@@ -300,7 +301,7 @@ test "phases are counted as they end" (seed: Int, steps: List<(Id, Move?)>) {
 }
 
 test "a swap or a snack doesn't end a phase" {
-  var voyage = Voyage(["Ann", "Bob", "Cy", "Di", "Ed"], 1)
+  var voyage = Voyage(citizens, 1)
   for _ in 0..3 { voyage.call_time() }
   voyage.play(0, :offer(4, 0))
   voyage.play(4, :accept(1))
@@ -359,7 +360,7 @@ test "bots amend some of the bills, one a day at most, and most voyages still la
 
 test "a stand-in never amends, and spends no card" {
   for seed in 0..10 {
-    var voyage = Voyage(["Ann", "Bob", "Cy", "Di", "Ed"], seed)
+    var voyage = Voyage(citizens, seed)
     for id in [1, 2, 3, 4] { voyage.hand_to_bot(id) }
     while not voyage.is_over() {
       voyage.play_along()
@@ -392,7 +393,7 @@ test "a person's amendment doesn't use up the bots' one, nor theirs a person's" 
 }
 
 test "a card that I spent stays spent while I'm away, and I can propose with the rest" {
-  var voyage = Voyage(["Ann", "Bob", "Cy", "Di", "Ed"], 7)
+  var voyage = Voyage(citizens, 7)
   voyage.play(0, :propose([6, 9]))
   voyage.play(1, :amend(3))
   voyage.hand_to_bot(1)
@@ -407,7 +408,7 @@ test "my choice changes only when I say so or night falls, whoever comes and goe
   seed: Int,
   steps: List<(Person, Chore?, Step)>,
 ) {
-  var voyage = Voyage(["Ann", "Bob", "Cy"], seed), choices: [Chore?; crew_size] = [none; crew_size]
+  var voyage = Voyage(citizens[..3], seed), choices: [Chore?; crew_size] = [none; crew_size]
   voyage.play(0, :pass)
   _ = voyage.take_posts()
   for (id, choice, step) in steps {
@@ -440,11 +441,11 @@ fn Voyage.bargain(edit self, id: Id, bargain: Bargain) fails Refusal {
   }
 }
 
-// Cy is ready before each step. Ed never is, so the bargaining goes on.
+// Cat is ready before each step. Eve never is, so the bargaining goes on.
 test "everyone is asked again exactly when the crew changes, other than by a new volunteer" (
   steps: List<(Id, Bargain)>,
 ) {
-  var voyage = Voyage(["Ann", "Bob", "Cy", "Di", "Ed"], 1)
+  var voyage = Voyage(citizens, 1)
   for _ in 0..3 { voyage.call_time() }
   for (id, bargain) in steps {
     if id == 4 and bargain is :ready { continue }
@@ -463,7 +464,7 @@ test "everyone is asked again exactly when the crew changes, other than by a new
       expect bargain is :ready or voyage.awaited() == awaited
     } else {
       expect everyone.all(each => prompted.any(post => post.to == each))
-      expect voyage.awaited() == "Ann, Bob, Cy, Di, Ed"
+      expect voyage.awaited() == "Ann, Bob, Cat, Dan, Eve"
     }
   }
 }

@@ -12,7 +12,7 @@ import sys
 
 PORT = int(os.environ["PORT"])
 BOATS = int(sys.argv[1]) if len(sys.argv) > 1 else 40
-NAMES = ["Ann", "Bob", "Cy", "Di", "Ed"]
+NAMES = ["Ann", "Bob", "Cat", "Dan", "Eve"]
 RANKS = ["bylaw", "act", "charter"]
 SEATS = {
     "everyone": "12345",
