@@ -1,5 +1,6 @@
 import ./crew { Id }
 import ./game { Move }
+import ./helpers { citizens, ticket_in }
 import ./talk
 import ./voyage { View, Voyage }
 
@@ -45,7 +46,7 @@ test "the listener allows for two full outboxes on each connection" {
   expect held <= talk.options(2m).memory_per_connection
 }
 
-const people: List<Text> = ["Ann", "Bob", "Cat"]
+const people: [Text] = citizens[..3]
 
 type Person = Id where it < 3
 type Seconds = Int where 0 <= it <= 120
@@ -80,9 +81,7 @@ fn Trial.new() -> Trial {
   for name in people {
     session = harbor.connect()
     harbor.join(edit tx, session, "dory", name)
-    rest =
-      harbor.take_output(session).text.cut_text("rejoin dory ").1 else panic("no ticket was given")
-    tickets.push(rest.lines()[0])
+    tickets.push(ticket_in(harbor.take_output(session).text, "dory"))
     sessions.push(session)
   }
 

@@ -10,6 +10,12 @@ pub fn new_game(seed: Int = 1) -> Game { Game(citizens, seed) }
 
 pub fn new_republic() -> Republic { Republic { names: citizens } }
 
+// Returns the ticket in the server's reply to someone who has joined this boat.
+pub fn ticket_in(reply: Str, boat: Str) -> Text {
+  rest = reply.cut_text("come back with: rejoin {boat} ").1 else panic("no ticket was given")
+  rest.lines()[0]
+}
+
 // Citizen 0 is in seat 1, and so on.
 pub const in_order: Crew = [
   Citizen { seat: 1 },

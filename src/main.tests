@@ -2,7 +2,7 @@
 // race can be repeated.
 import tasks
 import server/scenarios { checkpoint, close, send_sigterm, wait, write_bytes }
-import ./helpers { citizens }
+import ./helpers { citizens, ticket_in }
 
 fn with_server(scenario: fn()) { with_options(["--seed", "1"], scenario) }
 
@@ -16,6 +16,11 @@ fn send(connection: Str, text: Str) -> Text {
 }
 
 fn receive(connection: Str) -> Text { send(connection, "") }
+
+fn now() -> Moment { Moment.from_ms(checkpoint().at) }
+
+// Doesn't wait if that time has passed.
+fn wait_until(time: Moment) { wait(max(time - now(), 0s)) }
 
 // Each name is also that player's connection. Nobody has anything left to read afterward.
 fn board(boat: Str, names: [Text]) {
@@ -80,11 +85,10 @@ test "a flood of chat is slowed down" with scenarios {
 test "a shutdown doesn't wait for an idle client" with scenarios {
   with_server(() => {
     board("dory", ["Ann"])
-    since = checkpoint()
+    (since, signaled_at) = (checkpoint(), now())
     send_sigterm()
     expect since.exit_codes() == [0]
-    elapsed_ms = checkpoint().at - since.at
-    expect elapsed_ms < 1000
+    expect now() - signaled_at < 1s
   })
 }
 
@@ -184,12 +188,15 @@ test "someone who's alone has no clock" with scenarios {
   })
 }
 
-fn sail_alone(name: Str) -> Text { way_back_in(send(name, "join dory {name}\nstart\n")) }
+// Joins the boat dory, and returns the line that the player was told to come back with.
+fn join_dory(name: Str) -> Text {
+  "rejoin dory {ticket_in(send(name, "join dory {name}\n"), "dory")}\n"
+}
 
-// Returns the line that the server told the player to come back with.
-fn way_back_in(reply: Str) -> Text {
-  rest = reply.cut_text("come back with: ").1 else panic("no ticket was given")
-  "{rest.lines()[0]}\n"
+fn sail_alone(name: Str) -> Text {
+  way_back = join_dory(name)
+  _ = send(name, "start\n")
+  way_back
 }
 
 test "a ticket gets a player's place back, and nothing else does" with scenarios {
@@ -213,7 +220,7 @@ test "a ticket gets a player's place back, and nothing else does" with scenarios
 test "the clock stops while someone is alone, and goes on from there" with scenarios {
   with_server(() => {
     board("dory", ["Ann"])
-    way_back = way_back_in(send("Bob", "join dory Bob\n"))
+    way_back = join_dory("Bob")
     _ = send("Ann", "start\n")
     wait(100s)
     close("Bob")
@@ -239,17 +246,17 @@ test "a ticket replaces a connection that's still open, even if two use it at on
 test "coming back on a new connection doesn't buy another burst of chat" with scenarios {
   with_server(() => {
     board("dory", ["Ann"])
-    way_back = way_back_in(send("Bob", "join dory Bob\n"))
+    way_back = join_dory("Bob")
     _ = send("Ann", "start\n")
-    since = checkpoint()
+    began_at = now()
     for i in 0..5 { _ = send("again-{i}", way_back + "say spam\n".repeat(90)) }
     heard = receive("Ann").count("Bob says: spam")
-    expect 90 <= heard <= lines_allowed(checkpoint().at - since.at)
+    expect 90 <= heard <= lines_allowed(now() - began_at)
   })
 }
 
 // A burst of 100, and 10 a second after that.
-fn lines_allowed(elapsed_ms: Int) -> Int { 100 + elapsed_ms / 100 }
+fn lines_allowed(elapsed: Duration) -> Int { 100 + elapsed.ms() / 100 }
 
 // Each kind of line that the others hear about, and the words that they hear it by.
 table Noise | line: Str       | notice: Str {
@@ -268,11 +275,11 @@ test "however many connections a pest opens, each of their places keeps to the p
 ) with scenarios {
   with_server(() => {
     board("dory", ["Ann"])
-    way_back = way_back_in(send("Bob", "join dory Bob\n"))
+    way_back = join_dory("Bob")
     _ = send("Ann", if is_at_sea { "start\npass\n" } else { "" })
     visit = "{noises.0.line}\n{noises.1.line}\n{if hangs_up { "quit\n" } else { "" }}"
 
-    since = checkpoint()
+    began_at = now()
     _ = tasks.map_index(200, i => {
       send(
         "pest-{i}",
@@ -283,16 +290,16 @@ test "however many connections a pest opens, each of their places keeps to the p
     text = receive("Ann")
     heard = Noise.all.sum(noise => text.count(noise.notice))
     places = if is_at_sea { 1 } else { 4 }
-    expect 0 < heard <= places * lines_allowed(checkpoint().at - since.at)
+    expect 0 < heard <= places * lines_allowed(now() - began_at)
   })
 }
 
 test "lines that are too long are slowed down like any others" with scenarios {
   with_server(() => {
     board("dory", ["Ann"])
-    since = checkpoint()
+    began_at = now()
     refused = send("Ann", "{"a".repeat(401)}\n".repeat(150)).count("too long")
-    expect 100 <= refused <= lines_allowed(checkpoint().at - since.at)
+    expect 100 <= refused <= lines_allowed(now() - began_at)
   })
 }
 
@@ -310,7 +317,7 @@ test "the boat hears that someone has come or come back, but not their ticket or
     with scenarios {
   with_server(() => {
     board("dory", ["Ann"])
-    way_back = way_back_in(send("Bob", "join dory Bob\n"))
+    way_back = join_dory("Bob")
     expect receive("Ann") == "Bob climbs into the boat dory. Aboard: Ann, Bob.\n"
 
     _ = send("Ann", "start\n")
@@ -337,7 +344,7 @@ test "a deserted voyage is forgotten in the end" with scenarios {
 test "a voyage isn't forgotten while anyone is still connected" with scenarios {
   with_server(() => {
     board("dory", ["Ann"])
-    way_back = way_back_in(send("Bob", "join dory Bob\n"))
+    way_back = join_dory("Bob")
     _ = send("Ann", "start\n")
     close("Bob")
     _ = receive("Ann")
@@ -350,7 +357,7 @@ test "a voyage isn't forgotten while anyone is still connected" with scenarios {
 test "every ticket is different, and part of one gets nobody in" with scenarios {
   with_server(() => {
     tickets = [("dory", "Ann"), ("dory", "Bob"), ("skiff", "Ann")].map(((boat, name)) => {
-      Text(way_back_in(send("{boat}-{name}", "join {boat} {name}\n")).trim().last_bytes(32))
+      ticket_in(send("{boat}-{name}", "join {boat} {name}\n"), boat)
     })
 
     expect Set.of(tickets).size == 3
@@ -441,11 +448,11 @@ test "a long wait at the dock doesn't get me thrown out before I'm asked to act"
 
 test "someone who lets the clock run out is disconnected at the limit, even at sea" with scenarios {
   with_server(() => {
-    joined_at = checkpoint().at
+    joined_at = now()
     board("dory", ["Ann", "Bob"])
     wait(each(0m, 20m))
     _ = send("Ann", "start\n")
-    wait_until_nearly(joined_at + 30m.ms())
+    wait_until(joined_at + 30m - 20s)
     expect not receive("Bob").contains(farewell)
     wait(1m)
     expect receive("Bob").ends_with(farewell)
@@ -457,9 +464,9 @@ test "someone who was spared has just the usual limit after their next line" wit
     board("dory", ["Ann", "Bob"])
     wait(29m)
     _ = send("Ann", "start\n")
-    spoke_at = checkpoint().at
+    spoke_at = now()
     _ = send("Bob", "say ahoy\n")
-    wait_until_nearly(spoke_at + 30m.ms())
+    wait_until(spoke_at + 30m - 20s)
     expect not receive("Bob").contains(farewell)
     wait(1m)
     expect receive("Bob").ends_with(farewell)
@@ -481,16 +488,16 @@ test "someone who always acts within the clock is never thrown out of a voyage w
 ) with scenarios {
   (phase, limit) = if has_long_phases { (20m, 80m) } else { (2m, 30m) }
   with_options(["--seed", "1", "--phase-time", "{phase}"], () => {
-    way_back = way_back_in(send("Ann", "join dory Ann\n"))
-    var spoke_at = checkpoint().at, asked_for: Int? = none, amendments = 0
+    way_back = join_dory("Ann")
+    var spoke_at = now(), asked_for: Int? = none, amendments = 0
     _ = send("Bob", "join dory Bob\n")
-    if waits_at_dock { wait_until_nearly(spoke_at + limit.ms()) }
+    if waits_at_dock { wait_until(spoke_at + limit - 20s) }
     _ = send("Ann", "start\n")
 
     for (whim, tenths) in whims {
       if whim is :drop_out {
         close("Ann")
-        wait_until_nearly(spoke_at + limit.ms())
+        wait_until(spoke_at + limit - 20s)
         _ = send("Ann", way_back)
       }
 
@@ -515,7 +522,7 @@ test "someone who always acts within the clock is never thrown out of a voyage w
         is_asked = ["> Your turn", "> Vote", "> Bargain"].any(prompt => heard.contains(prompt))
         asked_for = asked_for.map(ticks => ticks + 1) else if is_asked { 0 } else { none }
         if asked_for == delay {
-          spoke_at = checkpoint().at
+          spoke_at = now()
           asked_for = none
           _ = write_bytes("Bob", "pass\naye {amendments}\naye\nready\n", 0s)
         }
@@ -524,11 +531,6 @@ test "someone who always acts within the clock is never thrown out of a voyage w
       }
     }
   })
-}
-
-// Waits until 20 seconds before this time, if that's still to come.
-fn wait_until_nearly(at_ms: Int) {
-  wait(max(Duration.from_ms(at_ms - checkpoint().at) - 20s, 0s))
 }
 
 // Returns the different ambitions and hands that twenty people get, each in a boat of their own.
@@ -763,15 +765,15 @@ test "a ballot that crosses with an amendment never counts on its wording" with 
 test "an amendment and the return to the bill each get a full clock, and I can rejoin in it"
     with scenarios {
   with_options(["--seed", "7", "--phase-time", "45s"], () => {
-    ways_back = citizens.map(name => way_back_in(send(name, "join dory {name}\n")))
+    ways_back = citizens.map(name => join_dory(name))
     _ = ask("Ann", "start")
-    proposed_at = checkpoint().at
+    proposed_at = now()
     _ = ask("Ann", "propose 6 9")
-    wait_until(proposed_at + 44_000)
-    moved_at = checkpoint().at
+    wait_until(proposed_at + 44s)
+    moved_at = now()
     expect send("Bob", "amend 3\n").ends_with("> (45s on the clock)\n")
 
-    wait_until(moved_at + 10_000)
+    wait_until(moved_at + 10s)
     close("Cat")
     expect ask("Ann", "boat").contains("Waiting for: Ann, Dan, Eve.\n")
     heard = send("Cat", ways_back[2])
@@ -781,21 +783,19 @@ test "an amendment and the return to the bill each get a full clock, and I can r
     expect cards_of("Cat") == List.filled_by(13, at => at + 1)
     expect ask("Cat", "nay 1") == "Cat has voted.\n"
 
-    wait_until(moved_at + 43_000)
+    wait_until(moved_at + 43s)
     expect receive("Cat") == ""
-    wait_until(moved_at + 46_000)
+    wait_until(moved_at + 46s)
     verdict = receive("Cat")
     expect verdict.contains("ABSTAIN: Ann, Dan, Eve\nAmendment 1 is DEFEATED, 1 to 1")
     expect verdict.ends_with("> (45s on the clock)\n")
 
-    wait_until(moved_at + 88_000)
+    wait_until(moved_at + 88s)
     expect receive("Cat") == ""
-    wait_until(moved_at + 92_000)
+    wait_until(moved_at + 92s)
     expect receive("Cat").starts_with("Time is up for Bob, Cat, Dan, Eve.\n")
   })
 }
-
-fn wait_until(at_ms: Int) { wait(Duration.from_ms(at_ms - checkpoint().at)) }
 
 test "someone who waits out four long phases can still vote on an amendment" with scenarios {
   with_options(["--seed", "7", "--phase-time", "45m"], () => {
@@ -974,13 +974,13 @@ test "a stand-in neither volunteers nor takes it back" with scenarios {
 
 test "volunteering leaves the clock alone, and stands when time is called" with scenarios {
   with_five_citizens(() => {
-    passed_at = checkpoint().at
+    passed_at = now()
     _ = send("Ann", "pass\n")
-    wait_until(passed_at + 100_000)
+    wait_until(passed_at + 100s)
     _ = ask("Ann", "volunteer row\nvolunteer none\nvolunteer bail")
-    wait_until(passed_at + 118_000)
+    wait_until(passed_at + 118s)
     expect receive("Ann") == ""
-    wait_until(passed_at + 121_000)
+    wait_until(passed_at + 121s)
     expect orders_of("Ann", receive("Ann")) == "  BAIL          volunteered\n{one_biscuit}"
   })
 }
@@ -1033,7 +1033,7 @@ test "only a change of mind undoes ready, and the clock runs on through any numb
     with scenarios {
   with_options(["--seed", "7", "--phase-time", "20s"], () => {
     set_sail(citizens)
-    passed_at = checkpoint().at
+    passed_at = now()
     _ = send("Ann", "pass\n")
     _ = send("Bob", "ready\n")
     expect send("Ann", "volunteer bail\nvolunteer bail\nvolunteer nap\n").ends_with(
@@ -1042,12 +1042,12 @@ test "only a change of mind undoes ready, and the clock runs on through any numb
     expect send("Ann", "boat\n").contains("Waiting for: Ann, Cat, Dan, Eve.\n")
     expect send("Ann", "volunteer fish\nboat\n").contains("Waiting for: Ann, Bob, Cat, Dan, Eve.\n")
 
-    while checkpoint().at < passed_at + 19_500 {
+    while now() < passed_at + 19.5s {
       heard = send("Ann", "volunteer row\nvolunteer none\nvolunteer fish\n")
       expect not heard.contains("on the clock") and not heard.contains("Time is up")
     }
 
-    wait_until(passed_at + 21_000)
+    wait_until(passed_at + 21s)
     expect receive("Ann").contains("Time is up for Ann, Bob, Cat, Dan, Eve.\n")
   })
 }
@@ -1055,7 +1055,7 @@ test "only a change of mind undoes ready, and the clock runs on through any numb
 // Ann has her old connection, and two new ones are open. Each of these sends her `rejoin` line the
 // given number of times, all at once.
 fn cross_rejoins(is_at_sea: Bool, senders: [(Str, Size)]) {
-  way_back = way_back_in(send("Ann", "join dory Ann\n"))
+  way_back = join_dory("Ann")
   board("dory", ["Bob"])
   if is_at_sea { _ = send("Bob", "start\n") }
   anns = ["Ann", "second", "third"]
@@ -1139,12 +1139,12 @@ test "a choice that's taken back, or carried out after all, isn't shown as set a
 
 // These people start the boat dory, with a clock of 20 seconds, and the first of them is cut off
 // during the bargaining. `scenario` is given their way back, and when that phase began.
-fn with_one_cut_off(names: [Text], scenario: fn(Str, Int)) {
+fn with_one_cut_off(names: [Text], scenario: fn(Str, Moment)) {
   with_options(["--seed", "7", "--phase-time", "20s"], () => {
-    way_back = way_back_in(send(names[0], "join dory {names[0]}\n"))
+    way_back = join_dory(names[0])
     board("dory", names[1..])
     _ = send(names[0], "start\n")
-    passed_at = checkpoint().at
+    passed_at = now()
     _ = send(names[0], "pass\n")
     close(names[0])
     for name in names[1..] { _ = receive(name) }
@@ -1154,7 +1154,7 @@ fn with_one_cut_off(names: [Text], scenario: fn(Str, Int)) {
 
 test "if the clock ran on without me, I alone am told how long is left" with scenarios {
   with_one_cut_off(["Ann", "Bob", "Cat"], (way_back, began_at) => {
-    wait_until(began_at + 5500)
+    wait_until(began_at + 5.5s)
     welcome = send("Ann", way_back)
     expect welcome.ends_with("\n> (15s on the clock)\n") and welcome.count("on the clock") == 1
     for name in ["Bob", "Cat"] { expect receive(name) == "Ann is back.\n" }

@@ -1,3 +1,4 @@
+import ./helpers { ticket_in }
 import ./room { HouseRules }
 
 with Shared = harbor.new(HouseRules { seed: 1, phase_time: 2m })
@@ -27,8 +28,8 @@ test "whatever order their lines arrive in, nobody who stays is left without a c
   watcher = connect()
   ways_back = [(sessions[0], "Ann"), (sessions[1], "Bob"), (watcher, "Cat")].map(
     ((session, name)) => {
-      rest = take_turn(session, "join dory {name}")?.cut_text("come back with: ").1
-      Text((rest else panic("no ticket was given")).lines()[0])
+      reply = take_turn(session, "join dory {name}") else panic("joining closes no connection")
+      "rejoin dory {ticket_in(reply, "dory")}"
     }
   )
 
