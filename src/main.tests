@@ -3,32 +3,15 @@
 import tasks
 import server/scenarios { checkpoint, close, send_sigterm, wait, write_bytes }
 import ./helpers { citizens, ticket_in }
+import ./scenes/players {
+  all_type, ask, board, catch_up, expect_all_hear, join_dory, nightfall, now, orders_of, receive,
+  sail_alone, send, set_sail, wait_until, with_five_citizens,
+}
 
-fn with_server(scenario: fn()) { with_options(["--seed", "1"], scenario) }
+pub fn with_server(scenario: fn()) { with_options(["--seed", "1"], scenario) }
 
-fn with_options(options: List<Text>, scenario: fn()) {
+pub fn with_options(options: List<Text>, scenario: fn()) {
   scenarios.run(main, settings: ["--listen", "127.0.0.1:8090"] + options, scenario)
-}
-
-// Sends text on the named connection, which stays open, and returns what arrives within a second.
-fn send(connection: Str, text: Str) -> Text {
-  write_bytes(connection, text, 1s).bytes().utf8_lossy()
-}
-
-fn receive(connection: Str) -> Text { send(connection, "") }
-
-fn now() -> Moment { Moment.from_ms(checkpoint().at) }
-
-// Doesn't wait if that time has passed.
-fn wait_until(time: Moment) { wait(max(time - now(), 0s)) }
-
-// Each name is also that player's connection. Nobody has anything left to read afterward.
-fn board(boat: Str, names: [Text]) {
-  for name in names {
-    expect send(name, "join {boat} {name}\n").contains("{name} climbs into")
-  }
-
-  for name in names { _ = receive(name) }
 }
 
 test "people in one boat hear each other, and other boats don't" with scenarios {
@@ -90,12 +73,6 @@ test "a shutdown doesn't wait for an idle client" with scenarios {
     expect since.exit_codes() == [0]
     expect now() - signaled_at < 1s
   })
-}
-
-fn set_sail(names: [Text]) {
-  board("dory", names)
-  expect send(names[0], "start\n").contains("=== DAY 1 OF 15 ===")
-  for name in names { _ = receive(name) }
 }
 
 test "five people pass a law, trade seats and get a decree" with scenarios {
@@ -186,17 +163,6 @@ test "someone who's alone has no clock" with scenarios {
     wait(10m)
     expect receive("Ann") == ""
   })
-}
-
-// Joins the boat dory, and returns the line that the player was told to come back with.
-fn join_dory(name: Str) -> Text {
-  "rejoin dory {ticket_in(send(name, "join dory {name}\n"), "dory")}\n"
-}
-
-fn sail_alone(name: Str) -> Text {
-  way_back = join_dory(name)
-  _ = send(name, "start\n")
-  way_back
 }
 
 test "a ticket gets a player's place back, and nothing else does" with scenarios {
@@ -551,26 +517,6 @@ test "with a seed, every boat has the same deal" with scenarios {
   with_options(["--seed", "7"], () => { expect twenty_deals().size == 1 })
 }
 
-fn with_five_citizens(scenario: fn()) {
-  with_options(["--seed", "7"], () => {
-    set_sail(citizens)
-    scenario()
-  })
-}
-
-// Each of these people types the line. Returns what the last of them is sent in reply.
-fn all_type(names: [Text], line: Str) -> Text {
-  var reply = ""
-  for name in names {
-    _ = receive(name)
-    reply = send(name, "{line}\n")
-  }
-
-  reply
-}
-
-fn ask(name: Str, line: Str) -> Text { all_type([name], line) }
-
 // Returns the numbers of the cards that `hand` shows.
 fn cards_of(name: Str) -> List<Int> {
   ask(name, "hand")
@@ -579,7 +525,7 @@ fn cards_of(name: Str) -> List<Int> {
 }
 
 fn carry_bobs_amendment() {
-  for name in citizens { _ = receive(name) }
+  catch_up(citizens)
   for name in ["Bob", "Ann", "Cat", "Dan", "Eve"] {
     heard = send(name, if name == "Bob" { "amend 3\n" } else { "" })
     expect heard.contains("Amendment 1: Bob would make it: the citizen in the bow must bail.\n")
@@ -690,7 +636,7 @@ test "amending or trying it gets the first refusal that applies, and spends noth
       expect ask("Ann", "{amend} {card}") == "! You can't amend your own bill.\n"
     }
 
-    for name in citizens { _ = receive(name) }
+    catch_up(citizens)
     expect ask("Bob", "{amend} 13") == no_such_card
     for card in [5, 8] {
       expect ask("Bob", "{amend} {card}") == "! That wouldn't change the bill.\n"
@@ -816,24 +762,7 @@ test "someone who waits out four long phases can still vote on an amendment" wit
   })
 }
 
-// Ends the day with everyone ready. Returns the decree and the next morning.
-fn nightfall() -> Text { all_type(citizens, "ready") }
-
-// Returns what the decree in this text says of one citizen.
-fn orders_of(name: Str, text: Str) -> Text {
-  below = (text.cut_text("\n{name}, in seat ").1 else panic("there's no decree")).lines()[1..]
-  size = below.find_where(line => not line.starts_with(" ")) else panic("a decree has totals")
-  below[..size].map(line => "{line}\n").join("")
-}
-
 const one_biscuit = "  1 biscuit     #1 bylaw: everyone gets 1 biscuit\n"
-
-// Expects the line to get this reply, and the other four to hear the same.
-fn expect_all_hear(name: Str, line: Str, reply: Str) {
-  for each in citizens { _ = receive(each) }
-  expect send(name, "{line}\n") == reply
-  for other in citizens.filter(each => each != name) { expect receive(other) == reply }
-}
 
 test "a volunteer rows for one night" with scenarios {
   with_five_citizens(() => {
@@ -874,7 +803,7 @@ test "I can change my choice or take it back, and whoever was ready is asked aga
     _ = ask("Cat", "ready")
     _ = ask("Ann", "volunteer row\nvolunteer bail")
     _ = ask("Bob", "volunteer fish")
-    for name in citizens { _ = receive(name) }
+    catch_up(citizens)
     for name in ["Bob", "Ann", "Cat", "Dan", "Eve"] {
       expect send(name, if name == "Bob" { "volunteer none\n" } else { "" })
         .starts_with("Bob no longer volunteers.\n\nWhat each seat would bring you tonight")
@@ -901,7 +830,7 @@ test "a volunteer gets the first refusal that applies, and nobody else hears" wi
 
     for name in citizens { expect receive(name) == "" }
     _ = ask("Ann", "pass")
-    for name in citizens { _ = receive(name) }
+    catch_up(citizens)
     for name in ["Bob", "Cat"] {
       expect send(name, "volunteer sing\nvolunteer\n") == "{not_a_chore}{not_a_chore}"
     }
@@ -1016,7 +945,7 @@ test "the last bargainer can't sink the boat before the others can answer" with 
     _ = ask("Bob", "pass")
     _ = ask("Ann", "volunteer bail")
     _ = all_type(citizens[1..], "ready")
-    for name in citizens { _ = receive(name) }
+    catch_up(citizens)
     reply = send("Ann", "volunteer {each("none", "fish")}\nready\n")
     for heard in [reply] + citizens[1..].map(name => receive(name)) {
       expect not heard.contains("DECREE")
@@ -1058,8 +987,8 @@ fn cross_rejoins(is_at_sea: Bool, senders: [(Str, Size)]) {
   way_back = join_dory("Ann")
   board("dory", ["Bob"])
   if is_at_sea { _ = send("Bob", "start\n") }
-  anns = ["Ann", "second", "third"]
-  for name in anns { _ = receive(name) }
+  anns: List<Text> = ["Ann", "second", "third"]
+  catch_up(anns)
 
   _ = simulate(only: [], () => tasks.map(senders, ((name, times)) => {
     write_bytes(name, way_back.repeat(times), 0s)
@@ -1147,7 +1076,7 @@ fn with_one_cut_off(names: [Text], scenario: fn(Str, Moment)) {
     passed_at = now()
     _ = send(names[0], "pass\n")
     close(names[0])
-    for name in names[1..] { _ = receive(name) }
+    catch_up(names[1..])
     scenario(way_back, passed_at)
   })
 }
