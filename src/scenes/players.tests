@@ -74,12 +74,21 @@ pub fn with_five_citizens(scenario: fn()) {
 // Ends the day with everyone ready. Returns the decree and the next morning.
 pub fn nightfall() -> Text { all_type(citizens, "ready") }
 
+// Returns the numbers of the cards that `hand` shows.
+pub fn cards_of(name: Str) -> List<Int> {
+  ask(name, "hand")
+    .lines()[2..]
+    .filter_map(line => line.words().filter_map(word => word.to_int()).first())
+}
+
 // Returns what the decree in this text says of one citizen.
 pub fn orders_of(name: Str, text: Str) -> Text {
   below = (text.cut_text("\n{name}, in seat ").1 else panic("there's no decree")).lines()[1..]
   size = below.find_where(line => not line.starts_with(" ")) else panic("a decree has totals")
   below[..size].map(line => "{line}\n").join("")
 }
+
+pub const one_biscuit = "  1 biscuit     #1 bylaw: everyone gets 1 biscuit\n"
 
 pub fn now() -> Moment { Moment.from_ms(checkpoint().at) }
 
