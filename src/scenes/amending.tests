@@ -2,14 +2,14 @@
 import tasks
 import server/scenarios { wait }
 import /src/helpers { citizens }
-import ./players { all_type, ask, cards_of, catch_up, receive, send, with_five_citizens }
+import ./players {
+  all_type, ask, cards_of, catch_up, heard_by_all, nightfall, receive, send, with_five_citizens,
+}
 
 const no_such_card = "! You have no card with that number. Try: hand\n"
 
 fn carry_bobs_amendment() {
-  catch_up(citizens)
-  for name in ["Bob", "Ann", "Cat", "Dan", "Eve"] {
-    heard = send(name, if name == "Bob" { "amend 3\n" } else { "" })
+  for heard in heard_by_all("Bob", "amend 3") {
     expect heard.contains("Amendment 1: Bob would make it: the citizen in the bow must bail.\n")
     expect heard.contains("Ann: no duty, 1 biscuit -> bail, 1 biscuit\n")
   }
@@ -33,7 +33,7 @@ test "an amended bill gets a vote of its own, and the card is spent" with scenar
     expect ask("Ann", "laws").contains("by Ann, amended by Bob; covers Ann\n")
     expect not cards_of("Bob").has(3) and ask("Bob", "hand").contains("WHO     4  everyone\n")
 
-    _ = all_type(citizens, "ready")
+    _ = nightfall()
     expect ask("Bob", "propose 3 7") == no_such_card
     expect ask("Bob", "propose 4 7").contains("Bob moves that everyone must fish for biscuits.")
   })
@@ -85,7 +85,7 @@ test "a veto governs no vote on its own passage, but can stop a later amendment"
     expect all_type(["Cat", "Dan", "Eve"], "aye").contains("CARRIED, 3 to 2. It becomes bylaw #4.")
     expect ask("Ann", "laws").contains("by Ann, amended by Bob, Dan; covers Bob\n")
 
-    _ = all_type(citizens, "ready")
+    _ = nightfall()
     _ = ask("Bob", "propose 6 9")
     _ = ask("Cat", "amend 8")
     _ = ask("Bob", "nay 3")
@@ -155,13 +155,13 @@ test "I have to keep a WHO card, and I get a whole new hand after my day" with s
       expect ask("Eve", "amend {card}").contains("Amendment {at + 1}: Eve would make it: ")
       expect all_type(citizens[..4], "nay {at + 1}").contains("is DEFEATED, 1 to 4.")
       expect all_type(citizens, "nay").contains("DEFEATED, 0 to 5.")
-      _ = all_type(citizens, "ready")
+      _ = nightfall()
     }
 
     expect cards_of("Eve").filter(card => 3 <= card <= 6) == [6]
     expect ask("Eve", "propose 6 7").contains("Eve moves that ")
     _ = all_type(citizens[..4], "nay")
-    expect all_type(citizens, "ready").contains("=== DAY 6 OF 15 ===")
+    expect nightfall().contains("=== DAY 6 OF 15 ===")
     expect cards_of("Eve").first_items(12) == List.filled_by(12, at => at + 1)
   })
 }

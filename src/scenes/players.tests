@@ -29,11 +29,16 @@ pub fn all_type(names: [Text], line: Str) -> Text {
 // Unlike `send`, this leaves out what was sent before the line.
 pub fn ask(name: Str, line: Str) -> Text { all_type([name], line) }
 
+// One of the five types the line. Returns what they're sent, and then what each of the others is.
+pub fn heard_by_all(name: Str, line: Str) -> List<Text> {
+  catch_up(citizens)
+  reply = send(name, "{line}\n")
+  [reply] + citizens.filter(other => other != name).map(other => receive(other))
+}
+
 // Expects the line to get this reply, and the other four to hear the same.
 pub fn expect_all_hear(name: Str, line: Str, reply: Str) {
-  catch_up(citizens)
-  expect send(name, "{line}\n") == reply
-  for other in citizens.filter(each => each != name) { expect receive(other) == reply }
+  for heard in heard_by_all(name, line) { expect heard == reply }
 }
 
 // Nobody has anything left to read afterward.

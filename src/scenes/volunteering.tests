@@ -4,8 +4,8 @@ import server/scenarios { close }
 import /src/helpers { citizens }
 import /src/main { with_options, with_server }
 import ./players {
-  all_type, ask, catch_up, expect_all_hear, nightfall, one_biscuit, orders_of, receive, send,
-  set_sail, with_five_citizens,
+  all_type, ask, catch_up, expect_all_hear, heard_by_all, nightfall, one_biscuit, orders_of,
+  receive, send, set_sail, with_five_citizens,
 }
 
 const sinking = "AS THINGS STAND, THE BOAT SINKS TONIGHT."
@@ -136,10 +136,10 @@ test "I can change my choice or take it back, and whoever was ready is asked aga
     _ = ask("Cat", "ready")
     _ = ask("Ann", "volunteer row\nvolunteer bail")
     _ = ask("Bob", "volunteer fish")
-    catch_up(citizens)
-    for name in ["Bob", "Ann", "Cat", "Dan", "Eve"] {
-      expect send(name, if name == "Bob" { "volunteer none\n" } else { "" })
-        .starts_with("Bob no longer volunteers.\n\nWhat each seat would bring you tonight")
+    for heard in heard_by_all("Bob", "volunteer none") {
+      expect heard.starts_with(
+        "Bob no longer volunteers.\n\nWhat each seat would bring you tonight"
+      )
     }
 
     expect ask("Bob", "volunteer none") == "! You haven't volunteered.\n"
@@ -163,9 +163,7 @@ test "the last bargainer can't sink the boat before the others can answer" with 
     _ = ask("Bob", "pass")
     _ = ask("Ann", "volunteer bail")
     _ = all_type(citizens[1..], "ready")
-    catch_up(citizens)
-    reply = send("Ann", "volunteer {each("none", "fish")}\nready\n")
-    for heard in [reply] + citizens[1..].map(name => receive(name)) {
+    for heard in heard_by_all("Ann", "volunteer {each("none", "fish")}\nready") {
       expect not heard.contains("DECREE")
       expect heard.contains(sinking) and heard.count("> Bargain") == 1
     }
