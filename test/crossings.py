@@ -2,12 +2,11 @@
 """Sends Ann's rejoin line to the built server on several connections at once, many times over. Just
 one of them must stay open, with her place and her turn, and Bob must never hear that she has gone."""
 import itertools
-import os
 import re
 import socket
-import subprocess
 
-PORT = int(os.environ["PORT"])
+from server import PORT, running_server
+
 TRIES = 100
 
 
@@ -58,13 +57,6 @@ def cross(boat, is_at_sea, uses_old):
         client.socket.close()
 
 
-command = [os.environ["PROGRAM"], "--listen", f"127.0.0.1:{PORT}", "--seed", "7"]
-server = subprocess.Popen(command, stdout=subprocess.PIPE)
-try:
-    assert server.stdout.readline().startswith(b"listening on")
+with running_server("--seed", "7"):
     for number, how in enumerate([*itertools.product([True, False], repeat=2)] * TRIES):
         cross(f"boat{number}", *how)
-finally:
-    server.terminate()
-
-assert server.wait(10) == 0

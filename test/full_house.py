@@ -6,10 +6,10 @@ import asyncio
 import itertools
 import os
 import socket
-import subprocess
 import tempfile
 
-PORT = int(os.environ["PORT"])
+from server import PORT, running_server
+
 CHAT = ("say " + "x" * 390 + "\n") * 250  # Three of these overflow an outbox.
 
 
@@ -58,20 +58,10 @@ async def play():
 
 
 with tempfile.TemporaryFile() as log:
-    server = subprocess.Popen(
-        [os.environ["PROGRAM"], "--listen", f"127.0.0.1:{PORT}"],
-        env={**os.environ, "STET_MEMORY": "48M"},
-        stdout=subprocess.PIPE,
-        stderr=log,
-    )
     try:
-        assert server.stdout.readline().startswith(b"listening on")
-        asyncio.run(asyncio.wait_for(play(), 120))
-    finally:
-        server.terminate()
-        exit_code = server.wait(10)
+        with running_server(env={**os.environ, "STET_MEMORY": "48M"}, log=log):
+            asyncio.run(asyncio.wait_for(play(), 120))
+    finally:  # If a player was dropped, the log may say why.
         log.seek(0)
         logged = log.read().decode()
         assert "task stopped" not in logged and "cleanup failed" not in logged, logged[:2000]
-
-assert exit_code == 0

@@ -3,14 +3,13 @@
 audits the decrees and the secrets from the printed text alone. The argument is the number of
 boats."""
 import asyncio
-import os
 import random
 import re
 import resource
-import subprocess
 import sys
 
-PORT = int(os.environ["PORT"])
+from server import PORT, running_server
+
 BOATS = int(sys.argv[1]) if len(sys.argv) > 1 else 40
 NAMES = ["Ann", "Bob", "Cat", "Dan", "Eve"]
 RANKS = ["bylaw", "act", "charter"]
@@ -213,14 +212,8 @@ async def play_all():
 
 _, most_files = resource.getrlimit(resource.RLIMIT_NOFILE)
 resource.setrlimit(resource.RLIMIT_NOFILE, (most_files, most_files))
-command = [os.environ["PROGRAM"], "--listen", f"127.0.0.1:{PORT}"]
-server = subprocess.Popen(command, stdout=subprocess.PIPE)
-try:
-    assert server.stdout.readline().startswith(b"listening on")
+with running_server():
     asyncio.run(play_all())
-finally:
-    server.terminate()
 
-assert server.wait(10) == 0
 assert all(audited.values()), audited
 print(audited)
