@@ -104,7 +104,7 @@ These rules hold for every set of laws and every seating. The numbers in the hea
 - Your `ready` outlives no move that changes the boat or its crew, unless all that's new is another volunteer.
 - The decree gives you the duties of your standing laws, and your choice unless one of those laws is in its way. It gives you no other.
 - Exactly when your choice isn't carried out, a law against it is found. That's the lowest-numbered of your standing laws that forbid it or give you a duty that can't be done with it. Printing it in the decree is only tested.
-- If you row, by law or by choice, you start the next day as someone who rowed yesterday. That you still are after a swap is neither proved nor tested.
+- If you row, by law or by choice, you start the next day as someone who rowed yesterday. That you still are after a swap is only tested.
 - A decree's rulings, rations and glory are the same whoever volunteers that night.
 - Only tested: that glory comes from nothing but the decree, that the work does as much as under a law and makes you as hungry, and that volunteering leaves the clock alone.
 

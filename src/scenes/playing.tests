@@ -3,7 +3,10 @@ import tasks
 import server/scenarios
 import /src/helpers { citizens }
 import /src/main { with_server }
-import ./players { board, receive, send, set_sail }
+import ./players {
+  all_type, ask, board, expect_all_hear, nightfall, one_biscuit, orders_of, receive, send, set_sail,
+  with_five_citizens,
+}
 
 test "a bad line is refused, and the connection carries on" with scenarios {
   with_server(() => {
@@ -49,6 +52,80 @@ test "five people pass a law, trade seats and get a decree" with scenarios {
     decree = send("Ann", "ready\n")
     expect decree.contains("Bob, in seat 5\n")
     expect decree.contains("=== DAY 2 OF 15 ===")
+  })
+}
+
+test "an offer is closed when its recipient declines it or its maker withdraws it" with scenarios {
+  with_five_citizens(() => {
+    no_such_offer = "! You have no open offer with that number. It may have lapsed.\n"
+    _ = ask("Ann", "pass")
+    expect ask("Ann", "offer Zed") == "! Nobody in the boat has that name.\n"
+    _ = ask("Ann", "offer bob 1")
+    expect ask("Cat", "decline 1") == no_such_offer
+    expect_all_hear("Bob", "decline 1", "Bob declines offer 1.\n")
+
+    _ = ask("Ann", "offer Bob")
+    expect_all_hear("Ann", "withdraw 2", "Ann withdraws offer 2.\n")
+    expect ask("Bob", "accept 2") == no_such_offer
+  })
+}
+
+test "someone who rowed yesterday still did after changing seats" with scenarios {
+  with_five_citizens(() => {
+    for speaker in ["Ann", "Bob"] {
+      _ = ask(speaker, "pass")
+      _ = nightfall()
+    }
+
+    _ = ask("Cat", "propose 4 12")
+    _ = all_type(citizens, "aye")
+    _ = ask("Cat", "offer Ann")
+    _ = ask("Ann", "accept 1")
+    charter = "#4 charter: anyone who rowed yesterday gets 3 biscuits\n"
+    expect ask("Ann", "laws").ends_with("{charter}       by Cat; covers Cat, Dan\n")
+
+    night = nightfall()
+    expect night.contains("\nCat, in seat 1\n  no duty\n  3 biscuits    {charter}")
+    expect night.contains("\nAnn, in seat 3\n")
+    expect orders_of("Ann", night)
+      == "  ROW           #2 bylaw: anyone in the back three seats must row\n{one_biscuit}"
+  })
+}
+
+test "with every law repealed, nobody has a duty or a biscuit" with scenarios {
+  with_five_citizens(() => {
+    for day in 1..=3 {
+      _ = ask(citizens[day - 1], "repeal {day}")
+      expect all_type(citizens.filter(name => name != citizens[day - 1]), "aye")
+        .contains("CARRIED, 5 to 0. Law #{day} goes overboard.\n")
+      if day < 3 { _ = nightfall() }
+    }
+
+    expect ask("Ann", "laws") == "There are no laws at all.\n"
+    night = nightfall()
+    for name in citizens {
+      expect orders_of(name, night) == "  no duty\n  no biscuits   no law provides any\n"
+    }
+  })
+}
+
+test "a double vote governs later votes, and a show of hands breaks the tie that it makes"
+    with scenarios {
+  with_five_citizens(() => {
+    expect ask("Ann", "try 3 13") == """
+      You could move that the poorest citizen votes twice.
+        If it's carried, tonight's duties and rations stay the same.
+        It would govern later votes, but not this one.
+
+      """
+    _ = ask("Ann", "propose 3 13")
+    _ = all_type(citizens[1..], "aye")
+    _ = nightfall()
+
+    _ = ask("Bob", "repeal 1")
+    _ = all_type(["Ann", "Dan"], "nay")
+    expect all_type(["Cat", "Eve"], "aye")
+      .contains("\nCARRIED, 3 to 3, on a show of hands. Law #1 goes overboard.\n")
   })
 }
 
