@@ -4,9 +4,11 @@ import server/scenarios { close, wait, write_bytes }
 import /src/helpers { ticket_in }
 import /src/main { with_options, with_server }
 import ./players {
-  board, catch_up, join_dory, now, receive, sail_alone, send, set_sail, wait_until,
+  board, catch_up, expect_closed_with, join_dory, now, receive, sail_alone, send, set_sail,
+  wait_until,
 }
 
+const wrong_ticket = "! No boat of that name has a place for that ticket.\n"
 const voyage_is_over = "> That voyage is over. Type \"join BOAT NAME\" to climb in.\n"
 
 // Ann has her old connection, and two new ones are open. Each of these sends her `rejoin` line the
@@ -45,12 +47,15 @@ fn with_one_cut_off(names: [Text], scenario: fn(Str, Moment)) {
   })
 }
 
-// Returns the finale that he reads, from its heading to the verdict.
-fn bob_plays_to_the_end() -> Text {
+// These people make the plainest moves until the voyage ends. Returns the finale that the last of
+// them reads, from its heading to the verdict.
+fn play_to_the_end(names: [Text]) -> Text {
   var heard = ""
-  for _ in 0..45 {
+  for _ in 0..45 * names.size {
     if heard.contains("another republic") { break }
-    heard.add(send("Bob", "pass\naye {heard.count(" would make it: ")}\naye\nready\n"))
+    moves = "pass\naye {heard.count(" would make it: ")}\naye\nready\n"
+    replies = names.map(name => send(name, moves))
+    heard.add(replies[names.size - 1])
   }
 
   (voyage, after) = heard.cut_text("> Type \"start\" to found another republic.\n")
@@ -88,9 +93,7 @@ test "a ticket gets a player's place back, and nothing else does" with scenarios
     wait(14m)
 
     expect send("thief", "join dory Ann\n").ends_with("! That boat has already set sail.\n")
-    guess = write_bytes("thief", "rejoin dory {"0".repeat(32)}\nhand\n", 1s)
-    expect guess.bytes() == "! No boat of that name has a place for that ticket.\n"
-    expect guess.is_closed()
+    expect_closed_with("thief", "rejoin dory {"0".repeat(32)}\nhand\n", wrong_ticket)
 
     expect send("again", way_back).contains("=== DAY 1 OF 15 ===")
     wait(5m)
@@ -200,7 +203,7 @@ test "a voyage isn't forgotten while anyone is still connected" with scenarios {
 
 test "if the voyage ended without me, my ticket gets me its finale, and no place" with scenarios {
   with_one_cut_off(["Ann", "Bob"], (way_back, _) => {
-    finale = bob_plays_to_the_end()
+    finale = play_to_the_end(["Bob"])
     expect finale.contains("President for life: ") or finale.ends_with("Nobody wins.\n")
     _ = receive("Ann")
     for _ in 0..2 { expect send("Ann", way_back) == "{finale}{voyage_is_over}" }
@@ -214,13 +217,28 @@ test "if the voyage ended without me, my ticket gets me its finale, and no place
 test "the finale isn't for a wrong ticket, or for mine once the boat sails again or empties"
     with scenarios {
   with_one_cut_off(["Ann", "Bob"], (way_back, _) => {
-    _ = bob_plays_to_the_end()
+    _ = play_to_the_end(["Bob"])
     (bobs_line, anns_line): (Str, Text) =
       each(("", "rejoin dory {"0".repeat(32)}\n"), ("start\n", way_back), ("quit\n", way_back))
     _ = send("Bob", bobs_line)
     _ = receive("Ann")
-    reply = write_bytes("Ann", anns_line, 1s)
-    expect reply.bytes() == "! No boat of that name has a place for that ticket.\n"
-    expect reply.is_closed()
+    expect_closed_with("Ann", anns_line, wrong_ticket)
+  })
+}
+
+test "if I saw the voyage end, my ticket is for my place at the dock, until I quit" with scenarios {
+  with_options(["--seed", "7"], () => {
+    way_back = join_dory("Ann")
+    board("dory", ["Bob"])
+    _ = send("Ann", "start\n")
+    _ = play_to_the_end(["Ann", "Bob"])
+    catch_up(["Ann", "Bob", "again", "too late"])
+
+    expect send("again", way_back) == "Ann is back.\n"
+    expect receive("Bob") == "Ann is back.\n"
+    expect_closed_with("Ann", "", "You have come back on another connection.\n")
+
+    _ = send("again", "quit\n")
+    expect_closed_with("too late", way_back, wrong_ticket)
   })
 }

@@ -41,6 +41,13 @@ pub fn expect_all_hear(name: Str, line: Str, reply: Str) {
   for heard in heard_by_all(name, line) { expect heard == reply }
 }
 
+// Sends the text, and expects these last words and the end of the connection.
+pub fn expect_closed_with(connection: Str, text: Str, last_words: Str) {
+  reply = write_bytes(connection, text, 1s)
+  expect reply.bytes() == last_words
+  expect reply.is_closed()
+}
+
 // Nobody has anything left to read afterward.
 pub fn board(boat: Str, names: [Text]) {
   for name in names {
