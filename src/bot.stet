@@ -7,8 +7,9 @@ import ./boat { Boat, sinks_at }
 import ./court { Law, Rank }
 import ./crew { Id, crew_size, everyone }
 import ./decree { Decree }
-import ./game { Amendment, Move, Republic, Secret }
+import ./game { Move, Secret }
 import ./market { Offer }
+import ./republic { Amendment, Republic }
 
 const days_foreseen = 3
 const point = 10  // what a bot thinks one point of its own score is worth

@@ -3,10 +3,11 @@ import ./ambition { score }
 import ./boat { Boat, Fate }
 import ./court { judge }
 import ./crew { Id, bow_to_stern, everyone }
-import ./game { Game, Republic, Secret }
+import ./game { Game, Secret }
 import ./gazette
 import ./hand { Card, Hand }
 import ./phrase { Chore, Duty, biscuits }
+import ./republic { Republic }
 
 pub fn ambition(secret: Secret) -> Text {
   "You are secretly the {secret.ambition.title}: {secret.ambition.wish}. You have {secret.glory}.\n"

@@ -1,3 +1,4 @@
+import ./assembly { Book }
 import ./briefing
 import ./gazette
 import ./helpers { new_game }

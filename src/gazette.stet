@@ -4,8 +4,8 @@ import ./boat { Day, faint_at, last_day, sinks_at }
 import ./court { Judgment, Law, Overruling }
 import ./crew { Id, bow_to_stern }
 import ./decree { Decree }
-import ./game { Republic }
 import ./phrase { Duty, What, biscuits }
+import ./republic { Republic }
 
 const label_width = 14
 

@@ -1,8 +1,9 @@
 // What the tests of several modules share.
 import ./court { Law, Rank }
 import ./crew { Citizen, Crew, crew_size }
-import ./game { Game, Republic }
+import ./game { Game }
 import ./phrase { Phrase, What, Who }
+import ./republic { Republic }
 
 pub const citizens: [Text; crew_size] = ["Ann", "Bob", "Cat", "Dan", "Eve"]
 

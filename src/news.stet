@@ -2,10 +2,11 @@
 import ./assembly { Ballot, Motion, Tally }
 import ./court { Rank }
 import ./crew { Id, bow_to_stern }
-import ./game { Amendment, Event, Republic }
+import ./game { Event }
 import ./gazette
 import ./market { Offer }
 import ./phrase { biscuits }
+import ./republic { Amendment, Republic }
 
 // `republic` is as the event left it.
 pub fn report(republic: Republic, event: Event) -> Text {
