@@ -1,6 +1,6 @@
 // One voyage. Each day has a proposal, a vote, a round of bargaining and a decree. An amendment
 // interrupts the vote on a bill with a vote of its own.
-part secrecy
+part move_rules, secrecy
 
 import random { Rng }
 import ./ambition { Ambition }
@@ -112,194 +112,9 @@ pub fn Game.is_waiting_for(self, id: Id) -> Bool {
 }
 
 pub fn Game.act(edit self, id: Id, move: Move) -> Event fails Refusal {
-  // No move changes the laws, and only accepting an offer changes anyone's seat.
-  claim @republic.book == (old @republic).book
-  claim move is :accept(_) or every each: Id {
-    @republic.boat.crew[each].seat == (old @republic).boat.crew[each].seat
-  }
-
-  spec was = old @republic
+  // These hold for every move. move_rules.stet has the claims on each subject.
   claim if fails { identical(self, old self) }
-
-  // An offer is only ever opened in the mover's name, on their terms, with a new number.
-  claim every offer in @republic.market.offers {
-    was.market.offers.has(offer) or (succeeds and result == :offered(offer))
-  }
-
-  claim if succeeds and result is :offered(offer) {
-    move == :offer(offer.to, offer.price)
-      and offer.from == id
-      and offer.number >= was.market.next_number
-      and @republic.market.offers.has(offer)
-  }
-
-  claim if move is :offer(to, price) {
-    succeeds == (was.phase is :bargaining and to != id and price <= was.boat.crew[id].pocket)
-  }
-
-  // The citizen whom an offer was made to can accept it, and nobody else can.
-  claim if move is :accept(number) {
-    succeeds
-      == (was.phase is :bargaining
-        and was.market.offers.any(offer => offer.number == number and offer.to == id))
-  }
-
-  claim if succeeds and move is :accept(number) {
-    result is :swapped(offer)
-      and was.market.offers.has(offer)
-      and offer.number == number
-      and offer.to == id
-      and is_swap(offer, was.boat.crew, @republic.boat.crew)
-  }
-
-  // Only its two parties can call an offer off, and then it's gone.
-  claim if succeeds and move is :cancel(number) {
-    was.market.offers.any(offer => offer.number == number and (offer.to == id or offer.from == id))
-      and every offer in @republic.market.offers { offer.number != number }
-  }
-
-  // Only the speaker can open a vote, on the cards that they play or the law that they name.
-  claim if succeeds and result is :proposed(motion) {
-    was.phase is :proposing
-      and id == was.speaker()
-      and @republic.phase == :voting(motion)
-      and every other: Id {
-        @ballots[other] == if other == id { Ballot.aye } else { none }
-      }
-      and match (move, motion) {
-        (:propose(cards), :enact(phrase)) => phrase == (old @secrets)[id].hand.compose(cards)
-        (:propose_spare(cards), :enact(phrase)) => phrase == was.spare_hand().compose(cards)
-        (:repeal(number), :repeal(law)) => law.number == number and was.book.laws.has(law)
-        else => false
-      }
-  }
-
-  // Anyone but the speaker can amend a bill, once a day, with a card of their own.
-  claim if move is :amend(card) {
-    succeeds
-      == (was.phase is :voting(:enact(bill))
-        and id != was.speaker()
-        and not was.has_amended[id]
-        and (old @secrets)[id].hand.can_reword(bill, card))
-  }
-
-  // That opens a vote with a new number, and leaves the bill's ballots as they are.
-  claim if succeeds and move is :amend(card) {
-    result is :amendment_moved(amendment)
-      and amendment.number == was.next_amendment
-      and amendment.mover == id
-      and was.phase == :voting(:enact(amendment.bill))
-      and amendment.wording == (old @secrets)[id].hand.reword(amendment.bill, card)
-      and @republic.phase == :amending(amendment)
-      and @republic.next_amendment == amendment.number + 1
-      and @ballots == old @ballots
-      and every other: Id {
-        @amendment_ballots[other] == (if other == id { Ballot.aye } else { none })
-          and @republic.has_amended[other] == (other == id or was.has_amended[other])
-      }
-  }
-
-  // The only card that a move ever costs is the one that its mover amends with.
-  claim every owner: Id {
-    every number: Int {
-      @secrets[owner].hand.card(number)
-        == if succeeds and owner == id and move == :amend(number) {
-          none
-        } else {
-          (old @secrets)[owner].hand.card(number)
-        }
-    }
-  }
-
-  // While an amendment is open, the only move is one's own ballot on it, by its number.
-  claim if was.phase is :amending(amendment) {
-    succeeds == (move is :vote_on_amendment(number, _) and number == amendment.number)
-      and @republic == was
-      and @ballots == old @ballots
-      and (if succeeds and move is :vote_on_amendment(_, ballot) {
-        @amendment_ballots[id] == ballot
-      })
-      and every other: Id {
-        other == id or @amendment_ballots[other] == (old @amendment_ballots)[other]
-      }
-  }
-
-  // While a vote is open, anyone can cast or change their own ballot. Only an amendment does more.
-  claim if was.phase is :voting(_) and move is not :amend(_) {
-    succeeds == (move is :vote(_))
-      and @republic == was
-      and (if move is :vote(ballot) { @ballots[id] == ballot })
-      and every other: Id { other == id or @ballots[other] == (old @ballots)[other] }
-  }
-
-  // No move touches the tin, and a pocket only changes by a bargain or by its owner's snack.
-  claim @republic.boat.tin == was.boat.tin
-  claim move is :accept(_) | :eat | :volunteer(_) or @republic.boat == was.boat
-  claim if succeeds and move is :eat {
-    @republic.boat.crew[id].pocket == was.boat.crew[id].pocket - 1
-      and @republic.boat.crew[id].hunger == was.boat.crew[id].hunger - 1
-      and every other: Id {
-        other == id or @republic.boat.crew[other] == was.boat.crew[other]
-      }
-  }
-
-  // Whoever has no duty by law can volunteer for what isn't forbidden, and can take it back.
-  claim if move is :volunteer(choice) {
-    succeeds == (was.phase is :bargaining and was.may_volunteer(id, choice))
-  }
-
-  // No other move changes a citizen's choice.
-  claim every each: Id {
-    @republic.boat.crew[each].volunteers_to
-      == if succeeds and each == id and move is :volunteer(choice) {
-        choice
-      } else {
-        was.boat.crew[each].volunteers_to
-      }
-  }
-
-  // And that one changes nothing else, except that a change of mind undoes everyone's "ready".
-  claim if succeeds and move is :volunteer(choice) {
-    identical(self, Game { ..old self, republic: @republic, is_ready: @is_ready })
-      and identical(@republic, Republic { ..was, boat: @republic.boat })
-      and @republic.boat.differs_only_in_choices(was.boat)
-      and if @republic.keeps_the_choices_of(was) {
-        choice is some(chore) and result == :volunteered(id, chore) and @is_ready == old @is_ready
-      } else {
-        result == :changed_mind(id, choice) and every each: Id { @is_waiting_for(each) }
-      }
-  }
-
-  // Only the speaker can end the proposing, and only an amendment can interrupt another phase.
-  claim if was.phase is :proposing {
-    if succeeds {
-      id == was.speaker() and move is :propose(_) | :propose_spare(_) | :repeal(_) | :pass
-    }
-  } else {
-    @republic.phase == was.phase or (succeeds and move is :amend(_))
-  }
-
-  // Nor can any other phase be passed, which would be taken for its end.
-  claim if move is :pass {
-    succeeds == (was.phase is :proposing and id == was.speaker())
-  }
-
-  // A swap or a snack may change whom the laws cover, so everyone gets another say.
-  claim if succeeds and move is :accept(_) | :eat | :pass {
-    every each: Id { @is_waiting_for(each) }
-  }
-
-  // No "ready" outlives a change to the boat, unless all that's new is another volunteer.
-  claim every each: Id {
-    if was.phase is :bargaining and not @is_waiting_for(each) {
-      @republic.boat.differs_only_in_choices(was.boat) and @republic.keeps_the_choices_of(was)
-    }
-  }
-
-  // Nobody can say "ready" for someone else.
-  claim every other: Id {
-    other == id or (old @is_ready)[other] or not @is_ready[other]
-  }
+  claim @republic.book == (old @republic).book
 
   if @refusal(id, move) is some(reason) { fail reason }
 
@@ -335,19 +150,6 @@ pub fn Game.act(edit self, id: Id, move: Move) -> Event fails Refusal {
       :readied(id)
     }
   }
-}
-
-// The two parties get the seats and the price that the offer states, and nothing else changes.
-spec fn is_swap(offer: Offer, before: Crew, after: Crew) -> Bool {
-  before[offer.from].seat == offer.from_seat
-    and before[offer.to].seat == offer.to_seat
-    and after[offer.from].seat == offer.to_seat
-    and after[offer.to].seat == offer.from_seat
-    and after[offer.from].pocket == before[offer.from].pocket - offer.price
-    and after[offer.to].pocket == before[offer.to].pocket + offer.price
-    and every id: Id {
-      id == offer.from or id == offer.to or after[id] == before[id]
-    }
 }
 
 fn Game.refusal(self, id: Id, move: Move) -> Refusal? {
