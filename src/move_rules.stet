@@ -212,18 +212,20 @@ pub fn rules_of_volunteering(edit game: Game, id: Id, move: Move) -> Event fails
       }
   }
 
-  // And that one changes nothing else, except that a change of mind undoes everyone's "ready".
-  claim if succeeds and move is :volunteer(choice) {
+  // And that one changes nothing else, apart from who's ready.
+  claim if succeeds and move is :volunteer(_) {
     identical(game, Game { ..old game, republic: game.republic, is_ready: game.is_ready })
       and identical(game.republic, Republic { ..was, boat: game.republic.boat })
       and game.republic.boat.differs_only_in_choices(was.boat)
-      and if game.republic.keeps_the_choices_of(was) {
-        choice is some(chore)
-          and result == :volunteered(id, chore)
-          and game.is_ready == (old game).is_ready
-      } else {
-        result == :changed_mind(id, choice) and every each: Id { game.is_waiting_for(each) }
-      }
+  }
+
+  // It's announced as a change of mind exactly when it replaces a choice or takes one back.
+  claim if succeeds and move is :volunteer(choice) {
+    if game.republic.keeps_the_choices_of(was) {
+      choice is some(chore) and result == :volunteered(id, chore)
+    } else {
+      result == :changed_mind(id, choice)
+    }
   }
 
   game.act(id, move)
@@ -232,22 +234,25 @@ pub fn rules_of_volunteering(edit game: Game, id: Id, move: Move) -> Event fails
 pub fn rules_of_readiness(edit game: Game, id: Id, move: Move) -> Event fails Refusal {
   spec was = old game.republic
 
-  // A swap or a snack may change whom the laws cover, so everyone gets another say.
-  claim if succeeds and move is :accept(_) | :eat | :pass {
-    every each: Id { game.is_waiting_for(each) }
+  // A pass, a swap, a snack or a change of mind leaves nobody ready. Any other move leaves everyone
+  // as they were, except that saying "ready" makes its own mover so.
+  claim every each: Id {
+    if succeeds
+        and (move is :pass | :accept(_) | :eat or not game.republic.keeps_the_choices_of(was)) {
+      game.is_waiting_for(each) and not game.is_ready[each]
+    } else {
+      game.is_ready[each]
+        == ((old game).is_ready[each] or (succeeds and move is :ready and each == id))
+    }
   }
 
-  // No "ready" outlives a change to the boat, unless all that's new is another volunteer.
+  // This is the harm that the rule has to prevent, whichever moves it lists: nobody is held to a
+  // "ready" after the boat has changed, unless all that's new is another volunteer.
   claim every each: Id {
     if was.phase is :bargaining and not game.is_waiting_for(each) {
       game.republic.boat.differs_only_in_choices(was.boat)
         and game.republic.keeps_the_choices_of(was)
     }
-  }
-
-  // Nobody can say "ready" for someone else.
-  claim every other: Id {
-    other == id or (old game).is_ready[other] or not game.is_ready[other]
   }
 
   game.act(id, move)
