@@ -67,7 +67,7 @@ pub type Game {
   }
 
   // Only a citizen's move can change a seat or open an offer.
-  claim every method except [act] {
+  claim every method except [act, offer, accept] {
     every id: Id {
       @republic.boat.crew[id].seat == (old @republic).boat.crew[id].seat
     } and every offer in @republic.market.offers { (old @republic).market.offers.has(offer) }
@@ -111,73 +111,137 @@ pub fn Game.is_waiting_for(self, id: Id) -> Bool {
   }
 }
 
+// The code that makes each kind of move also finds its refusals, before it changes anything.
 pub fn Game.act(edit self, id: Id, move: Move) -> Event fails Refusal {
   // These hold for every move. move_rules.stet has the claims on each subject.
   claim if fails { identical(self, old self) }
   claim @republic.book == (old @republic).book
 
-  if @refusal(id, move) is some(reason) { fail reason }
-
   match move {
-    :propose(cards) => @open_vote(:enact(@secrets[id].hand.compose(cards)))
-    :propose_spare(cards) => @open_vote(:enact(@republic.spare_hand().compose(cards)))
-    :repeal(number) => {
-      law = @republic.book.laws.first_where(each => each.number == number)
-        else fail Refusal.no_such_law
-      @open_vote(:repeal(law))
-    }
-    :pass => @pass_turn()
-    :vote(ballot) => {
-      @ballots[id] = ballot
-      :voted(id)
-    }
-    :amend(card) => @open_amendment(id, card)
-    :vote_on_amendment(_, ballot) => {
-      @amendment_ballots[id] = ballot
-      :voted(id)
-    }
-    :offer(to, price) => :offered(@republic.market.offer(@republic.boat, id, to, price))
-    :accept(number) => {
-      offer = @republic.market.accept(edit @republic.boat, id, number)
-      @reopen_bargaining()
-      :swapped(offer)
-    }
-    :cancel(number) => :canceled(id, @republic.market.cancel(id, number))
+    :propose(cards) => @propose(id, cards)
+    :propose_spare(cards) => @propose_spare(id, cards)
+    :repeal(number) => @repeal(id, number)
+    :pass => @pass(id)
+    :vote(ballot) => @vote(id, ballot)
+    :amend(card) => @amend(id, card)
+    :vote_on_amendment(number, ballot) => @vote_on_amendment(id, number, ballot)
+    :offer(to, price) => @offer(id, to, price)
+    :accept(number) => @accept(id, number)
+    :cancel(number) => @cancel(id, number)
     :eat => @eat(id)
     :volunteer(choice) => @volunteer(id, choice)
-    :ready => {
-      @is_ready[id] = true
-      :readied(id)
-    }
+    :ready => @ready(id)
   }
 }
 
-fn Game.refusal(self, id: Id, move: Move) -> Refusal? {
-  phase = @republic.phase
-  match move {
-    :propose(_) | :propose_spare(_) | :repeal(_) | :pass => {
-      if phase is :proposing and id == @republic.speaker() { none } else { :not_speaker }
-    }
-    :vote(_) => match phase {
-      :voting(_) => none
-      :amending(open) => :amendment_first(open.number)
-      :proposing | :bargaining | :over(_) => :no_vote_open
-    }
-    :amend(_) => none  // Drafting it finds any refusal.
-    :vote_on_amendment(number, _) => {
-      if phase is :amending(open) and open.number == number { none } else { :no_such_amendment }
-    }
-    :offer(_, _) | :accept(_) | :cancel(_) | :eat | :ready => {
-      if phase is :bargaining { none } else { :not_bargaining }
-    }
-    :volunteer(choice) => {
-      if phase is :bargaining {
-        @republic.refusal_to_volunteer(id, choice)
-      } else {
-        :not_bargaining
-      }
-    }
+fn Game.propose(edit self, id: Id, cards: [Int]) -> Event fails Refusal {
+  @republic.check_may_propose(id)
+  @open_vote(:enact(@secrets[id].hand.compose(cards)))
+}
+
+fn Game.propose_spare(edit self, id: Id, cards: [Int]) -> Event fails Refusal {
+  @republic.check_may_propose(id)
+  @open_vote(:enact(@republic.spare_hand().compose(cards)))
+}
+
+fn Game.repeal(edit self, id: Id, number: Int) -> Event fails Refusal {
+  @republic.check_may_propose(id)
+  law = @republic.book.laws.first_where(each => each.number == number) else fail Refusal.no_such_law
+  @open_vote(:repeal(law))
+}
+
+fn Game.open_vote(edit self, motion: Motion) -> Event {
+  @ballots = [none; crew_size]
+  @ballots[@republic.speaker()] = Ballot.aye
+  @republic.phase = :voting(motion)
+  @republic.amenders = []
+  :proposed(motion)
+}
+
+fn Game.pass(edit self, id: Id) -> Event fails Refusal {
+  @republic.check_may_propose(id)
+  @pass_turn()
+}
+
+fn Game.vote(edit self, id: Id, ballot: Ballot) -> Event fails Refusal {
+  if @republic.phase is :amending(open) { fail Refusal.amendment_first(open.number) }
+  if @republic.phase is not :voting(_) { fail Refusal.no_vote_open }
+  @ballots[id] = ballot
+  :voted(id)
+}
+
+fn Game.amend(edit self, id: Id, card: Int) -> Event fails Refusal {
+  amendment = @republic.draft_amendment(id, @secrets[id].hand, card)
+  @secrets[id].hand.spend(card)
+  @amendment_ballots = [none; crew_size]
+  @amendment_ballots[id] = Ballot.aye
+  @republic.phase = :amending(amendment)
+  @republic.next_amendment += 1
+  @republic.has_amended[id] = true
+  :amendment_moved(amendment)
+}
+
+fn Game.vote_on_amendment(edit self, id: Id, number: Int, ballot: Ballot) -> Event fails Refusal {
+  :amending(open) = @republic.phase else fail Refusal.no_such_amendment
+  if open.number != number { fail Refusal.no_such_amendment }
+  @amendment_ballots[id] = ballot
+  :voted(id)
+}
+
+fn Game.offer(edit self, id: Id, to: Id, price: Size) -> Event fails Refusal {
+  @republic.check_is_bargaining()
+  :offered(@republic.market.offer(@republic.boat, id, to, price))
+}
+
+fn Game.accept(edit self, id: Id, number: Int) -> Event fails Refusal {
+  @republic.check_is_bargaining()
+  offer = @republic.market.accept(edit @republic.boat, id, number)
+  @reopen_bargaining()
+  :swapped(offer)
+}
+
+fn Game.cancel(edit self, id: Id, number: Int) -> Event fails Refusal {
+  @republic.check_is_bargaining()
+  :canceled(id, @republic.market.cancel(id, number))
+}
+
+fn Game.eat(edit self, id: Id) -> Event fails Refusal {
+  @republic.check_is_bargaining()
+  citizen = @republic.boat.crew[id]
+  if citizen.pocket == 0 { fail Refusal.too_poor }
+  if citizen.hunger == 0 { fail Refusal.not_hungry }
+
+  @republic.boat.eat_from_pocket(id)
+  @republic.market.drop_stale_offers(@republic.boat)
+  @reopen_bargaining()
+  :ate(id)
+}
+
+fn Game.volunteer(edit self, id: Id, choice: Chore?) -> Event fails Refusal {
+  @republic.check_is_bargaining()
+  if @republic.refusal_to_volunteer(id, choice) is some(reason) { fail reason }
+
+  earlier = @republic.boat.crew[id].volunteers_to
+  @republic.boat.volunteer(id, choice)
+  if choice is some(chore) and (earlier is none or earlier == choice) {
+    return :volunteered(id, chore)
   }
+
+  @reopen_bargaining()
+  :changed_mind(id, choice)
+}
+
+fn Game.ready(edit self, id: Id) -> Event fails Refusal {
+  @republic.check_is_bargaining()
+  @is_ready[id] = true
+  :readied(id)
+}
+
+// Everyone gets another say after anything that may change whom the laws cover, or that takes away
+// work which they were counting on.
+fn Game.reopen_bargaining(edit self) {
+  @republic.phase = :bargaining
+  @is_ready = [false; crew_size]
 }
 
 // Ends the phase. Anyone who hasn't acted yet passes, abstains or stays in their seat.
@@ -260,40 +324,6 @@ pub fn Game.close_phase(edit self) -> Event {
   }
 }
 
-fn Game.open_vote(edit self, motion: Motion) -> Event {
-  @ballots = [none; crew_size]
-  @ballots[@republic.speaker()] = Ballot.aye
-  @republic.phase = :voting(motion)
-  @republic.amenders = []
-  :proposed(motion)
-}
-
-fn Game.open_amendment(edit self, id: Id, card: Int) -> Event fails Refusal {
-  amendment = @republic.draft_amendment(id, @secrets[id].hand, card)
-  @secrets[id].hand.spend(card)
-  @amendment_ballots = [none; crew_size]
-  @amendment_ballots[id] = Ballot.aye
-  @republic.phase = :amending(amendment)
-  @republic.next_amendment += 1
-  @republic.has_amended[id] = true
-  :amendment_moved(amendment)
-}
-
-// An amendment is counted as a bill is, but the book is left alone, so its rank means nothing.
-fn Game.decide_amendment(edit self, amendment: Amendment) -> Event {
-  ballots = for_each_citizen(id => @amendment_ballots[id] else Ballot.abstain)
-  tally = count(@republic.book.laws, :enact(amendment.wording), @republic.boat.crew, ballots)
-  if tally.verdict is :carried(_) {
-    @republic.phase = :voting(:enact(amendment.wording))
-    @republic.amenders.push(amendment.mover)
-    @ballots = [none; crew_size]
-  } else {
-    @republic.phase = :voting(:enact(amendment.bill))
-  }
-
-  :amendment_counted(amendment, tally)
-}
-
 fn Game.pass_turn(edit self) -> Event {
   @reopen_bargaining()
   :passed
@@ -311,33 +341,19 @@ fn Game.count_ballots(edit self, motion: Motion) -> Event {
   :counted(motion, tally)
 }
 
-// Everyone gets another say after anything that may change whom the laws cover, or that takes away
-// work which they were counting on.
-fn Game.reopen_bargaining(edit self) {
-  @republic.phase = :bargaining
-  @is_ready = [false; crew_size]
-}
-
-fn Game.eat(edit self, id: Id) -> Event fails Refusal {
-  citizen = @republic.boat.crew[id]
-  if citizen.pocket == 0 { fail Refusal.too_poor }
-  if citizen.hunger == 0 { fail Refusal.not_hungry }
-
-  @republic.boat.eat_from_pocket(id)
-  @republic.market.drop_stale_offers(@republic.boat)
-  @reopen_bargaining()
-  :ate(id)
-}
-
-fn Game.volunteer(edit self, id: Id, choice: Chore?) -> Event {
-  earlier = @republic.boat.crew[id].volunteers_to
-  @republic.boat.volunteer(id, choice)
-  if choice is some(chore) and (earlier is none or earlier == choice) {
-    return :volunteered(id, chore)
+// An amendment is counted as a bill is, but the book is left alone, so its rank means nothing.
+fn Game.decide_amendment(edit self, amendment: Amendment) -> Event {
+  ballots = for_each_citizen(id => @amendment_ballots[id] else Ballot.abstain)
+  tally = count(@republic.book.laws, :enact(amendment.wording), @republic.boat.crew, ballots)
+  if tally.verdict is :carried(_) {
+    @republic.phase = :voting(:enact(amendment.wording))
+    @republic.amenders.push(amendment.mover)
+    @ballots = [none; crew_size]
+  } else {
+    @republic.phase = :voting(:enact(amendment.bill))
   }
 
-  @reopen_bargaining()
-  :changed_mind(id, choice)
+  :amendment_counted(amendment, tally)
 }
 
 fn Game.end_day(edit self) -> Event {

@@ -41,6 +41,10 @@ pub fn Republic.spare_hand(self) -> Hand {
   Hand.deal_plain(edit rng)
 }
 
+pub fn Republic.check_may_propose(self, id: Id) fails Refusal {
+  if @phase is not :proposing or id != @speaker() { fail Refusal.not_speaker }
+}
+
 // Returns the bill, if this citizen may amend it now. That doesn't depend on their cards.
 pub fn Republic.bill_to_amend(self, id: Id) -> Phrase fails Refusal {
   if @phase is :amending(open) { fail Refusal.amendment_first(open.number) }
@@ -54,6 +58,10 @@ pub fn Republic.bill_to_amend(self, id: Id) -> Phrase fails Refusal {
 pub fn Republic.draft_amendment(self, id: Id, hand: Hand, card: Int) -> Amendment fails Refusal {
   bill = @bill_to_amend(id)
   Amendment { number: @next_amendment, mover: id, bill, wording: hand.reword(bill, card) }
+}
+
+pub fn Republic.check_is_bargaining(self) fails Refusal {
+  if @phase is not :bargaining { fail Refusal.not_bargaining }
 }
 
 // Returns why this citizen can't make this choice during the bargaining, if they can't.

@@ -33,7 +33,9 @@ pub fn a_move_keeps_secrets(game: Game, id: Id, move: Move, owner: Id, secret: S
   var one = copy game, other = game.with_secret(owner, secret)
   first = attempt(edit one, id, move)
   second = attempt(edit other, id, move)
-  prove first == second
+  prove first == second by { cases move }
+  prove one.republic == other.republic by { cases move }
+  prove one.is_ready == other.is_ready by { cases move }
 
   // The sealed ballots agree too, so a later count can't show a difference.
   prove one.ballots == other.ballots and one.amendment_ballots == other.amendment_ballots
