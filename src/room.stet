@@ -1,4 +1,6 @@
 // The people in one boat, before, during and between their voyages.
+part room_clock
+
 import codec
 import rate_limit { Bucket, BucketLimit, Decision }
 import sha256
@@ -24,11 +26,6 @@ data Member { name: PlayerName, ticket: Text, session: SessionId? }
 
 // How a voyage ended, and the tickets of those who were away at the time.
 data Ending { finale: Text, tickets: List<Text> }
-
-type Countdown = running(until: MonotonicTime) | stopped(left: Duration)
-
-// The clock on the phase that follows `phases_ended` others.
-data Timer { phases_ended: Size, countdown: Countdown }
 
 // During a voyage, a member's position in `members` is their citizen's Id.
 pub type Room {
@@ -62,30 +59,12 @@ pub type Room {
   // Only a room with nobody connected counts as deserted.
   claim @deserted_at is none or every member in @members { member.session is none }
 
-  // Whatever happens, nobody is left waiting with no deadline.
+  // Whatever happens, the clock keeps the rules in room_clock.stet.
   claim every method except [under_way] {
     if (old self).is_on_the_clock() { @is_on_the_clock() }
   }
-
-  // A new phase gets the house's phase time.
-  claim every method except [under_way] {
-    @house_rules == old @house_rules
-      and if @timer is some(timer) and (old @timer)?.phases_ended != timer.phases_ended {
-        any Clock.monotonic returned now { timer.countdown.is_set_to(@house_rules.phase_time, now) }
-      }
-  }
-
-  // Within a phase, the clock may stop or start, but that never changes the time that's left.
-  claim every method except [under_way] {
-    if old @timer is some(was)
-        and @timer is some(timer)
-        and was.phases_ended == timer.phases_ended {
-      timer == was
-        or any Clock.monotonic returned now {
-          timer.countdown.is_set_to(was.countdown.time_left(now), now)
-        }
-    }
-  }
+  claim every method except [under_way] { @gives_a_new_phase_its_time(old self) }
+  claim every method except [under_way] { @keeps_the_time_left(old self) }
 
 pub fn Room.new(name: Name, house_rules: HouseRules) -> Room {
   claim result.is_on_the_clock()
@@ -245,22 +224,6 @@ pub fn Room.request(edit self, session: SessionId, request: Request) fails Refus
   @relay()
 }
 
-pub fn Room.is_overdue(self, now: MonotonicTime) -> Bool {
-  @timer?.countdown is some(:running(until)) and until <= now
-}
-
-// Returns when the clock runs out, if it's running and this member has been keeping to it.
-pub fn Room.deadline_if_punctual(self, session: SessionId) -> MonotonicTime? {
-  :running(until) = try @timer?.countdown else return none
-  if (try @voyage).is_late[@id_of(session)] { none } else { until }
-}
-
-pub fn Room.call_time(edit self) {
-  edit under_way = @voyage else panic("only a voyage has a deadline")
-  under_way.call_time()
-  @relay()
-}
-
 fn Room.under_way(self) -> edit Voyage fails Refusal { @voyage else fail Refusal.not_sailing }
 
 // Passes on what the voyage has to say, and goes back to the dock if it's over.
@@ -290,57 +253,6 @@ fn Room.forward(edit self, posts: [Post]) {
   for post in posts {
     if @members[post.to].session is some(session) { @tell(session, post.text) }
   }
-}
-
-// Someone who plays alone keeps nobody waiting, so the clock stops until they have company.
-fn Room.set_clock(edit self) {
-  claim @is_on_the_clock()
-
-  phases_ended = @voyage?.phases_ended else {
-    @timer = none
-    return
-  }
-
-  was: Countdown = if @timer is some(timer) and timer.phases_ended == phases_ended {
-    timer.countdown
-  } else {
-    :stopped(@house_rules.phase_time)
-  }
-
-  now = Clock.monotonic()
-  has_company = @members.count(member => member.session is not none) >= 2
-  countdown: Countdown = match was {
-    :running(until) if not has_company => :stopped(max(until - now, 0s))
-    :stopped(left) if has_company => {
-      @tell_everyone(clock_notice(left))
-      :running(now + left)
-    }
-    else => was
-  }
-
-  @timer = Timer { phases_ended, countdown }
-}
-
-fn clock_notice(left: Duration) -> Text { "> ({left.round_up(1s)} on the clock)\n" }
-
-spec fn Countdown.time_left(self, now: MonotonicTime) -> Duration {
-  match self {
-    :running(until) => if until > now { until - now } else { 0s }
-    :stopped(left) => left
-  }
-}
-
-spec fn Countdown.is_set_to(self, left: Duration, now: MonotonicTime) -> Bool {
-  self == :running(now + left) or self == :stopped(left)
-}
-
-// A voyage's present phase has a clock, which runs exactly while two or more people are connected.
-spec fn Room.is_on_the_clock(self) -> Bool {
-  under_way = @voyage else return @timer is none
-  @timer is some(timer)
-    and timer.phases_ended == under_way.phases_ended
-    and (timer.countdown is :running(_))
-      == (@members.count(member => member.session is not none) >= 2)
 }
 
 fn Room.names(self) -> List<Text> { @members.map(member => Text(member.name)) }
