@@ -53,6 +53,9 @@ pub type Room {
 
   claim @voyage is not none or every member in @members { member.session is not none }
 
+  // There's no clock at the dock.
+  claim @voyage is not none or @timer is none
+
   // An old ticket is worth nothing once the boat has sailed again.
   claim @voyage is none or @last_ending is none
 
@@ -135,14 +138,8 @@ pub fn Room.rejoin(edit self, session: SessionId, ticket: Str) -> SessionId? fai
   @deserted_at = none
   if edit @voyage is some(under_way) { under_way.welcome_back(id) }
   @tell_everyone("{@members[id].name} is back.\n")
-  timer = @timer
-  @relay()
-
-  // A clock that has just been started was announced to everyone.
-  if @timer == timer and timer?.countdown is some(:running(until)) {
-    @tell(session, clock_notice(max(until - Clock.monotonic(), 0s)))
-  }
-
+  @follow_voyage()
+  @set_clock(returning: session)
   replaced
 }
 
@@ -164,7 +161,8 @@ pub fn Room.leave(edit self, session: SessionId) {
     under_way.hand_to_bot(id)
     if @members.all(member => member.session is none) { @deserted_at = Clock.monotonic() }
     @tell_everyone("{name} stares out to sea. A bot takes over.\n")
-    @relay()
+    @follow_voyage()
+    @set_clock()
   } else {
     _ = @members.remove(id)
     @tell_everyone("{name} swims off.\n")
@@ -221,26 +219,30 @@ pub fn Room.request(edit self, session: SessionId, request: Request) fails Refus
     }
   }
 
-  @relay()
+  @follow_voyage()
+  @set_clock()
 }
 
 fn Room.under_way(self) -> edit Voyage fails Refusal { @voyage else fail Refusal.not_sailing }
 
-// Passes on what the voyage has to say, and goes back to the dock if it's over.
-fn Room.relay(edit self) {
+// Passes on what the voyage has to say, and then goes back to the dock if it's over.
+fn Room.follow_voyage(edit self) {
+  claim @timer == old @timer or @voyage is none
+
   edit under_way = @voyage else return
   finale = under_way.finale()
   @forward(under_way.take_posts())
+  if finale is some(text) { @return_to_dock(text) }
+}
 
-  if finale is some(text) {
-    away = @members.filter(member => member.session is none)
-    @voyage = none
-    @last_ending = Ending { finale: text, tickets: away.map(member => member.ticket) }
-    @members.retain(member => member.session is not none)
-    @tell_everyone("> Type \"start\" to found another republic.\n")
-  }
-
-  @set_clock()
+// Those who are away lose their places, and are left the finale.
+fn Room.return_to_dock(edit self, finale: Str) {
+  away = @members.filter(member => member.session is none)
+  @voyage = none
+  @timer = none
+  @last_ending = Ending { finale, tickets: away.map(member => member.ticket) }
+  @members.retain(member => member.session is not none)
+  @tell_everyone("> Type \"start\" to found another republic.\n")
 }
 
 fn Room.forward(edit self, posts: [Post]) {

@@ -7,14 +7,11 @@ type Countdown = running(until: MonotonicTime) | stopped(left: Duration)
 data Timer { phases_ended: Size, countdown: Countdown }
 
 // Someone who plays alone keeps nobody waiting, so the clock stops until they have company.
-fn Room.set_clock(edit self) {
+// Everyone is told when it starts. If it runs on, only a member who's `returning` is told.
+fn Room.set_clock(edit self, returning: SessionId? = none) {
   claim @is_on_the_clock()
 
-  phases_ended = @voyage?.phases_ended else {
-    @timer = none
-    return
-  }
-
+  phases_ended = @voyage?.phases_ended else return
   was: Countdown = if @timer is some(timer) and timer.phases_ended == phases_ended {
     timer.countdown
   } else {
@@ -23,13 +20,19 @@ fn Room.set_clock(edit self) {
 
   now = Clock.monotonic()
   has_company = @members.count(member => member.session is not none) >= 2
-  countdown: Countdown = match was {
-    :running(until) if not has_company => :stopped(max(until - now, 0s))
-    :stopped(left) if has_company => {
-      @tell_everyone(clock_notice(left))
-      :running(now + left)
-    }
-    else => was
+  left = match was {
+    :running(until) => max(until - now, 0s)
+    :stopped(remaining) => remaining
+  }
+
+  countdown: Countdown = if not has_company {
+    :stopped(left)
+  } else if was is :stopped(_) {
+    @tell_everyone(clock_notice(left))
+    :running(now + left)
+  } else {
+    if returning is some(session) { @tell(session, clock_notice(left)) }
+    was
   }
 
   @timer = Timer { phases_ended, countdown }
@@ -50,7 +53,8 @@ pub fn Room.deadline_if_punctual(self, session: SessionId) -> MonotonicTime? {
 pub fn Room.call_time(edit self) {
   edit under_way = @voyage else panic("only a voyage has a deadline")
   under_way.call_time()
-  @relay()
+  @follow_voyage()
+  @set_clock()
 }
 
 // A voyage's present phase has a clock, which runs exactly while two or more people are connected.
