@@ -101,17 +101,15 @@ pub fn Harbor.rejoin(edit self, edit tx: Tx, session: SessionId, boat: Name, tic
   if @sessions.at(session).boat is not none { fail Refusal.already_aboard }
 
   edit found = @rooms.get_to_edit(boat) else fail Refusal.bad_ticket
-  if found.finale_missed_by(ticket) is some(finale) {
-    prompt = "> That voyage is over. Type \"join BOAT NAME\" to climb in.\n"
-    return @tell(edit tx, session, finale + prompt)
+  if found.rejoin(session, ticket) is :aboard(replaced) {
+    if replaced is some(older) {
+      @sessions.at_to_edit(older).boat = none
+      @dismiss(edit tx, older, "You have come back on another connection.\n")
+    }
+
+    @sessions.at_to_edit(session).boat = boat
   }
 
-  if found.rejoin(session, ticket) is some(replaced) {
-    @sessions.at_to_edit(replaced).boat = none
-    @dismiss(edit tx, replaced, "You have come back on another connection.\n")
-  }
-
-  @sessions.at_to_edit(session).boat = boat
   @deliver(edit tx, boat)
 }
 

@@ -25,7 +25,7 @@ pub data HouseRules { seed: Int?, phase_time: Duration }
 data Member { name: PlayerName, ticket: Text, session: SessionId? }
 
 // How a voyage ended, and the tickets of those who were away at the time.
-data Ending { finale: Text, tickets: List<Text> }
+data MissedFinale { text: Text, tickets: List<Text> }
 
 // During a voyage, a member's position in `members` is their citizen's Id.
 pub type Room {
@@ -34,7 +34,7 @@ pub type Room {
   members: List<Member> = [],
   allowances: [Bucket; crew_size],  // for each position in `members`, whoever has it
   voyage: Voyage? = none,
-  last_ending: Ending? = none,
+  missed_finale: MissedFinale? = none,
   timer: Timer? = none,
   pub readonly deserted_at: MonotonicTime? = none,  // when the last person left a voyage
   mail: List<Letter> = [],
@@ -57,7 +57,7 @@ pub type Room {
   claim @voyage is not none or @timer is none
 
   // An old ticket is worth nothing once the boat has sailed again.
-  claim @voyage is none or @last_ending is none
+  claim @voyage is none or @missed_finale is none
 
   // Only a room with nobody connected counts as deserted.
   claim @deserted_at is none or every member in @members { member.session is none }
@@ -120,37 +120,48 @@ fn Room.arrival(self, name: Name) -> Text {
   "{name} climbs into the boat {@name}. Aboard: {@names().join(", ")}.\n"
 }
 
-// Returns the session that had this place until now, whose connection may have died unnoticed.
-pub fn Room.rejoin(edit self, session: SessionId, ticket: Str) -> SessionId? fails Refusal {
+// What a ticket got its holder. `replaced` is the session that had their place until now, whose
+// connection may have died unnoticed.
+pub type Comeback = aboard(replaced: SessionId?) | too_late
+
+pub fn Room.rejoin(edit self, session: SessionId, ticket: Str) -> Comeback fails Refusal {
   // A place goes only to whoever has its ticket.
-  claim succeeds == (old @members).any(member => member.ticket == ticket)
+  claim (succeeds and result is :aboard(_)) == (old @members).any(member => member.ticket == ticket)
   claim before Voyage.welcome_back(_, id) {
     id < (old @members).size and (old @members)[id].ticket == ticket
   }
 
   // They then have it, even if their return ends the voyage.
-  claim if succeeds {
+  claim if succeeds and result is :aboard(_) {
     @members.any(member => member.ticket == ticket and member.session == session)
   }
 
-  id = @id_for_ticket(ticket) else fail Refusal.bad_ticket
+  // Any other ticket is refused, unless its holder missed the finale. They only get mail.
+  claim if succeeds and result is :too_late {
+    old @missed_finale is some(finale)
+      and finale.tickets.any(each => each == ticket)
+      and identical(self, Room { ..old self, mail: @mail })
+  }
+
+  id = @id_for_ticket(ticket) else {
+    finale = @finale_missed_by(ticket) else fail Refusal.bad_ticket
+    @tell(session, "{finale}> That voyage is over. Type \"join BOAT NAME\" to climb in.\n")
+    return :too_late
+  }
+
   replaced = replace(edit @members[id].session, session)
   @deserted_at = none
   if edit @voyage is some(under_way) { under_way.welcome_back(id) }
   @tell_everyone("{@members[id].name} is back.\n")
   @follow_voyage()
   @set_clock(returning: session)
-  replaced
+  :aboard(replaced)
 }
 
 // Returns the last voyage's finale, if this ticket's holder was away for it.
-pub fn Room.finale_missed_by(self, ticket: Str) -> Text? {
-  ending = try @last_ending
-  if ending.tickets.any(each => sha256.constant_time_eq(each, ticket)) {
-    ending.finale
-  } else {
-    none
-  }
+fn Room.finale_missed_by(self, ticket: Str) -> Text? {
+  finale = try @missed_finale
+  if finale.tickets.any(each => sha256.constant_time_eq(each, ticket)) { finale.text } else { none }
 }
 
 pub fn Room.leave(edit self, session: SessionId) {
@@ -205,7 +216,7 @@ pub fn Room.request(edit self, session: SessionId, request: Request) fails Refus
     :say(words) => @tell_everyone("{chat.lines(@members[id].name, words).join("\n")}\n")
     :start => {
       if @voyage is not none { fail Refusal.already_sailed }
-      @last_ending = none
+      @missed_finale = none
       @voyage = Voyage(@names(), @house_rules.seed else Random.below(Int.max_value()))
     }
     :show(view) => {
@@ -240,7 +251,7 @@ fn Room.return_to_dock(edit self, finale: Str) {
   away = @members.filter(member => member.session is none)
   @voyage = none
   @timer = none
-  @last_ending = Ending { finale, tickets: away.map(member => member.ticket) }
+  @missed_finale = MissedFinale { text: finale, tickets: away.map(member => member.ticket) }
   @members.retain(member => member.session is not none)
   @tell_everyone("> Type \"start\" to found another republic.\n")
 }
