@@ -20,11 +20,11 @@ pub table Ambition | title: Str  | favorite: What       | wish: Str {
 pub fn Ambition.glory(self, decree: Decree, id: Id) -> Size {
   judgment = decree.judgments[id]
   match self {
-    :athlete => if judgment.has_duty(:row) { 2 } else { 0 }
-    :martyr => if judgment.has_duty(:bail) { 2 } else { 0 }
-    :angler => if judgment.has_duty(:fish) { 3 } else { 0 }
-    :tenor => if judgment.has_duty(:sing) { 3 } else { 0 }
-    :dreamer => if judgment.has_duty(:nap) { 4 } else { 0 }
+    :athlete => if judgment.requires(:row) { 2 } else { 0 }
+    :martyr => if judgment.requires(:bail) { 2 } else { 0 }
+    :angler => if judgment.requires(:fish) { 3 } else { 0 }
+    :tenor => if judgment.requires(:sing) { 3 } else { 0 }
+    :dreamer => if judgment.requires(:nap) { 4 } else { 0 }
     :glutton => if decree.served[id] >= 2 { 2 } else { 0 }
     :barrister => judgment.overruled.size
     :tyrant => if decree.judgments.any(other => votes(other) < votes(judgment)) { 3 } else { 0 }

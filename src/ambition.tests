@@ -32,7 +32,7 @@ test "volunteered work earns no glory" (ambition: Ambition, chore: Chore) {
   var crew = in_order
   crew[0].volunteers_to = chore
   decree = Decree([], crew, 4)
-  expect decree.has_duty(0, chore) and ambition.glory(decree, 0) == 0
+  expect decree.is_doing(0, chore) and ambition.glory(decree, 0) == 0
 }
 
 expect score(10, Citizen { seat: 1, hunger: 3, pocket: 1 }) == 8

@@ -63,13 +63,13 @@ pub fn Book.put_to_vote(
 
   tally = count(@laws, motion, crew, ballots)
   :carried(rank) = tally.verdict else return tally
-  @laws = @amended(motion, rank, author)
+  @laws = @laws_if_carried(motion, rank, author)
   if motion is :enact(_) { @next_number += 1 }
   tally
 }
 
 // Returns what the laws would be if the motion were carried.
-pub fn Book.amended(self, motion: Motion, rank: Rank, author: Id) -> List<Law> {
+pub fn Book.laws_if_carried(self, motion: Motion, rank: Rank, author: Id) -> List<Law> {
   match motion {
     :enact(phrase) => @laws + [Law { number: @next_number, rank, phrase, author }]
     :repeal(repealed) => @laws.filter(law => law.number != repealed.number)

@@ -69,14 +69,14 @@ pub fn Boat.live_day(edit self, laws: [Law], tomorrow: Weather) -> Day {
   // A volunteer's choice is for one night, and their rowing is remembered like any other.
   claim every id: Id {
     @crew[id].volunteers_to is none
-      and @crew[id].rowed_yesterday == result.decree.has_duty(id, :row)
+      and @crew[id].rowed_yesterday == result.decree.is_doing(id, :row)
   }
 
   // Biscuits only come aboard when someone fishes.
-  claim (result.caught > 0) == everyone.any(id => result.decree.has_duty(id, :fish))
+  claim (result.caught > 0) == everyone.any(id => result.decree.is_doing(id, :fish))
 
   decree = Decree(laws, @crew, @tin)
-  has_song = decree.judgments.any(judgment => judgment.has_duty(:sing))
+  has_song = decree.judgments.any(judgment => judgment.requires(:sing))
   day = Day {
     crew: @crew,
     decree,
@@ -93,7 +93,7 @@ pub fn Boat.live_day(edit self, laws: [Law], tomorrow: Weather) -> Day {
     meal = min(served, appetite)
     citizen.hunger = appetite - meal
     citizen.pocket += served - meal
-    citizen.rowed_yesterday = decree.has_duty(id, :row)
+    citizen.rowed_yesterday = decree.is_doing(id, :row)
     citizen.volunteers_to = none
     @eaten += meal
     @tin -= served
@@ -128,14 +128,14 @@ pub fn Boat.foresee(self, laws: [Law]) -> (Boat, Day) {
 // Adds up what everyone with this duty gets done. A citizen who's faint only manages 1.
 fn work(crew: Crew, decree: Decree, duty: Duty, each: Size) -> Size {
   everyone.sum(id => {
-    if not decree.has_duty(id, duty) { 0 } else if crew[id].hunger >= faint_at { 1 } else { each }
+    if not decree.is_doing(id, duty) { 0 } else if crew[id].hunger >= faint_at { 1 } else { each }
   })
 }
 
 // Returns how much hungrier the day makes a citizen.
 fn effort(decree: Decree, id: Id) -> Size {
-  if decree.has_duty(id, :nap) { return 0 }
-  if decree.has_duty(id, :row) or decree.has_duty(id, :bail) { 2 } else { 1 }
+  if decree.is_doing(id, :nap) { return 0 }
+  if decree.is_doing(id, :row) or decree.is_doing(id, :bail) { 2 } else { 1 }
 }
 
 pub fn Boat.volunteer(edit self, id: Id, choice: Chore?) { @crew[id].volunteers_to = choice }

@@ -64,7 +64,7 @@ fn card_to_amend(republic: Republic, secret: Secret, id: Id) -> Int? {
   }
 
   (card, best) = try options.max_by(((_, each)) => {
-    laws = republic.book.amended(:enact(each.wording), :bylaw, republic.speaker())
+    laws = republic.book.laws_if_carried(:enact(each.wording), :bylaw, republic.speaker())
     worth(republic.boat, laws, secret.ambition, id)
   })
 
@@ -86,7 +86,7 @@ fn gain_from_amendment(
 fn worth_if_carried(republic: Republic, ambition: Ambition?, id: Id, motion: Motion) -> Int {
   speaker = republic.speaker()
   total = Rank.all.sum(
-    rank => worth(republic.boat, republic.book.amended(motion, rank, speaker), ambition, id)
+    rank => worth(republic.boat, republic.book.laws_if_carried(motion, rank, speaker), ambition, id)
   )
   total / Rank.all.size
 }
@@ -112,12 +112,12 @@ fn best_motion(republic: Republic, secret: Secret?, id: Id) -> Move {
   for cards in hand.sentences() {
     phrase = hand.compose(cards) catch _ { panic("a hand can compose its own sentences") }
     proposal: Move = if secret is none { :propose_spare(cards) } else { :propose(cards) }
-    options.push((proposal, republic.book.amended(:enact(phrase), :bylaw, id)))
+    options.push((proposal, republic.book.laws_if_carried(:enact(phrase), :bylaw, id)))
   }
 
   // A charter is too hard to repeal to spend a turn on.
   for law in republic.book.laws.filter(each => each.rank is not :charter) {
-    options.push((:repeal(law.number), republic.book.amended(:repeal(law), law.rank, id)))
+    options.push((:repeal(law.number), republic.book.laws_if_carried(:repeal(law), law.rank, id)))
   }
 
   best = options.max_by(((_, laws)) => worth(republic.boat, laws, secret?.ambition, id))

@@ -133,7 +133,7 @@ fn prospects(boat: Boat, republic: Republic, secret: Secret, id: Id) -> Text {
   "{gazette.lot(day.decree, id)}{if glory == 0 { "" } else { ", {glory} glory" }}"
 }
 
-table ending(fate: Fate) -> Str {
+table headline(fate: Fate) -> Str {
   :landfall    => "LAND! The Republic of the Rowboat grinds onto a beach."
   :sunk        => "THE BOAT SINKS, in full compliance with the law."
   :lost_at_sea => "THE MONSOON ARRIVES, and the Republic is never heard from again."
@@ -165,5 +165,5 @@ pub fn finale(game: Game) -> Text {
     "Nobody wins."
   }
 
-  "=== {ending(fate)} ===\n{gazette.columns(rows)}{outcome}\n"
+  "=== {headline(fate)} ===\n{gazette.columns(rows)}{outcome}\n"
 }

@@ -113,7 +113,7 @@ fn settle(cases: [Case]) -> Judgment {
   Judgment { standing, overruled }
 }
 
-pub fn Judgment.has_duty(self, duty: Duty) -> Bool {
+pub fn Judgment.requires(self, duty: Duty) -> Bool {
   @standing.any(case => case.law.phrase.what == :must(duty))
 }
 
@@ -165,11 +165,11 @@ pub fn Judgment.ration(self) -> Ration {
 
 // This says what mustn't happen to a citizen, without relying on the rule for contradictions.
 pub proof fn duties_can_all_be_done(judgment: Judgment, a: Duty, b: Duty) {
-  claim if a != b and judgment.has_duty(a) and judgment.has_duty(b) {
+  claim if a != b and judgment.requires(a) and judgment.requires(b) {
     (a is :sing or b is :sing) and a is not :fish | :nap and b is not :fish | :nap
   }
 
-  claim if judgment.has_duty(a) {
+  claim if judgment.requires(a) {
     every case in judgment.standing { case.law.phrase.what != :must_not(a) }
   }
 }

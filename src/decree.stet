@@ -7,19 +7,19 @@ import ./phrase { Chore, Duty }
 // `tin` is how many biscuits the boat held when the decree was made.
 pub type Decree {
   pub readonly judgments: [Judgment; crew_size],
-  pub readonly volunteered: [Chore?; crew_size],  // Glory comes from the judgments, and not this.
+  pub readonly extra_work: [Chore?; crew_size],  // what volunteers get done beyond the laws
   pub readonly served: [Size; crew_size],
   pub readonly tin: Size,
 }
   claim @served.sum() <= @tin
   claim every id: Id {
-    if @volunteered[id] is some(chore) { has_room_for(@judgments[id], chore) }
+    if @extra_work[id] is some(chore) { has_room_for(@judgments[id], chore) }
   }
 
 // No law forbids the chore, and the only duty by law is one to sing at the oars or the bucket.
 spec fn has_room_for(judgment: Judgment, chore: Duty) -> Bool {
   not judgment.forbids(chore) and every duty: Duty {
-    if judgment.has_duty(duty) { duty is :sing and chore is :row | :bail }
+    if judgment.requires(duty) { duty is :sing and chore is :row | :bail }
   }
 }
 
@@ -31,8 +31,8 @@ pub fn Decree.new(laws: [Law], crew: Crew, tin: Size) -> Decree {
   // A citizen's duties are those of the laws, and their own choice if there's room for it.
   claim every id: Id {
     every duty: Duty {
-      result.has_duty(id, duty)
-        == (result.judgments[id].has_duty(duty)
+      result.is_doing(id, duty)
+        == (result.judgments[id].requires(duty)
           or (crew[id].volunteers_to is some(chore)
             and chore == duty
             and has_room_for(result.judgments[id], duty)))
@@ -44,7 +44,7 @@ pub fn Decree.new(laws: [Law], crew: Crew, tin: Size) -> Decree {
     or every id: Id { result.served[id] == result.judgments[id].ration() }
 
   judgments = for_each_citizen(id => judge(laws, crew, id))
-  volunteered = for_each_citizen(id => extra_work(judgments[id], crew[id].volunteers_to))
+  extra_work = for_each_citizen(id => work_added_by(judgments[id], crew[id].volunteers_to))
   owed = for_each_citizen(id => Size(judgments[id].ration()))
 
   // The strongest law is served first. Under one law, the hungriest are, and then the bow.
@@ -53,34 +53,35 @@ pub fn Decree.new(laws: [Law], crew: Crew, tin: Size) -> Decree {
   })
 
   queue = everyone.sorted_by(id => turns[id])
-  Decree { judgments, volunteered, served: serve(owed, queue, tin), tin }
+  Decree { judgments, extra_work, served: serve(owed, queue, tin), tin }
 }
 
 // A swap or a snack may have brought a volunteer under other laws, and those come first.
-fn extra_work(judgment: Judgment, choice: Chore?) -> Chore? {
+fn work_added_by(judgment: Judgment, choice: Chore?) -> Chore? {
   chore = try choice
-  if judgment.allows(chore) and not judgment.has_duty(chore) { chore } else { none }
+  if judgment.allows(chore) and not judgment.requires(chore) { chore } else { none }
 }
 
-// Returns true if the citizen does this tonight, by law or as a volunteer.
-pub fn Decree.has_duty(self, id: Id, duty: Duty) -> Bool {
-  @judgments[id].has_duty(duty) or (@volunteered[id] is some(chore) and chore == duty)
+// Returns true if the citizen does this tonight, by law or as a volunteer. Volunteers earn no
+// glory, so that goes by `Judgment.requires`.
+pub fn Decree.is_doing(self, id: Id, duty: Duty) -> Bool {
+  @judgments[id].requires(duty) or (@extra_work[id] is some(chore) and chore == duty)
 }
 
 // This says what mustn't happen to a citizen, whether their duties come from laws or from a choice.
 pub proof fn no_decree_asks_the_impossible(decree: Decree, id: Id, a: Duty, b: Duty) {
-  claim if a != b and decree.has_duty(id, a) and decree.has_duty(id, b) {
+  claim if a != b and decree.is_doing(id, a) and decree.is_doing(id, b) {
     (a is :sing or b is :sing) and a is not :fish | :nap and b is not :fish | :nap
   }
 
-  claim if decree.has_duty(id, a) { not decree.judgments[id].forbids(a) }
+  claim if decree.is_doing(id, a) { not decree.judgments[id].forbids(a) }
 }
 
 // A law is found against a choice exactly when the work goes undone.
 pub proof fn a_choice_is_done_or_has_a_law_against_it(laws: [Law], crew: Crew, tin: Size, id: Id) {
   spec decree = Decree(laws, crew, tin)
   claim if crew[id].volunteers_to is some(chore) {
-    decree.has_duty(id, chore) == (decree.judgments[id].law_against(chore) is none)
+    decree.is_doing(id, chore) == (decree.judgments[id].law_against(chore) is none)
   }
 }
 

@@ -55,7 +55,7 @@ test "with no law, there's no ration" {
 }
 
 test "a volunteer's choice gives way to a law that forbids it, or that it can't be done with" {
-  (choice, what, duties, is_volunteered): (Chore, What, List<Duty>, Bool) = each(
+  (choice, what, duties, is_extra): (Chore, What, List<Duty>, Bool) = each(
     (Duty.row, What.must_not(:bail), [Duty.row], true),
     (Duty.row, What.must_not(:row), List<Duty>(), false),
     (Duty.row, What.must(:bail), [Duty.bail], false),
@@ -67,13 +67,13 @@ test "a volunteer's choice gives way to a law that forbids it, or that it can't 
   var crew = in_order
   crew[0].volunteers_to = choice
   made = Decree([law(1, :bylaw, :bow, what)], crew, 0)
-  expect Duty.all.filter(duty => made.has_duty(0, duty)) == duties
-  expect (made.volunteered[0] is not none) == is_volunteered
+  expect Duty.all.filter(duty => made.is_doing(0, duty)) == duties
+  expect (made.extra_work[0] is not none) == is_extra
 }
 
 test "an overruled law doesn't keep a volunteer from working" {
   var crew = in_order
   crew[0].volunteers_to = :bail
   laws = [law(1, :bylaw, :bow, :must(:row)), law(2, :act, :bow, :must_not(:row))]
-  expect Decree(laws, crew, 0).has_duty(0, :bail)
+  expect Decree(laws, crew, 0).is_doing(0, :bail)
 }

@@ -196,7 +196,7 @@ fn Game.offer(edit self, id: Id, to: Id, price: Size) -> Event fails Refusal {
 fn Game.accept(edit self, id: Id, number: Int) -> Event fails Refusal {
   @republic.check_is_bargaining()
   offer = @republic.market.accept(edit @republic.boat, id, number)
-  @reopen_bargaining()
+  @ask_everyone_to_bargain()
   :swapped(offer)
 }
 
@@ -213,7 +213,7 @@ fn Game.eat(edit self, id: Id) -> Event fails Refusal {
 
   @republic.boat.eat_from_pocket(id)
   @republic.market.drop_stale_offers(@republic.boat)
-  @reopen_bargaining()
+  @ask_everyone_to_bargain()
   :ate(id)
 }
 
@@ -227,7 +227,7 @@ fn Game.volunteer(edit self, id: Id, choice: Chore?) -> Event fails Refusal {
     return :volunteered(id, chore)
   }
 
-  @reopen_bargaining()
+  @ask_everyone_to_bargain()
   :changed_mind(id, choice)
 }
 
@@ -237,9 +237,9 @@ fn Game.ready(edit self, id: Id) -> Event fails Refusal {
   :readied(id)
 }
 
-// Everyone gets another say after anything that may change whom the laws cover, or that takes away
-// work which they were counting on.
-fn Game.reopen_bargaining(edit self) {
+// This opens the bargaining. It also gives everyone another say after anything that may change whom
+// the laws cover, or that takes away work which they were counting on.
+fn Game.ask_everyone_to_bargain(edit self) {
   @republic.phase = :bargaining
   @is_ready = [false; crew_size]
 }
@@ -325,7 +325,7 @@ pub fn Game.close_phase(edit self) -> Event {
 }
 
 fn Game.pass_turn(edit self) -> Event {
-  @reopen_bargaining()
+  @ask_everyone_to_bargain()
   :passed
 }
 
@@ -337,7 +337,7 @@ fn Game.count_ballots(edit self, motion: Motion) -> Event {
     @republic.credits.append(@republic.amenders.map(amender => Credit { law_number, amender }))
   }
 
-  @reopen_bargaining()
+  @ask_everyone_to_bargain()
   :counted(motion, tally)
 }
 

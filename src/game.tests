@@ -36,8 +36,8 @@ test "a swap changes which laws apply, and gives everyone another say" {
   expect game.awaited() == [0, 1, 2, 3, 4]
 
   expect game.close_phase() is :lived(day)
-    and day.decree.judgments[0].has_duty(:bail)
-    and not day.decree.judgments[4].has_duty(:bail)
+    and day.decree.judgments[0].requires(:bail)
+    and not day.decree.judgments[4].requires(:bail)
 }
 
 test "a snack gives everyone another say" {
@@ -135,7 +135,7 @@ test "the founding laws still apply when the book is as long as it can get" {
   for _ in 0..15 { _ = game.decide(anthem, everyone) }
   :lived(day) = game.close_phase() else panic("bargaining ends in a decree")
   stern = day.decree.judgments[4]
-  expect stern.standing.size == 17 and stern.has_duty(:bail)
+  expect stern.standing.size == 17 and stern.requires(:bail)
   expect stern.overruled.map(each => each.loser.law.number) == [2]
 }
 
@@ -291,7 +291,7 @@ test "a snack can bring a volunteer under a law that forbids their choice" {
   _ = game.act(1, :accept(1))
   _ = game.act(4, :volunteer(:row))
   _ = game.act(4, :eat)
-  expect game.close_phase() is :lived(day) and not day.decree.has_duty(4, :row)
+  expect game.close_phase() is :lived(day) and not day.decree.is_doing(4, :row)
 }
 
 test "a volunteer earns glory for their choice only if a law comes to require it" {

@@ -56,7 +56,7 @@ pub fn outlook(republic: Republic) -> Text {
 
 // Sums up a citizen's day, as in "row and sing, 2 biscuits".
 pub fn lot(decree: Decree, id: Id) -> Text {
-  duties = Duty.all.filter(duty => decree.has_duty(id, duty)).map(duty => Text(duty.name))
+  duties = Duty.all.filter(duty => decree.is_doing(id, duty)).map(duty => Text(duty.name))
   "{if duties.is_empty() { "no duty" } else { duties.join(" and ") }}, {biscuits(decree.served[id])}"
 }
 
@@ -104,8 +104,8 @@ pub fn decree(names: [Text], number: Int, day: Day) -> Text {
 fn orders(decree: Decree, id: Id) -> Text {
   (judgment, served) = (decree.judgments[id], decree.served[id])
   var text = ""
-  if not Duty.all.any(duty => decree.has_duty(id, duty)) { text.add(entry("no duty", "")) }
-  if decree.volunteered[id] is some(chore) {
+  if not Duty.all.any(duty => decree.is_doing(id, duty)) { text.add(entry("no duty", "")) }
+  if decree.extra_work[id] is some(chore) {
     text.add(entry(label(:must(chore), served), "volunteered"))
   }
 

@@ -105,7 +105,7 @@ table hands_needed(rank: Rank) -> Str {
 
 fn changes(republic: Republic, motion: Motion, rank: Rank, author: Id) -> Text {
   (_, before) = republic.boat.foresee(republic.book.laws)
-  (_, after) = republic.boat.foresee(republic.book.amended(motion, rank, author))
+  (_, after) = republic.boat.foresee(republic.book.laws_if_carried(motion, rank, author))
   var text = ""
   for id in bow_to_stern(before.crew) {
     (was, would_be) = (gazette.lot(before.decree, id), gazette.lot(after.decree, id))

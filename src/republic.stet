@@ -71,7 +71,7 @@ pub fn Republic.refusal_to_volunteer(self, id: Id, choice: Chore?) -> Refusal? {
   }
 
   judgment = judge(@book.laws, @boat.crew, id)
-  if Duty.all.any(duty => judgment.has_duty(duty)) { return :has_duty }
+  if Duty.all.any(duty => judgment.requires(duty)) { return :has_duty }
   if judgment.allows(chore) { none } else { :forbidden(chore) }
 }
 
