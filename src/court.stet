@@ -162,14 +162,3 @@ pub fn Judgment.ration(self) -> Ration {
 
   if @ration_case()?.law.phrase.what is some(:ration(count)) { count } else { 0 }
 }
-
-// This says what mustn't happen to a citizen, without relying on the rule for contradictions.
-pub proof fn duties_can_all_be_done(judgment: Judgment, a: Duty, b: Duty) {
-  claim if a != b and judgment.requires(a) and judgment.requires(b) {
-    (a is :sing or b is :sing) and a is not :fish | :nap and b is not :fish | :nap
-  }
-
-  claim if judgment.requires(a) {
-    every case in judgment.standing { case.law.phrase.what != :must_not(a) }
-  }
-}

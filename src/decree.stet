@@ -69,6 +69,7 @@ pub fn Decree.is_doing(self, id: Id, duty: Duty) -> Bool {
 }
 
 // This says what mustn't happen to a citizen, whether their duties come from laws or from a choice.
+// It doesn't rely on the rule for contradictions.
 pub proof fn no_decree_asks_the_impossible(decree: Decree, id: Id, a: Duty, b: Duty) {
   claim if a != b and decree.is_doing(id, a) and decree.is_doing(id, b) {
     (a is :sing or b is :sing) and a is not :fish | :nap and b is not :fish | :nap
