@@ -23,6 +23,13 @@ pub fn Hand.deal(edit rng: Rng, favorite: What) -> Hand {
   Hand.of(subjects, whats)
 }
 
+// The generator as a draw leaves it, which no favorite has a part in.
+spec fn after_drawing(rng: Rng) -> Rng {
+  var later = copy rng
+  _ = draw(edit later)
+  later
+}
+
 // Deals a hand that suits no ambition in particular.
 pub fn Hand.deal_plain(edit rng: Rng) -> Hand {
   (subjects, whats) = draw(edit rng)
@@ -31,12 +38,6 @@ pub fn Hand.deal_plain(edit rng: Rng) -> Hand {
 
 fn Hand.of(subjects: [Card], whats: [What]) -> Hand {
   Hand { cards: subjects.map(card => some(card)) + whats.map(what => some(Card.what(what))) }
-}
-
-fn after_drawing(rng: Rng) -> Rng {
-  var later = copy rng
-  _ = draw(edit later)
-  later
 }
 
 // Returns the WHERE and WHO cards, and the orders for the WHAT cards.
