@@ -2,7 +2,7 @@
 import tasks
 import server/scenarios
 import /src/helpers { citizens }
-import /src/main { with_server }
+import /src/main { with_options, with_server }
 import ./players {
   all_type, ask, board, expect_all_hear, nightfall, one_biscuit, orders_of, receive, send, set_sail,
   with_five_citizens,
@@ -34,6 +34,22 @@ test "of six who join at once, five get in" with scenarios {
   with_server(() => {
     replies = simulate(only: [], () => tasks.map_index(6, i => send("c{i}", "join dory P{i}\n")))
     expect replies.count(reply => reply.contains("already has five")) == 1
+  })
+}
+
+test "the day in README.md goes as it's shown" with scenarios {
+  with_options(["--seed", "7"], () => {
+    lines = ["join dory Ann", "start", "try 4 7", "propose 4 7", "accept 2", "ready"]
+    heard = lines.map(line => ask("Ann", line)).join("")
+    expect not heard.lines().any(line => line.starts_with("!"))
+    expect heard.contains("Offer 2: Kipper offers seat 3 and 1 biscuit for Ann's seat 1.\n")
+    expect heard.contains("""
+      Ann, in seat 3
+        ROW           #2 bylaw: anyone in the back three seats must row
+        3 biscuits    #4 act: anyone in an odd seat gets 3 biscuits
+        overruled     #1 bylaw: everyone gets 1 biscuit
+                      beaten by #4, which has the higher rank
+      """)
   })
 }
 
