@@ -50,7 +50,7 @@ If you're cut off at sea, a bot stands in for you, and the `rejoin` line that yo
 ## What's proved
 The rules below are proved for every set of laws and every seating. The proofs start once your line has been read and has reached your boat, and stop before any text is sent. They don't rule out a hang or a panic. A panic would undo that line's change and end its connection.
 
-- **Duties.** You never get two duties, except singing with rowing or bailing, or a duty that a standing law forbids you. Every law that covers you either stands, or is recorded with the law that rightly beat it.
+- **Duties.** You never get two duties, except singing with rowing or bailing, or a duty that a standing law forbids you. Every law that covers you either stands, or is recorded with a standing law that contradicts it and wins by rank, then narrowness, then age.
 - **Votes.** A vote is counted under the laws as they were before it, so no bill or amendment affects its own count. A ballot counts only on the wording that stood when it reached the server. Only a carried bill or repeal changes the laws.
 - **Your moves.** While you're connected, nobody else makes a move in your name, and taking over your place needs your ticket. Even while you're away, no bot spends your cards or volunteers you.
 - **Volunteers.** Your choice is carried out unless a standing law is in its way. A decree's rulings, rations and glory are the same whoever volunteers that night.
@@ -58,13 +58,13 @@ The rules below are proved for every set of laws and every seating. The proofs s
 - **Seats.** Nobody shares a seat. Seats change only when an open offer is accepted by the citizen it was made to, on its stated terms. A swap, a snack or a volunteer's change of mind undoes everyone's `ready`.
 - **Secrets.** Your ambition, cards and glory have no effect on what any move does in public, or on a count, a decree or the weather, apart from the cards that you play. Until the voyage is over, the server asks the game for them only to show them to you, so your stand-in is given none. That it has no other way to reach them is only tested.
 - **Chat.** Each line begins with a name and `says:`, and has 79 bytes at most. That it's your own name, and that no words are lost, are only tested.
-- **Waiting.** While anyone is connected, a voyage never waits for a bot. While two or more are, there's always a deadline, and nothing that they do within a phase changes the time that's left. That you get your turn, and that time is called at the deadline, are only tested.
+- **Waiting.** While anyone is connected, a voyage never waits for a bot. While two or more are, there's always a deadline, and nothing that they do within a phase changes the time that's left. That you get your turn, and that time is called on a quiet player so that the game moves on, are only tested.
 - **Your place.** A voyage that someone is connected to is never chosen to be forgotten or displaced. That it's removed in no other way, and that crossing `rejoin` lines leave exactly one connection with your place, are only tested.
 
 ## What's only tested
-- Reading commands, the wording of every message, and getting it to the right connection are only tested. So are which refusal you get, and that a proper move isn't refused.
-- So are the effects of work and hunger, who goes short first, the end of a voyage, scoring and the bots' choices.
-- So are the missed finale, the limits on silence, pace and memory, and what happens when players act at the same moment.
+- Tests check how commands are read, how every message is worded, and that it reaches the right connection. They also check which refusal you get, and that a proper move isn't refused.
+- They check the effects of work and hunger, who goes short first, when a voyage ends, the scores and the bots' choices.
+- They check the missed finale, the limits on silence, pace and memory, and what happens when players act at the same moment.
 
 The scripts in test/ run the built server. voyages.py plays whole voyages, and audits the decrees and looks for leaked secrets from the printed text alone. With 2,000 boats and 6,000 players at once, the server used about 220 MB. crossings.py crosses `rejoin` lines, and full_house.py fills every connection.
 
