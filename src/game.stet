@@ -111,7 +111,7 @@ pub fn Game.is_waiting_for(self, id: Id) -> Bool {
   }
 }
 
-// The code that makes each kind of move also finds its refusals, before it changes anything.
+// Makes the move, or refuses it. Each kind of move finds its own refusals.
 pub fn Game.act(edit self, id: Id, move: Move) -> Event fails Refusal {
   // These hold for every move. move_rules.stet has the claims on each subject.
   claim if fails { identical(self, old self) }
